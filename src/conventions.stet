@@ -1,0 +1,176 @@
+// The committee's choices, as its file gives them. No field has a default, so that a convention
+// that's left out is refused and never guessed.
+import json { Json }
+import scan
+import time
+import ./clocks { Clocks, Offset }
+import ./sun
+import ./twilight { Depression, Minutes, Twilight }
+
+pub table Prayer | title: Str {
+  fajr           | "Fajr"
+  dhuhr          | "Dhuhr"
+  asr            | "Asr"
+  maghrib        | "Maghrib"
+  isha           | "Isha"
+}
+
+pub data Conventions {
+  mosque: Name,
+  year: Year,
+  place: sun.Place,
+  utc_offset: Offset,  // Until the first clock change.
+  clock_changes: List<ClockChange>,
+  horizon_angle: Depression,
+  dawn: Twilight,
+  shadow_ratio: ShadowRatio,
+  nightfall: Nightfall,
+  isha_ends: IshaEnd,
+  rounding: Rounding,
+  ramadan: Ramadan,
+  fajr: PrayerRules,
+  dhuhr: PrayerRules,
+  asr: PrayerRules,
+  maghrib: PrayerRules,
+  isha: PrayerRules,
+  allow_short_runs: List<Prayer>,
+  notice_days: NoticeDays,
+}
+
+pub Conventions is Json
+
+pub type Name = Text
+  where not it.is_blank() and not it.char_list().any(c => Int(c) < 32 or 127 <= Int(c) < 160),
+    "must be a name on one line"
+
+// The sun's formulas are checked for these years.
+pub type Year = Int where 1900 <= it <= 2200
+pub type ShadowRatio = F64 where it > 0.0, "must be more than 0"
+pub type MinutesOrZero = Int where 0 <= it <= 1440
+pub type NoticeDays = Int where 1 <= it <= 366
+
+// `at` is what the clocks show just before they change.
+pub data ClockChange { date: time.Date, at: WholeMinute, utc_offset: Offset }
+pub type WholeMinute = time.TimeOfDay where it.second == 0 and it.ms == 0, "must be a whole minute"
+
+pub type Nightfall = angle(Twilight) | after_sunset(AfterSunset)
+pub data AfterSunset { minutes: Minutes, ramadan_minutes: Minutes }
+pub Nightfall is Json { tag = :member("rule") }
+
+// Each half is measured from sunset.
+pub type IshaEnd = dawn | half_way_to_dawn | half_way_to_sunrise
+
+// `cautious` rounds a prayer's beginning up, and sunrise and the end of suhoor down.
+pub type Rounding = nearest | cautious
+
+pub data Ramadan {
+  dates: List<Fast>,  // Some years have parts of two.
+  isha_nights: IshaNights,
+  suhoor_margin: MinutesOrZero,  // How long before dawn suhoor ends.
+}
+
+pub data Fast { first_fast: time.Date, last_fast: time.Date }
+  where 28 <= time.days_between(first_fast, last_fast) <= 29, "must have 29 or 30 fasts"
+
+pub type IshaNights = before_each_fast | after_each_fast
+
+pub data PrayerRules {
+  delay: MinutesOrZero,  // From the sun's event to the prayer's beginning.
+  margin: Minutes,       // From the gathering to the end of the period, at least.
+  gathering: Gathering,
+  ramadan_gathering: Gathering?,
+}
+
+pub type Gathering = steady(Steady) | fixed_wait(FixedWait)
+pub Gathering is Json { tag = :member("rule") }
+
+pub data Steady { min_wait: Minutes, max_wait: Minutes, round_to: RoundStep }
+  where min_wait <= max_wait, "has a min_wait above its max_wait"
+
+pub type RoundStep = Int
+  where 1 <= it <= 60 and 60 % it == 0, "must divide an hour, as 5 or 15 does"
+
+pub data FixedWait { wait: Minutes }
+
+pub fn Conventions.rules(self, prayer: Prayer) -> PrayerRules {
+  match prayer {
+    :fajr => @fajr
+    :dhuhr => @dhuhr
+    :asr => @asr
+    :maghrib => @maghrib
+    :isha => @isha
+  }
+}
+
+pub fn Conventions.first_day(self) -> time.Date { time.Date { year: @year, month: 1, day: 1 } }
+pub fn Conventions.last_day(self) -> time.Date { time.Date { year: @year, month: 12, day: 31 } }
+
+pub fn Conventions.clocks(self) -> Clocks {
+  var changes = List<clocks.Change>(), before = @utc_offset
+  for change in @clock_changes {
+    reading = clocks.midnight(change.date) + change.at.hour * 60 + change.at.minute
+    changes.push(clocks.Change { at: reading - before.minutes, offset: change.utc_offset })
+    before = change.utc_offset
+  }
+
+  Clocks { first_offset: @utc_offset, changes }
+}
+
+pub data Invalid { message: Text }
+
+pub fn parse(text: Str) -> Conventions {
+  conventions = json.decode_strict<Conventions>(text, accepts_non_finite: false) catch e {
+    // The message for a misspelled name has its line already.
+    line = if e.offset is some(offset) { "line {scan.position(text, offset).line}: " } else { "" }
+    fail Invalid { message: line + "{e}".replace(line, "") }
+  }
+
+  conventions.check_clock_changes()
+  conventions.check_ramadan()
+  conventions.check_twilight("dawn", conventions.dawn)
+  if conventions.nightfall is :angle(dusk) { conventions.check_twilight("nightfall", dusk) }
+  conventions
+}
+
+fn invalid(path: Str, reason: Str) -> Invalid { Invalid { message: "\"{path}\": {reason}" } }
+
+// Whether any of these days is in the year, or is the day after, when its last night ends. Dates
+// that aren't have most likely been left over from last year's file.
+fn Conventions.touches(self, first: time.Date, last: time.Date) -> Bool {
+  last >= @first_day() and time.days_between(@last_day(), first) <= 1
+}
+
+fn Conventions.check_clock_changes(self) {
+  changes = @clocks().changes
+  for index, change in @clock_changes {
+    path = "clock_changes[{index}]"
+    if not @touches(change.date, change.date) { fail invalid(path, "isn't in {@year}") }
+    if index > 0 and changes[index].at <= changes[index - 1].at {
+      fail invalid(path, "must come after the change before it")
+    }
+  }
+}
+
+fn Conventions.check_ramadan(self) {
+  dates = @ramadan.dates
+  if dates.is_empty() {
+    fail invalid("ramadan.dates", "must give the Ramadan of {@year}")
+  }
+
+  for index, fast in dates {
+    path = "ramadan.dates[{index}]"
+    if not @touches(fast.first_fast, fast.last_fast) { fail invalid(path, "isn't in {@year}") }
+    if index > 0 and fast.first_fast <= dates[index - 1].last_fast {
+      fail invalid(path, "must come after the Ramadan before it")
+    }
+  }
+}
+
+fn Conventions.check_twilight(self, path: Str, chosen: Twilight) {
+  if chosen.angle <= @horizon_angle { fail invalid("{path}.angle", "must exceed horizon_angle") }
+
+  if chosen.fallback?.use is some(:reference_latitude(reference))
+      and reference.latitude * @place.latitude < 0.0 {
+    fail invalid("{path}.fallback.use.latitude", "must be on the mosque's side of the equator")
+  }
+}

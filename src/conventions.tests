@@ -1,0 +1,80 @@
+import ./samples { manchester, manchester_file }
+
+// Why the example file is refused after an edit.
+fn complaint(before: Str, after: Str) -> Text {
+  _ = parse(manchester_file.replace(before, after)) catch e { return e.message }
+  "accepted"
+}
+
+test "clock changes are given by the clock that they end" {
+  changes = manchester().clocks().changes
+  expect changes.map(change => time.format(Moment.from_seconds(change.at * 60)))
+    == ["2027-03-28T01:00:00.000Z", "2027-10-31T01:00:00.000Z"]
+}
+
+test "no convention can be left out" {
+  (line, name) = each(
+    (`"horizon_angle": 0.833,`, "horizon_angle"),
+    (`"shadow_ratio": 2,`, "shadow_ratio"),
+    (`"angle": 18,`, "dawn.angle"),
+    (`"applies": "as_a_limit", `, "dawn.fallback.applies"),
+    (`"isha_ends": "half_way_to_sunrise",`, "isha_ends"),
+    (`"rounding": "cautious",`, "rounding"),
+    (`"isha_nights": "before_each_fast",`, "ramadan.isha_nights"),
+    (`"utc_offset": "+00:00",`, "utc_offset"),
+    (`"delay": 5,`, "dhuhr.delay"),
+    (`"margin": 45,`, "asr.margin"),
+    (`"allow_short_runs": [],`, "allow_short_runs"),
+  )
+  expect complaint(line, "").ends_with("\"{name}\": is needed")
+}
+
+test "the list of clock changes is needed even if it's empty" {
+  (start, some(rest)) = manchester_file.cut_text(`"clock_changes"`) else panic("it has them")
+  (_, some(end)) = rest.cut_text("],") else panic("the list ends")
+  expect parse(start + `"clock_changes": [],` + end).clock_changes.is_empty()
+  expect parse(start + end) fails Invalid { .. }
+}
+
+test "a misspelled name or rule is refused" {
+  expect complaint("ramadan_gathering", "ramadan_gatherings")
+    .starts_with(`line 35: "fajr": ramadan_gatherings isn't allowed here.`)
+  expect complaint(`"angle_fraction"`, `"mecca"`)
+    .starts_with(`line 14: "dawn.fallback.use.rule": must be night_fraction, angle_fraction,`)
+}
+
+test "a value that makes no sense is refused" {
+  expect complaint("53.4808", "93")
+    == `line 4: "place.latitude": must be from -90 (south) to 90 (north)`
+  expect complaint("Northgate ", `North\n`) == `line 2: "mosque": must be a name on one line`
+  expect complaint(`"angle": 15`, `"angle": 0.5`) == `"nightfall.angle": must exceed horizon_angle`
+  expect complaint(`"angle_fraction"`, `"reference_latitude", "latitude": -45`)
+    == `"dawn.fallback.use.latitude": must be on the mosque's side of the equator`
+  expect complaint(`"max_wait": 50`, `"max_wait": 5`)
+    == `line 45: "asr.gathering": has a min_wait above its max_wait`
+  expect complaint(`"round_to": 15`, `"round_to": 25`)
+    == `line 34: "fajr.gathering.round_to": must divide an hour, as 5 or 15 does`
+  expect complaint(`"wait": 5`, `"wait": 0`)
+    == `line 50: "maghrib.gathering.wait": must be 1 to 1440`
+}
+
+test "clock changes are whole minutes, in order, and in the year" {
+  expect complaint(`"+01:00"`, `"1"`).contains("must be an offset from UTC")
+  expect complaint(`"01:00"`, `"01:00:30"`)
+    == `line 7: "clock_changes[0].at": must be a whole minute`
+  expect complaint(`"year": 2027`, `"year": 2028`) == `"clock_changes[0]": isn't in 2028`
+  expect complaint("2027-10-31", "2027-03-01")
+    == `"clock_changes[1]": must come after the change before it`
+}
+
+test "Ramadan is a month of this year" {
+  expect complaint("2027-03-09", "2027-03-08") == "accepted"
+  expect complaint("2027-03-09", each("2027-03-07", "2027-03-10"))
+    == `line 26: "ramadan.dates[0]": must have 29 or 30 fasts`
+
+  given = `{ "first_fast": "2027-02-08", "last_fast": "2027-03-09" }`
+  expect complaint(given, given.replace("2027", "2026")) == `"ramadan.dates[0]": isn't in 2027`
+  expect complaint(given, "") == `"ramadan.dates": must give the Ramadan of 2027`
+  expect complaint(given, "{given}, {given}")
+    == `"ramadan.dates[1]": must come after the Ramadan before it`
+}
