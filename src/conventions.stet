@@ -102,6 +102,20 @@ pub fn Conventions.rules(self, prayer: Prayer) -> PrayerRules {
   }
 }
 
+// Which fast of Ramadan falls on this date, counting from 1.
+pub fn Ramadan.fast_on(self, date: time.Date) -> Int? {
+  fast = try @dates.first_where(each => each.first_fast <= date <= each.last_fast)
+  time.days_between(fast.first_fast, date) + 1
+}
+
+// Whether Ramadan's rules are in force for this prayer.
+pub fn Ramadan.covers(self, prayer: Prayer, date: time.Date) -> Bool {
+  days_ahead = if prayer == :isha and @isha_nights == :before_each_fast { 1 } else { 0 }
+  @dates.any(fast => {
+    fast.first_fast.day_number() <= date.day_number() + days_ahead <= fast.last_fast.day_number()
+  })
+}
+
 pub fn Conventions.first_day(self) -> time.Date { time.Date { year: @year, month: 1, day: 1 } }
 pub fn Conventions.last_day(self) -> time.Date { time.Date { year: @year, month: 12, day: 31 } }
 

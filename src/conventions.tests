@@ -1,4 +1,4 @@
-import ./samples { manchester, manchester_file }
+import ./samples { date, manchester, manchester_file }
 
 // Why the example file is refused after an edit.
 fn complaint(before: Str, after: Str) -> Text {
@@ -77,4 +77,20 @@ test "Ramadan is a month of this year" {
   expect complaint(given, "") == `"ramadan.dates": must give the Ramadan of 2027`
   expect complaint(given, "{given}, {given}")
     == `"ramadan.dates[1]": must come after the Ramadan before it`
+}
+
+test "Ramadan's Isha is on the nights that the committee says" {
+  (isha_nights, first, last) = each(
+    (IshaNights.before_each_fast, "2027-02-07", "2027-03-08"),
+    (IshaNights.after_each_fast, "2027-02-08", "2027-03-09"),
+  )
+  ramadan = Ramadan { ..manchester().ramadan, isha_nights }
+  year = date("2027-01-01").through(date("2027-12-31"))
+  expect year.filter(day => ramadan.covers(:isha, day)) == date(first).through(date(last))
+
+  fasts = date("2027-02-08").through(date("2027-03-09"))
+  prayer = each(Prayer.fajr, :dhuhr, :asr, :maghrib)
+  expect year.filter(day => ramadan.covers(prayer, day)) == fasts
+  expect year.filter(day => ramadan.fast_on(day) is not none) == fasts
+  expect ramadan.fast_on(date("2027-03-09")) == 30
 }
