@@ -1,0 +1,73 @@
+// Days that permit the same times, as a count of days and those times.
+fn days(stretches: [(Int, List<Int>)]) -> List<Set<Int>> {
+  stretches.flat_map(((count, times)) => List.filled(count, Set.of(times)))
+}
+
+fn described(choices: [Set<Int>]) -> Text {
+  plan(choices).map(run => "{run.time} for {run.end - run.start}").join(", ")
+}
+
+test "a time that suits every day never changes, and is the earliest such" {
+  expect described(days([(10, [10, 20, 30]), (10, [30, 20, 40])])) == "20 for 20"
+}
+
+test "a change comes early if that saves a short run" {
+  expect described(days([(5, [10]), (9, [10, 20]), (2, [20])])) == "10 for 9, 20 for 7"
+}
+
+test "whole weeks are worth an extra change" {
+  // Three runs would do, as 10, 30 and 50, but 30 lasts just two days.
+  choices =
+    days([(7, [10]), (6, [10, 20]), (1, [20, 30]), (1, [30, 40]), (6, [40, 50]), (14, [50])])
+  expect described(choices) == "10 for 7, 20 for 7, 40 for 7, 50 for 14"
+}
+
+test "a short run is kept when there's no other way" {
+  expect described(days([(7, [10]), (6, [20]), (7, [30])])) == "10 for 7, 20 for 6, 30 for 7"
+  expect described([]) == ""
+}
+
+// Every way to give each day one of its times.
+fn every_schedule(choices: [Set<Int>]) -> List<List<Int>> {
+  var schedules: List<List<Int>> = [[]]
+  for times in choices {
+    schedules = schedules.flat_map(schedule => times.keys().map(time => schedule + [time]))
+  }
+
+  schedules
+}
+
+// The runs of under seven days, the changes, and the total of the times.
+fn score(schedule: [Int]) -> (Int, Int, Int) {
+  var short_runs = 0, changes = 0, length = 0
+  for day, time in schedule {
+    length += 1
+    is_last_day = day + 1 == schedule.size
+    if is_last_day or schedule[day + 1] != time {
+      if length < 7 { short_runs += 1 }
+      if not is_last_day { changes += 1 }
+      length = 0
+    }
+  }
+
+  (short_runs, changes, schedule.sum())
+}
+
+// Some days with one time, and then a few that permit another too.
+data Stretch { time: SmallTime, alone: Days, other_time: SmallTime, together: Overlap }
+type SmallTime = Int where 0 <= it <= 3
+type Days = Int where 0 <= it <= 8
+type Overlap = Int where 0 <= it <= 3
+type Stretches = List<Stretch> where it.size <= 4
+
+test "no schedule beats the plan" (stretches: Stretches) {
+  var choices = List<Set<Int>>()
+  for each in stretches {
+    choices.append(days([(each.alone, [each.time]), (each.together, [each.time, each.other_time])]))
+  }
+
+  planned = plan(choices).flat_map(run => List.filled(run.end - run.start, run.time))
+  schedules = every_schedule(choices)
+  expect schedules.has(planned)
+  expect schedules.map(schedule => score(schedule)).min() == score(planned)
+}
