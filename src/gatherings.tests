@@ -1,0 +1,69 @@
+import ./conventions { FixedWait, Steady }
+import ./samples { date, manchester }
+
+const quarter_hours: Gathering = :steady(Steady { min_wait: 10, max_wait: 40, round_to: 15 })
+const after_five: Gathering = :fixed_wait(FixedWait { wait: 5 })
+
+fn british() -> Clocks { manchester().clocks() }
+
+// A slot with a margin of 20 minutes. `begins` is in minutes from midnight in UTC.
+fn slot_on(day: time.Date, begins: Int, length: Int, rule: Gathering) -> Slot {
+  start = clocks.midnight(day) + begins
+  period = Period { begins: start, ends: start + length, is_fallback: false }
+  Slot { date: day, period, rule, margin: 20 }
+}
+
+fn slots_from(first: Str, count: Int, begins: fn(Int) -> Int, rule: Gathering) -> List<Slot> {
+  List.filled_by(count, n => {
+    slot_on(date(first).plus_days(n) else panic("not a date"), begins(n), 120, rule)
+  })
+}
+
+// The times that a schedule takes in turn, and then its short runs, or else why there isn't one.
+fn described(slots: [Slot]) -> Text {
+  found = schedule(slots, british()) catch NoRoom(e) { return e.reason(british()) }
+  var times = List<Text>()
+  for index, slot in slots {
+    times.push("{british().time_on(slot.date, found.instants[index])}")
+  }
+
+  times.dedup()
+  times.join(" ") + found.short_runs.map(run => "; {run}").join("")
+}
+
+test "a gathering follows a drifting prayer in round steps" {
+  expect described(slots_from("2027-01-01", 40, n => 6 * 60 + n, quarter_hours)) == "06:30 07:00"
+}
+
+test "a time stays the same on the clocks when they change, if the waits allow" {
+  wide: Gathering = :steady(Steady { min_wait: 10, max_wait: 100, round_to: 30 })
+  expect described(slots_from("2027-03-21", 14, _ => 12 * 60 + 15, wide)) == "13:30"
+  expect described(slots_from("2027-03-21", 14, _ => 12 * 60 + 15, quarter_hours)) == "12:30 13:30"
+}
+
+test "a fixed wait moves every day, and only the steady days around it can be short" {
+  slots = slots_from("2027-01-01", 3, _ => 360, quarter_hours)
+    + slots_from("2027-01-04", 3, n => 360 + n, after_five)
+    + slots_from("2027-01-07", 7, _ => 360, quarter_hours)
+  expect described(slots) == "06:15 06:05 06:06 06:07 06:15; 06:15 from 2027-01-01 to 2027-01-03"
+}
+
+test "the margin may be met exactly, but not missed by a minute" {
+  day = date("2027-01-01")
+  expect described([slot_on(day, 360, 25, after_five)]) == "06:05"
+  expect described([slot_on(day, 360, 24, after_five)])
+    == "its period, from 06:00 to 06:24, has no room for a gathering after a wait of 5 minutes, with a margin of 20"
+  expect described([slot_on(day, 360, 35, quarter_hours)]) == "06:15; 06:15 on 2027-01-01"
+  expect described([slot_on(day, 360, 34, quarter_hours)]).contains("on a multiple of 15 minutes")
+}
+
+test "a wait across a clock change is in real minutes" {
+  expect described([slot_on(date("2027-03-28"), 58, 120, after_five)]) == "02:03"
+}
+
+test "nobody is called for a time that happens twice" {
+  wide: Gathering = :steady(Steady { min_wait: 10, max_wait: 180, round_to: 15 })
+  day = date("2027-10-31")
+  expect described([slot_on(day, 0, 200, wide)]).starts_with("02:00;")
+  expect described([slot_on(day, 0, 200, after_five)]).ends_with("that the clocks repeat")
+}
