@@ -116,6 +116,15 @@ pub fn Ramadan.covers(self, prayer: Prayer, date: time.Date) -> Bool {
   })
 }
 
+pub fn Conventions.gathering_on(self, prayer: Prayer, date: time.Date) -> Gathering {
+  rules = @rules(prayer)
+  if rules.ramadan_gathering is some(special) and @ramadan.covers(prayer, date) {
+    special
+  } else {
+    rules.gathering
+  }
+}
+
 pub fn Conventions.first_day(self) -> time.Date { time.Date { year: @year, month: 1, day: 1 } }
 pub fn Conventions.last_day(self) -> time.Date { time.Date { year: @year, month: 12, day: 31 } }
 

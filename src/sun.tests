@@ -1,4 +1,5 @@
 import time
+import ./almanac { almanac_altitude }
 
 fn at(timestamp: Str) -> Second {
   (time.parse(timestamp) else panic("not a timestamp")).seconds()
@@ -44,24 +45,6 @@ test "there's no crossing where the sun stays above or below" {
   midwinter = tromso.noon(at("2027-12-21T12:00:00Z"))
   expect tromso.crossing(midwinter, :morning, -0.833) is none
   expect tromso.shadow_time(midwinter, 1.0) is none
-}
-
-// The sun's altitude by the Astronomical Almanac's short formulas, which go by sidereal time.
-fn almanac_altitude(place: Place, instant: Second) -> F64 {
-  days = F64(instant) / 86_400.0 - 10_957.5
-  anomaly = (357.529 + 0.98560028 * days).to_radians()
-  longitude = (
-    280.459 + 0.98564736 * days + 1.915 * anomaly.sin() + 0.020 * (2.0 * anomaly).sin()
-  ).to_radians()
-  tilt = (23.439 - 0.00000036 * days).to_radians()
-  right_ascension = (tilt.cos() * longitude.sin()).atan2(longitude.cos())
-  declination = (tilt.sin() * longitude.sin()).asin()
-  sidereal_hours = (18.697374558 + 24.06570982441908 * days).floor_mod(24.0)
-  hour_angle = (15.0 * sidereal_hours + place.longitude).to_radians() - right_ascension
-  latitude = place.latitude.to_radians()
-  (
-    latitude.sin() * declination.sin() + latitude.cos() * declination.cos() * hour_angle.cos()
-  ).asin().to_degrees()
 }
 
 type WholeLatitude = Int where -90 <= it <= 90

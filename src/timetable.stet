@@ -1,0 +1,110 @@
+// A year of times. Every output is written from this one value, and works out no time of its own.
+import time
+import ./clocks { ClockTime, Clocks, Minute }
+import ./conventions { Conventions, Gathering, Prayer }
+import ./gatherings { NoRoom, Schedule, ShortRun, Slot }
+import ./periods { NoTime, Periods }
+
+// The mark is part of the time's text, so that an output can't leave it off.
+pub data Time { clock: ClockTime, is_fallback: Bool = false }
+
+pub Time is Shown {
+  fn text(self) -> Text {
+    if @is_fallback { "{@clock}*" } else { "{@clock}" }
+  }
+}
+
+pub data Entry { begins: Time, gathering: Time, rule: Gathering }
+pub data Fast { number: Int, suhoor_ends: Time }
+pub data Day { date: time.Date, fast: Fast?, sunrise: Time, entries: List<Entry> }
+
+pub fn Day.entry(self, prayer: Prayer) -> read Entry { @entries[Int(prayer)] }
+
+pub type Timetable {
+  pub readonly conventions: Conventions,
+  pub readonly days: List<Day>,
+  pub readonly short_runs: List<(Prayer, ShortRun)>,  // Those that the committee allows.
+}
+
+// The waits can't keep every time for a week, and the committee hasn't allowed less.
+pub data Unsteady { prayer: Prayer, short_runs: List<ShortRun> }
+
+pub Unsteady is Shown {
+  fn text(self) -> Text {
+    runs = @short_runs.map(run => "{run}").join(", ")
+    "{@prayer.title} can't keep every time for a week. At best it has {runs}. "
+      + "Widen its waits, or add \"{@prayer.name}\" to allow_short_runs"
+  }
+}
+
+pub fn build(chosen: Conventions) -> Timetable {
+  clocks = chosen.clocks()
+  dates = chosen.first_day().through(chosen.last_day())
+  year = dates.map(date => periods.on_date(chosen, date))
+
+  var schedules = List<Schedule>(), short_runs = List<(Prayer, ShortRun)>()
+  for prayer in Prayer.all {
+    slots = List.filled_by(dates.size, n => slot(chosen, prayer, dates[n], year[n]))
+    schedule = steady_schedule(chosen, prayer, slots, clocks)
+    for run in schedule.short_runs { short_runs.push((prayer, run)) }
+    schedules.push(schedule)
+  }
+
+  days = List.filled_by(dates.size, n => {
+    day(chosen, clocks, dates[n], year[n], schedules.map(schedule => schedule.instants[n]))
+  })
+
+  Timetable { conventions: chosen, days, short_runs }
+}
+
+fn slot(chosen: Conventions, prayer: Prayer, date: time.Date, found: Periods) -> Slot {
+  Slot {
+    date,
+    period: found.of(prayer),
+    rule: chosen.gathering_on(prayer, date),
+    margin: chosen.rules(prayer).margin,
+  }
+}
+
+fn steady_schedule(chosen: Conventions, prayer: Prayer, slots: [Slot], clocks: Clocks) -> Schedule {
+  schedule = gatherings.schedule(slots, clocks) catch NoRoom(e) {
+    fail NoTime { date: e.slot.date, event: prayer.title, reason: e.reason(clocks) }
+  }
+
+  if not schedule.short_runs.is_empty() and not chosen.allow_short_runs.has(prayer) {
+    fail Unsteady { prayer, short_runs: schedule.short_runs }
+  }
+
+  schedule
+}
+
+// `instants` has the gathering of each prayer.
+fn day(
+  chosen: Conventions,
+  clocks: Clocks,
+  date: time.Date,
+  found: Periods,
+  instants: [Minute],
+) -> Day {
+  // A gathering is worked out from its prayer's beginning, so it shares that time's mark.
+  entries = Prayer.all.map(prayer => {
+    is_fallback = found.of(prayer).is_fallback
+    Entry {
+      begins: Time { clock: clocks.time_on(date, found.of(prayer).begins), is_fallback },
+      gathering: Time { clock: clocks.time_on(date, instants[Int(prayer)]), is_fallback },
+      rule: chosen.gathering_on(prayer, date),
+    }
+  })
+
+  suhoor_ends = Time {
+    clock: clocks.time_on(date, found.suhoor_ends),
+    is_fallback: found.of(:fajr).is_fallback,
+  }
+
+  Day {
+    date,
+    fast: chosen.ramadan.fast_on(date).map(number => Fast { number, suhoor_ends }),
+    sunrise: Time { clock: clocks.time_on(date, found.sunrise) },
+    entries,
+  }
+}
