@@ -1,0 +1,118 @@
+// A month's sheet: its cells and footnotes, and their layout as plain text.
+import time
+import unicode
+import ./clocks
+import ./conventions { Conventions, Prayer }
+import ./timetable { Day, Time, Timetable }
+import ./wording
+
+// Neighboring columns under one heading.
+pub data Group { title: Text, columns: List<Text> }
+pub data Row { date: time.Date, cells: List<Text> }
+
+pub data Sheet {
+  mosque: Text,
+  title: Text,
+  groups: List<Group>,
+  rows: List<Row>,
+  footnotes: List<Text>,
+}
+
+pub fn of_month(year: Timetable, month: time.Month) -> Sheet {
+  chosen = year.conventions
+  days = year.days.filter(day => day.date.month == month)
+  has_ramadan = days.any(day => day.fast is not none)
+  Sheet {
+    mosque: chosen.mosque,
+    title: "Prayer times for {wording.month_name(month)} {chosen.year}",
+    groups: groups(has_ramadan),
+    rows: days.map(day => row(day, has_ramadan)),
+    footnotes: footnotes(chosen, days),
+  }
+}
+
+fn groups(has_ramadan: Bool) -> List<Group> {
+  var all = List<Group>()
+  all.push(Group { title: "", columns: ["Date"] })
+  if has_ramadan {
+    all.push(Group { title: "Ramadan", columns: ["Day", "Suhoor"] })
+  }
+
+  for prayer in Prayer.all {
+    all.push(Group { title: prayer.title, columns: ["Begins", "Gathers"] })
+    if prayer == :fajr { all.push(Group { title: "", columns: ["Sunrise"] }) }
+  }
+
+  all
+}
+
+fn row(day: Day, has_ramadan: Bool) -> Row {
+  var cells: List<Text> = ["{wording.weekday(day.date).first_bytes(3)} {day.date.day.zero_pad(2)}"]
+  if day.fast is some(fast) {
+    cells.append(["{fast.number}", "{fast.suhoor_ends}"])
+  } else if has_ramadan {
+    cells.append(["-", "-"])
+  }
+
+  for prayer in Prayer.all {
+    cells.append(["{day.entry(prayer).begins}", "{day.entry(prayer).gathering}"])
+    if prayer == :fajr { cells.push("{day.sunrise}") }
+  }
+
+  Row { date: day.date, cells }
+}
+
+fn footnotes(chosen: Conventions, days: [Day]) -> List<Text> {
+  var notes = List<Text>()
+  for prayer in Prayer.all {
+    if days.any(day => day.entry(prayer).begins.is_fallback) {
+      notes.push(wording.fallback_note(chosen, prayer) else panic("a marked time has a rule"))
+    }
+  }
+
+  times = days.flat_map(day => times_of(day))
+  if times.any(each => each.clock.minutes >= clocks.minutes_per_day) {
+    notes.push("+1 is after midnight, on the next date.")
+  }
+
+  if times.any(each => each.clock.minutes < 0) {
+    notes.push("-1 is before midnight, on the date before.")
+  }
+
+  if days.any(day => day.fast is not none) {
+    notes.push("Suhoor ends at the time shown. Iftar is when Maghrib begins.")
+  }
+
+  for day in days {
+    for change in wording.clock_changes(chosen, day.date) {
+      notes.push("{wording.long_date(day.date)}: {change} The times allow for it.")
+    }
+  }
+
+  notes + [method(chosen)]
+}
+
+fn times_of(day: Day) -> List<Time> {
+  var times = day.entries.flat_map(entry => [entry.begins, entry.gathering])
+  times.push(day.sunrise)
+  if day.fast is some(fast) { times.push(fast.suhoor_ends) }
+  times
+}
+
+fn method(chosen: Conventions) -> Text {
+  isha = match chosen.nightfall {
+    :angle(dusk) => "at {dusk.angle}°"
+    :after_sunset(fixed) =>
+      "{wording.minutes(fixed.minutes)} after sunset ({fixed.ramadan_minutes} in Ramadan)"
+  }
+
+  "Dawn is at {chosen.dawn.angle}°, Asr at a shadow ratio of {chosen.shadow_ratio}, and nightfall {isha}."
+}
+
+pub fn Sheet.plain_text(self) -> Text {
+  titles = @groups.flat_map(group => [group.title] + List.filled(group.columns.size - 1, Text()))
+  columns = @groups.flat_map(group => group.columns)
+  grid = [titles, columns] + @rows.map(each => each.cells)
+  table = unicode.format_table(grid, List.filled(columns.size, unicode.Align.left))
+  "{@mosque}\n{@title}\n\n{table}\n{@footnotes.join("\n")}\n"
+}

@@ -1,0 +1,44 @@
+// Phrases that more than one output uses.
+import time
+import ./conventions { Conventions, Prayer }
+
+const weekdays: [Str; 7] = [
+  "Monday", "Tuesday", "Wednesday", "Thursday", "Friday", "Saturday", "Sunday",
+]
+
+pub fn weekday(date: time.Date) -> Str { weekdays[date.weekday() - 1] }
+pub fn month_name(month: time.Month) -> Str { time.month_names[month - 1] }
+
+// Such as "Sunday 28 March 2027".
+pub fn long_date(date: time.Date) -> Text {
+  "{weekday(date)} {date.day} {month_name(date.month)} {date.year}"
+}
+
+pub fn minutes(count: Int) -> Text { count.with_noun("minute", "minutes") }
+
+// Explains the mark on a prayer's times. It's none if the prayer has no fallback rule.
+pub fn fallback_note(chosen: Conventions, prayer: Prayer) -> Text? {
+  rule = match prayer {
+    :fajr => (try chosen.dawn.fallback).use.description(:morning)
+    :isha if chosen.nightfall is :angle(dusk) => (try dusk.fallback).use.description(:evening)
+    :dhuhr | :asr | :maghrib | :isha => return none
+  }
+
+  "* {prayer.title} by the committee's fallback rule: {rule}."
+}
+
+// The clock changes on this date, such as "At 01:00 the clocks go forward 60 minutes."
+pub fn clock_changes(chosen: Conventions, date: time.Date) -> List<Text> {
+  var sentences = List<Text>(), before = chosen.utc_offset
+  for change in chosen.clock_changes {
+    shift = change.utc_offset.minutes - before.minutes
+    before = change.utc_offset
+    if change.date != date or shift == 0 { continue }
+
+    at = "{change.at.hour.zero_pad(2)}:{change.at.minute.zero_pad(2)}"
+    direction = if shift > 0 { "forward" } else { "back" }
+    sentences.push("At {at} the clocks go {direction} {minutes(shift.abs())}.")
+  }
+
+  sentences
+}
