@@ -6,6 +6,8 @@ import ./conventions { Conventions, Prayer }
 import ./timetable { Day, Time, Timetable }
 import ./wording
 
+pub const gathering_column = "Gathers"
+
 // Neighboring columns under one heading.
 pub data Group { title: Text, columns: List<Text> }
 pub data Row { date: time.Date, cells: List<Text> }
@@ -39,7 +41,7 @@ fn groups(has_ramadan: Bool) -> List<Group> {
   }
 
   for prayer in Prayer.all {
-    all.push(Group { title: prayer.title, columns: ["Begins", "Gathers"] })
+    all.push(Group { title: prayer.title, columns: ["Begins", gathering_column] })
     if prayer == :fajr { all.push(Group { title: "", columns: ["Sunrise"] }) }
   }
 
