@@ -44,6 +44,10 @@ pub fn Clocks.offset_at(self, instant: Minute) -> Offset {
 
 pub fn Clocks.reading(self, instant: Minute) -> Reading { instant + @offset_at(instant).minutes }
 
+pub fn Clocks.date_at(self, moment: Moment) -> time.Date {
+  time.date(Moment.from_seconds(@reading(moment.seconds().floor_div(60)) * 60))
+}
+
 // Whether the clocks show this reading twice, as they do for an hour when they go back.
 pub fn Clocks.is_ambiguous(self, instant: Minute) -> Bool {
   claim if not result {

@@ -49,3 +49,9 @@ test "a timestamp names the instant" (offset: Offset, distance: NearbyMinutes) {
   clocks = Clocks { first_offset: offset, changes: [] }
   expect minute(clocks.time_on(row, instant).timestamp(row)) == instant
 }
+
+test "the date turns at the mosque's midnight" {
+  late = Moment.from_seconds(minute("2027-06-21T23:00:00Z") * 60)
+  expect british().date_at(late) == date("2027-06-22")
+  expect british().date_at(late - 1s) == date("2027-06-21")
+}

@@ -3,6 +3,7 @@ import io
 import system
 import time
 import ./conventions
+import ./notices
 import ./sheet
 import ./timetable { Timetable }
 
@@ -11,7 +12,13 @@ data Options { command: Command }
 
 type Command =
   | month(conventions: cli.File, month: time.Month)  // print the sheet for a month, from 1 to 12
+  | upcoming(conventions: cli.File, Upcoming)        // print the notices that should be up today
 
+data Upcoming {
+  on: time.Date?,  // go by this date, such as 2027-03-21, in place of today
+}
+
+Upcoming is cli.Cli { on as "--on DATE" }
 Options is cli.Cli { command as "COMMAND" }
 
 table ExitCode | number: u8 {
@@ -40,7 +47,18 @@ fn print(text: Str) {
 fn run(command: Command) {
   match command {
     :month(file, month) => print(sheet.of_month(load(file), month).plain_text())
+    :upcoming(file, options) => upcoming(load(file), options.on)
   }
+}
+
+fn upcoming(year: Timetable, on: time.Date?) {
+  today = on else year.conventions.clocks().date_at(Clock.now())
+  text = notices.upcoming(year, today) else fail Failure {
+    code: :bad_input,
+    message: "this timetable is for {year.conventions.year}, so it has no notices for {today}",
+  }
+
+  print(text)
 }
 
 fn main() -> u8 {

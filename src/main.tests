@@ -16,6 +16,19 @@ test "month prints a sheet" with scenarios {
   })
 }
 
+test "upcoming goes by today's date, or by the one that it's given" with scenarios {
+  with_tool(() => {
+    // A simulated machine starts on 1 March 2027.
+    expect run_command("upcoming mosque.json")
+      == run_command("upcoming mosque.json --on 2027-03-01")
+    expect run_command("upcoming mosque.json --on 2027-03-21").stdout.contains("clocks go forward")
+    expect run_command("upcoming mosque.json --on 2028-01-01") == CommandResult {
+      exit_code: 2,
+      stderr: "timetable: this timetable is for 2027, so it has no notices for 2028-01-01\n",
+    }
+  })
+}
+
 test "a file that's missing or wrong exits with 2" with scenarios {
   with_tool(() => {
     expect run_command("month x 1")

@@ -1,7 +1,6 @@
 // A month's sheet: its cells and footnotes, and their layout as plain text.
 import time
 import unicode
-import ./clocks
 import ./conventions { Conventions, Prayer }
 import ./timetable { Day, Time, Timetable }
 import ./wording
@@ -65,22 +64,7 @@ fn row(day: Day, has_ramadan: Bool) -> Row {
 }
 
 fn footnotes(chosen: Conventions, days: [Day]) -> List<Text> {
-  var notes = List<Text>()
-  for prayer in Prayer.all {
-    if days.any(day => day.entry(prayer).begins.is_fallback) {
-      notes.push(wording.fallback_note(chosen, prayer) else panic("a marked time has a rule"))
-    }
-  }
-
-  times = days.flat_map(day => times_of(day))
-  if times.any(each => each.clock.minutes >= clocks.minutes_per_day) {
-    notes.push("+1 is after midnight, on the next date.")
-  }
-
-  if times.any(each => each.clock.minutes < 0) {
-    notes.push("-1 is before midnight, on the date before.")
-  }
-
+  var notes = wording.mark_notes(chosen, days.flat_map(day => times_of(day)))
   if days.any(day => day.fast is not none) {
     notes.push("Suhoor ends at the time shown. Iftar is when Maghrib begins.")
   }
@@ -94,10 +78,14 @@ fn footnotes(chosen: Conventions, days: [Day]) -> List<Text> {
   notes + [method(chosen)]
 }
 
-fn times_of(day: Day) -> List<Time> {
-  var times = day.entries.flat_map(entry => [entry.begins, entry.gathering])
-  times.push(day.sunrise)
-  if day.fast is some(fast) { times.push(fast.suhoor_ends) }
+// Sunrise and suhoor are counted with Fajr.
+fn times_of(day: Day) -> List<(Prayer, Time)> {
+  var times: List<(Prayer, Time)> = [(:fajr, day.sunrise)]
+  if day.fast is some(fast) { times.push((:fajr, fast.suhoor_ends)) }
+  for prayer in Prayer.all {
+    times.append([(prayer, day.entry(prayer).begins), (prayer, day.entry(prayer).gathering)])
+  }
+
   times
 }
 

@@ -1,3 +1,4 @@
+import ./clocks
 import ./samples { manchester, oslo }
 
 fn lines_of(chosen: Conventions, month: time.Month) -> List<Text> {

@@ -1,6 +1,8 @@
 // Phrases that more than one output uses.
 import time
+import ./clocks
 import ./conventions { Conventions, Prayer }
+import ./timetable { Time }
 
 const weekdays: [Str; 7] = [
   "Monday", "Tuesday", "Wednesday", "Thursday", "Friday", "Saturday", "Sunday",
@@ -25,6 +27,26 @@ pub fn fallback_note(chosen: Conventions, prayer: Prayer) -> Text? {
   }
 
   "* {prayer.title} by the committee's fallback rule: {rule}."
+}
+
+// Explains each mark that any of these times has.
+pub fn mark_notes(chosen: Conventions, times: [(Prayer, Time)]) -> List<Text> {
+  var notes = List<Text>()
+  for prayer in Prayer.all {
+    if times.any(((whose, shown)) => whose == prayer and shown.is_fallback) {
+      notes.push(fallback_note(chosen, prayer) else panic("a marked time has a rule"))
+    }
+  }
+
+  if times.any(((_, shown)) => shown.clock.minutes >= clocks.minutes_per_day) {
+    notes.push("+1 is after midnight, on the next date.")
+  }
+
+  if times.any(((_, shown)) => shown.clock.minutes < 0) {
+    notes.push("-1 is before midnight, on the date before.")
+  }
+
+  notes
 }
 
 // The clock changes on this date, such as "At 01:00 the clocks go forward 60 minutes."
