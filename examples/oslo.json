@@ -27,7 +27,7 @@
   "fajr": {
     "delay": 0,
     "margin": 30,
-    "gathering": { "rule": "steady", "min_wait": 15, "max_wait": 90, "round_to": 15 }
+    "gathering": { "rule": "steady", "min_wait": 15, "max_wait": 60, "round_to": 15 }
   },
   "dhuhr": {
     "delay": 2,

@@ -4,6 +4,7 @@ import system
 import time
 import ./conventions
 import ./notices
+import ./publishing
 import ./sheet
 import ./timetable { Timetable }
 
@@ -11,6 +12,8 @@ import ./timetable { Timetable }
 data Options { command: Command }
 
 type Command =
+  // write the sheets, the board file and the notices
+  | publish(conventions: cli.File, folder: cli.File)
   | month(conventions: cli.File, month: time.Month)  // print the sheet for a month, from 1 to 12
   | upcoming(conventions: cli.File, Upcoming)        // print the notices that should be up today
 
@@ -46,9 +49,21 @@ fn print(text: Str) {
 
 fn run(command: Command) {
   match command {
+    :publish(file, folder) => publish(load(file), folder)
     :month(file, month) => print(sheet.of_month(load(file), month).plain_text())
     :upcoming(file, options) => upcoming(load(file), options.on)
   }
+}
+
+fn publish(year: Timetable, folder: cli.File) {
+  number = year.conventions.year
+  publishing.publish(year, folder.path()) catch e {
+    fail Failure { code: :not_written, message: "couldn't publish {number}: {e}" }
+  }
+
+  var report = "Published {year.conventions.mosque}'s timetable in {folder.text()}/{number}\n"
+  for (prayer, run) in year.short_runs { report += "Under a week: {prayer.title} at {run}\n" }
+  print(report)
 }
 
 fn upcoming(year: Timetable, on: time.Date?) {

@@ -1,6 +1,8 @@
 // These tests run the real main on a simulated machine.
-import server/scenarios { CommandResult, run_command, start_command, write_file }
-import ./samples { manchester_file }
+import server/scenarios {
+  CommandResult, check_all_or_nothing, read_file, run_command, start_command, write_file,
+}
+import ./samples { manchester_file, oslo_file }
 
 fn with_tool(scene: fn()) {
   scenarios.run(main, autostart: false, files: [("mosque.json", manchester_file.bytes)], scene)
@@ -56,5 +58,49 @@ test "a reader that goes away ends the tool with 141" with scenarios {
     process = start_command("month mosque.json 1")
     process.close_output()
     expect process.wait_for_exit(1m) == 141
+  })
+}
+
+test "publish writes a year's folder, and leaves other years alone" with scenarios {
+  with_tool(() => {
+    expect run_command("publish mosque.json site/times") == CommandResult {
+      stdout: "Published Northgate Central Mosque's timetable in site/times/2027\n",
+    }
+
+    write_file("oslo.json", oslo_file)
+    expect run_command("publish oslo.json site/times").stdout.contains("\nUnder a week: Fajr at ")
+    expect read_file("site/times/2027/2027-12.txt") == run_command("month mosque.json 12").stdout
+    expect read_file("site/times/2028/board.json") is not none
+  })
+}
+
+test "conventions that can't be met leave what's published as it was" with scenarios {
+  with_tool(() => {
+    expect run_command("publish mosque.json out").exit_code == 0
+    before = read_file("out/2027/board.json")
+    write_file("x", manchester_file.replace(`"max_wait": 50`, `"max_wait": 24`))
+    refused = run_command("publish x out")
+    expect refused.exit_code == 1
+      and refused.stderr.contains("Asr can't keep every time for a week")
+    expect read_file("out/2027/board.json") == before
+  })
+}
+
+test "publish never removes someone else's file" with scenarios {
+  with_tool(() => {
+    expect run_command("publish mosque.json out").exit_code == 0
+    write_file("out/2027/minutes.txt", "agreed")
+    refused = run_command("publish mosque.json out")
+    expect refused.exit_code == 3 and refused.stderr.contains("minutes.txt")
+    expect read_file("out/2027/minutes.txt") == "agreed"
+  })
+}
+
+test "whatever fails, the outputs are all old or all new" with scenarios {
+  set_time_limit(120s)
+  with_tool(() => {
+    write_file("revised.json", manchester_file.replace(`"shadow_ratio": 2`, `"shadow_ratio": 1`))
+    expect run_command("publish mosque.json out").exit_code == 0
+    check_all_or_nothing("publish revised.json out")
   })
 }

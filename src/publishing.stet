@@ -1,0 +1,62 @@
+// Saves a year's outputs together, so that a new board never sits beside old sheets.
+import file_trees
+import io
+import system
+import ./board
+import ./notices
+import ./page
+import ./sheet
+import ./timetable { Timetable }
+
+// The year's folder holds a file that this program didn't write, which replacing it would remove.
+pub data ForeignFile { name: Text }
+
+pub ForeignFile is Shown {
+  fn text(self) -> Text {
+    "its folder would be replaced, and {@name} there isn't part of a timetable. Move that first"
+  }
+}
+
+// Each file's name and contents.
+fn outputs(year: Timetable) -> Map<Text, Text> {
+  var files = Map<Text, Text>()
+  for month in 1..=12 {
+    name = "{year.conventions.year}-{month.zero_pad(2)}"
+    month_sheet = sheet.of_month(year, month)
+    files["{name}.html"] = page.html(month_sheet)
+    files["{name}.txt"] = month_sheet.plain_text()
+  }
+
+  files["board.json"] = board.file(year)
+  files["notices.txt"] = notices.file(year)
+  files
+}
+
+// Writes a folder that's named for the year inside `parent`, so that next year's timetable can be
+// published while this year's is still in use.
+pub fn publish(year: Timetable, parent: Path) {
+  replace_folder(parent, year.conventions.year, outputs(year))
+}
+
+fn replace_folder(parent: Path, year: Int, files: Map<Text, Text>) {
+  folder: Path = "{parent}/{year}"
+  io.make_folders(parent)
+  _lock = io.lock("{parent}/")
+
+  present = io.list(folder) catch io.Error { reason: :missing, .. } { [] }
+  for entry in present {
+    if not files.has(entry.name) or entry.stat.kind != :file {
+      fail ForeignFile { name: entry.name }
+    }
+  }
+
+  options = system.TreeOptions {
+    max_total_bytes: files.values().sum(contents => contents.size),
+    mode: 0o666,
+    replace_target: true,
+  }
+
+  file_trees.save_tree_with(folder, options, tree => {
+    for name, contents in files { tree.add_file(name, fill: add => add(contents)) }
+  })
+}
