@@ -23,6 +23,22 @@ examples=$(dirname "$0")/../examples
 expect_exit 0 "$PROGRAM" month "$examples/manchester.json" 6
 expect_text out 'Mon 21  02:35*  03:45*   04:39'
 
+expect_exit 0 "$PROGRAM" upcoming "$examples/manchester.json" --on 2027-03-21
+expect_text out 'Dhuhr gathers at 13:45 (it was at 12:45).'
+
+# Publishing again replaces the folder, and leaves nothing else behind.
+expect_exit 0 "$PROGRAM" publish "$examples/oslo.json" times
+expect_exit 0 "$PROGRAM" publish "$examples/oslo.json" times
+expect_text out 'Under a week: Fajr'
+test "$(ls -A times)" = 2028
+test "$(ls -A times/2028 | wc -l)" -eq 26
+
+# The most work that a file can ask for: a leap year, with any minute of each period permitted.
+sed -e 's/"gathering": {[^}]*}/"gathering": { "rule": "steady", "min_wait": 1, "max_wait": 1440, "round_to": 1 }/' \
+  -e 's/"margin": [0-9]*/"margin": 1/' -e 's/59.9139/0/' "$examples/oslo.json" > widest.json
+expect_exit 0 "$PROGRAM" publish widest.json times
+expect_text times/2028/notices.txt 'The timetable for 2028 starts.'
+
 expect_exit 2 "$PROGRAM" month missing.json 1
 expect_text err 'no such file or folder'
 
