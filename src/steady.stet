@@ -1,4 +1,5 @@
 // Picks one time for each of a stretch of days, so that it changes as seldom as it can.
+part proofs/steady
 
 pub const week = 7
 
@@ -24,18 +25,52 @@ fn Cost.plus(self, run: Run) -> Cost {
 
 data Plan { runs: List<Run>, cost: Cost }
 
+// Whether the run has at least one day, and each of its days permits its time.
+pub spec fn fits(run: Run, choices: [Set<Int>]) -> Bool {
+  run.start < run.end <= choices.size
+    and every day in run.start..run.end { choices[day].has(run.time) }
+}
+
+// Whether the runs fit, and follow each other with no gap over the first `days` days.
+pub spec fn covers(runs: [Run], choices: [Set<Int>], days: Int) -> Bool {
+  last = runs.last() else return days == 0
+  last.end == days and fits(last, choices) and covers(runs[..runs.size - 1], choices, last.start)
+}
+
+// How many of the runs are under a week, and how many there are.
+pub spec fn score(runs: [Run]) -> (Int, Int) {
+  (runs.count(run => run.end - run.start < 7), runs.size)
+}
+
 // `choices` has the times that each day permits. The runs cover the days in order, and as few of
 // them as possible are under a week. Of such plans, this has the fewest runs, and then the earliest
 // times.
 pub fn plan(choices: [Set<Int>]) -> List<Run> {
   require choices.all(times => not times.is_empty())
+  claim covers(result, choices, choices.size)
+  claim every other: [Run] {
+    if covers(other, choices, choices.size) { score(result) <= score(other) }
+  }
 
   // best[n] is the best plan for the first n days.
   var best: List<Plan> = [Plan { runs: [], cost: Cost {} }]
-  for _ in choices {
+  for day in 0..choices.size {
+    invariant best.size == day + 1, best[0].cost == Cost {}
+    invariant every days, each in best {
+      covers(each.runs, choices, days) and recorded_score(each) == score(each.runs)
+    }
+
+    invariant no_run_improves(best, choices)
+
     last = best_last_run(choices, best)
     before = best[last.start]
     best.push(Plan { runs: before.runs + [last], cost: before.cost.plus(last) })
+  }
+
+  prove every other: [Run] {
+    if covers(other, choices, choices.size) { recorded_score(best[choices.size]) <= score(other) }
+  } by {
+    no_plan_improves(best, choices, other, choices.size)
   }
 
   best[choices.size].runs
@@ -44,10 +79,36 @@ pub fn plan(choices: [Set<Int>]) -> List<Run> {
 // How best to end a plan that's one day longer than any in `best`. Holding each time for as long as
 // it lasts wouldn't do, since that can leave a short run which an earlier change avoids.
 fn best_last_run(choices: [Set<Int>], best: [Plan]) -> Run {
+  require 0 < best.size <= choices.size
+  claim result.end == best.size and fits(result, choices)
+  claim every run: Run {
+    if run.end == best.size and fits(run, choices) {
+      score_with(best, result) <= score_with(best, run)
+    }
+  }
+
   end = best.size
   var chosen: Run? = none
-  for time in choices[end - 1] {
+  times = choices[end - 1].keys()
+  for index, time in times {
+    invariant if chosen is some(run) { run.end == end and fits(run, choices) }
+    invariant every run: Run {
+      if run.end == end and fits(run, choices) and times[..index].has(run.time) {
+        is_as_good(best, chosen, run)
+      }
+    }
+
     for start in reverse 0..end {
+      invariant every day in start..end { choices[day].has(time) }
+      invariant if chosen is some(run) { run.end == end and fits(run, choices) }
+      invariant every run: Run {
+        if run.end == end
+            and fits(run, choices)
+            and (times[..index].has(run.time) or (run.time == time and run.start >= start)) {
+          is_as_good(best, chosen, run)
+        }
+      }
+
       if not choices[start].has(time) { break }
 
       run = Run { start, end, time }
