@@ -20,7 +20,10 @@ pub spec fn is_safe(period: Period, margin: Int, instant: Minute) -> Bool {
   period.begins < instant and instant + margin <= period.ends
 }
 
-pub spec fn keeps_rule(rule: Gathering, wait: Int, reading: Int) -> Bool {
+// Whether the wait is one that the rule permits, and a steady time is round on the clocks.
+pub spec fn keeps_rule(rule: Gathering, period: Period, clocks: Clocks, instant: Minute) -> Bool {
+  wait = instant - period.begins
+  reading = instant + clocks.offset_at(instant).minutes
   match rule {
     :steady(each) =>
       each.min_wait <= wait <= each.max_wait and reading.floor_mod(each.round_to) == 0
@@ -28,13 +31,14 @@ pub spec fn keeps_rule(rule: Gathering, wait: Int, reading: Int) -> Bool {
   }
 }
 
+pub spec fn suits(slot: Slot, clocks: Clocks, instant: Minute) -> Bool {
+  is_safe(slot.period, slot.margin, instant) and keeps_rule(slot.rule, slot.period, clocks, instant)
+}
+
 // Whether the congregation may gather then. A reading that comes twice is left out, since people
 // wouldn't know which was meant.
 fn Slot.permits(self, clocks: Clocks, instant: Minute) -> Bool {
-  claim result
-    == (is_safe(@period, @margin, instant)
-      and keeps_rule(@rule, instant - @period.begins, clocks.reading(instant))
-      and not clocks.is_ambiguous(instant))
+  claim result == (suits(self, clocks, instant) and not clocks.is_ambiguous(instant))
 
   wait = instant - @period.begins
   fits_rule = match @rule {
@@ -48,6 +52,10 @@ fn Slot.permits(self, clocks: Clocks, instant: Minute) -> Bool {
 
 // The permitted instants, by the time that the clocks show for each.
 fn Slot.options(self, clocks: Clocks) -> Map<Int, Minute> {
+  claim if succeeds {
+    every _, instant in result { suits(self, clocks, instant) }
+  }
+
   var options = Map<Int, Minute>()
   for instant in @period.begins..@period.ends {
     if @permits(clocks, instant) { options[clocks.time_on(@date, instant).minutes] = instant }
@@ -59,23 +67,28 @@ fn Slot.options(self, clocks: Clocks) -> Map<Int, Minute> {
 
 // The slots are for consecutive days.
 pub fn schedule(slots: [Slot], clocks: Clocks) -> Schedule {
-  var instants = List<Minute>(), short_runs = List<ShortRun>()
-  for stretch in slots.chunks_by(slot => slot.rule is :steady(_)) {
-    options = stretch.map(slot => slot.options(clocks))
+  claim if succeeds {
+    result.instants.size == slots.size
+      and every day, slot in slots { suits(slot, clocks, result.instants[day]) }
+  }
 
+  options = slots.map(slot => slot.options(clocks))
+  var times = List<Int>(), short_runs = List<ShortRun>()
+  for stretch in slots.chunks_by(slot => slot.rule is :steady(_)) {
     // A day with a fixed wait has just one option, so its plan is a formality.
-    for run in steady.plan(options.map(each => Set.of(each.keys()))) {
-      for day in run.start..run.end { instants.push(options[day][run.time]) }
+    own_options = options[times.size..times.size + stretch.size]
+    for run in steady.plan(own_options.map(each => Set.of(each.keys()))) {
+      times.grow_by(run.end - run.start, run.time)
 
       first = stretch[run.start]
       if run.is_short() and first.rule is :steady(_) {
-        time = clocks.time_on(first.date, options[run.start][run.time])
+        time = clocks.time_on(first.date, own_options[run.start][run.time])
         short_runs.push(ShortRun { first: first.date, last: stretch[run.end - 1].date, time })
       }
     }
   }
 
-  Schedule { instants, short_runs }
+  Schedule { instants: List.filled_by(slots.size, day => options[day][times[day]]), short_runs }
 }
 
 pub fn NoRoom.reason(self, clocks: Clocks) -> Text {

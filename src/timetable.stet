@@ -3,7 +3,7 @@ import time
 import ./clocks { ClockTime, Clocks, Minute }
 import ./conventions { Conventions, Gathering, Prayer }
 import ./gatherings { NoRoom, Schedule, ShortRun, Slot }
-import ./periods { NoTime, Periods }
+import ./periods { NoTime, Period, Periods }
 
 // The mark is part of the time's text, so that an output can't leave it off.
 pub data Time { clock: ClockTime, is_fallback: Bool = false }
@@ -37,10 +37,57 @@ pub Unsteady is Shown {
   }
 }
 
+// The instant that a time in this day's row stands for.
+pub spec fn meant_by(day: Day, shown: Time) -> Minute {
+  day.date.day_number() * 1440 + shown.clock.minutes - shown.clock.offset.minutes
+}
+
+// Whether the row gives this period's beginning and mark, and a gathering that the committee's
+// rule for that prayer and date permits.
+pub spec fn is_right(
+  day: Day,
+  prayer: Prayer,
+  period: Period,
+  chosen: Conventions,
+  clocks: Clocks,
+) -> Bool {
+  entry = day.entries.get(Int(prayer)) else return false
+  gathering = meant_by(day, entry.gathering)
+  meant_by(day, entry.begins) == period.begins
+    and gatherings.is_safe(period, chosen.rules(prayer).margin, gathering)
+    and gatherings.keeps_rule(chosen.gathering_on(prayer, day.date), period, clocks, gathering)
+    and entry.gathering.clock.offset == clocks.offset_at(gathering)
+    and entry.begins.is_fallback == period.is_fallback
+    and entry.gathering.is_fallback == period.is_fallback
+}
+
 pub fn build(chosen: Conventions) -> Timetable {
-  clocks = chosen.clocks()
+  claim if succeeds {
+    result.days.map(day => day.date) == chosen.first_day().through(chosen.last_day())
+  }
+
+  claim if succeeds {
+    clocks = chosen.clocks()
+    every day in result.days {
+      if periods.on_date(chosen, day.date) returns found {
+        every prayer: Prayer { is_right(day, prayer, found.of(prayer), chosen, clocks) }
+      }
+    }
+  }
+
   dates = chosen.first_day().through(chosen.last_day())
-  year = dates.map(date => periods.on_date(chosen, date))
+  arrange(chosen, chosen.clocks(), dates, dates.map(date => periods.on_date(chosen, date)))
+}
+
+// `year` has the periods of each date.
+fn arrange(chosen: Conventions, clocks: Clocks, dates: [time.Date], year: [Periods]) -> Timetable {
+  require dates.size == year.size
+  claim if succeeds {
+    result.days.size == dates.size and every n, day in result.days {
+      day.date == dates[n]
+        and every prayer: Prayer { is_right(day, prayer, year[n].of(prayer), chosen, clocks) }
+    }
+  }
 
   var schedules = List<Schedule>(), short_runs = List<(Prayer, ShortRun)>()
   for prayer in Prayer.all {
