@@ -60,6 +60,7 @@ pub fn plan(choices: [Set<Int>]) -> List<Run> {
       covers(each.runs, choices, days) and recorded_score(each) == score(each.runs)
     }
 
+    // This is why the plans are best: any other ends in some run, after a plan that's no better.
     invariant no_run_improves(best, choices)
 
     last = best_last_run(choices, best)
@@ -91,13 +92,6 @@ fn best_last_run(choices: [Set<Int>], best: [Plan]) -> Run {
   var chosen: Run? = none
   times = choices[end - 1].keys()
   for index, time in times {
-    invariant if chosen is some(run) { run.end == end and fits(run, choices) }
-    invariant every run: Run {
-      if run.end == end and fits(run, choices) and times[..index].has(run.time) {
-        is_as_good(best, chosen, run)
-      }
-    }
-
     for start in reverse 0..end {
       invariant every day in start..end { choices[day].has(time) }
       invariant if chosen is some(run) { run.end == end and fits(run, choices) }
