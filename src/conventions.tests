@@ -94,3 +94,12 @@ test "Ramadan's Isha is on the nights that the committee says" {
   expect year.filter(day => ramadan.fast_on(day) is not none) == fasts
   expect ramadan.fast_on(date("2027-03-09")) == 30
 }
+
+test "each prayer gets its own settings, and Ramadan's only where it has some" {
+  chosen = manchester()
+  expect Prayer.all.map(prayer => chosen.rules(prayer))
+    == [chosen.fajr, chosen.dhuhr, chosen.asr, chosen.maghrib, chosen.isha]
+  expect chosen.gathering_on(:isha, date("2027-02-06")) == chosen.isha.gathering
+  expect chosen.gathering_on(:isha, date("2027-02-07")) == chosen.isha.ramadan_gathering
+  expect chosen.gathering_on(:asr, date("2027-02-20")) == chosen.asr.gathering
+}

@@ -67,3 +67,28 @@ test "nobody is called for a time that happens twice" {
   expect described([slot_on(day, 0, 200, wide)]).starts_with("02:00;")
   expect described([slot_on(day, 0, 200, after_five)]).ends_with("that the clocks repeat")
 }
+
+type Wait = Int where 1 <= it <= 90
+type MinuteOfHour = Int where 0 <= it <= 59
+
+test "the planner is offered every time that the rule permits" (
+  begins: MinuteOfHour,
+  length: Wait,
+  one_wait: Wait,
+  other_wait: Wait,
+) {
+  rule = Steady {
+    min_wait: min(one_wait, other_wait),
+    max_wait: max(one_wait, other_wait),
+    round_to: each(1, 5, 15),
+  }
+
+  slot = slot_on(date(each("1950-01-01", "2027-01-01")), begins, length + 20, :steady(rule))
+  var expected = List<Int>()
+  for wait in rule.min_wait..=rule.max_wait {
+    if wait <= length and (begins + wait) % rule.round_to == 0 { expected.push(begins + wait) }
+  }
+
+  offered = slot.options(british()).keys() catch NoRoom(_) { List<Int>() }
+  expect offered == expected
+}

@@ -87,3 +87,19 @@ test "a day with no answer is refused, by its date" {
     == "sunrise on 2027-12-21: the sun doesn't both rise and set, and no rule covers such days"
   expect refusal(67.0, "2027-12-21") == "Asr on 2027-12-21: the sun is too low to cast its shadow"
 }
+
+test "each prayer's delay moves its own beginning, and nothing else" {
+  usual = manchester()
+  delayed = Conventions {
+    ..usual,
+    fajr: conventions.PrayerRules { ..usual.fajr, delay: 1 },
+    asr: conventions.PrayerRules { ..usual.asr, delay: 2 },
+    isha: conventions.PrayerRules { ..usual.isha, delay: 4 },
+  }
+
+  expect described(delayed, "2027-01-15")
+    == "06:12 to 08:17, 12:24 to 14:31, 14:34 to 16:19, 16:23 to 18:05, 18:10 to 00:18+1"
+
+  day = date("2027-02-10")
+  expect on_date(delayed, day).suhoor_ends == on_date(usual, day).suhoor_ends
+}
