@@ -23,3 +23,22 @@
 6. Every convention is the committee's. If one is missing or can't be met, we're told, and nothing
    is published.
 7. No steady time changes without a notice.
+
+## Other rules
+- Fajr's period ends at sunrise, Dhuhr's at Asr's shadow, Asr's at sunset and Maghrib's at
+  nightfall. A prayer's delay doesn't lengthen the period before it.
+- Isha's period never runs past the next dawn, whatever `isha_ends` says.
+- Waits count from the published beginning. Margins count back from the period's exact end, and
+  both are at least a minute.
+- Of schedules that are equally steady, the one with the earliest gatherings is chosen.
+- A time may change on any day of the week, and each prayer's changes are planned separately.
+- Each year is planned alone, so its first and last runs must last a week too, and the notice for
+  1 January gives every gathering.
+- Nobody is called to gather at a clock time that happens twice, on the night that clocks go back.
+- A gathering is marked on the days when its prayer's beginning is, and suhoor when Fajr's is.
+- A fixed wait's daily drift gets no notice. Clock changes, Ramadan's first fast, and the start and
+  end of a fallback do.
+- Ramadan has 29 or 30 fasts. A file with no Ramadan, or with dates from another year, is refused.
+- `round_to` has to divide an hour.
+- `month` and `upcoming` work the whole year out again from the conventions, so after editing those,
+  publish again. `upcoming` refuses a date whose notice period is wholly outside the year.
