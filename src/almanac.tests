@@ -1,5 +1,5 @@
 // A second opinion on where the sun is, which shares no code with the program's.
-import ./sun { Place, Second }
+import ./sun { Place, Second, Side }
 
 // The sun's altitude by the Astronomical Almanac's short formulas, which go by sidereal time.
 pub fn almanac_altitude(place: Place, instant: Second) -> F64 {
@@ -17,4 +17,15 @@ pub fn almanac_altitude(place: Place, instant: Second) -> F64 {
   (
     latitude.sin() * declination.sin() + latitude.cos() * declination.cos() * hour_angle.cos()
   ).asin().to_degrees()
+}
+
+// When the sun passes `altitude` on one side of `noon`, or midnight if it never sinks that far.
+pub fn almanac_crossing(place: Place, noon: Second, side: Side, altitude: F64) -> Second {
+  var above = noon, below = noon + side.direction * 43_200
+  while (above - below).abs() > 1 {
+    middle = (above + below) / 2
+    if almanac_altitude(place, middle) > altitude { above = middle } else { below = middle }
+  }
+
+  below
 }

@@ -1,48 +1,11 @@
-import ./almanac { almanac_altitude }
 import ./conventions { Steady }
-import ./samples { date, manchester, manchester_file }
+import ./samples { date, manchester, manchester_file, oslo }
+import ./sky { check_against_the_sky }
 import ./sun
 import ./twilight
 
 fn edited(before: Str, after: Str) -> Conventions {
   conventions.parse(manchester_file.replace(before, after))
-}
-
-fn instant_of(day: Day, shown: Time) -> Minute {
-  day.date.day_number() * 1440 + shown.clock.minutes - shown.clock.offset.minutes
-}
-
-// Judges the gatherings by where the sun really is, and not by the program's periods.
-fn check_against_the_sky(timetable: Timetable) {
-  chosen = timetable.conventions
-  slack = 0.02  // The almanac's formulas are this many degrees out.
-  horizon = -chosen.horizon_angle
-  :angle(dusk) = chosen.nightfall else panic("these tests give Isha an angle")
-  for day in timetable.days {
-    at = Prayer.all.map(prayer => instant_of(day, day.entry(prayer).gathering) * 60)
-    until = Prayer.all.map(prayer => at[Int(prayer)] + chosen.rules(prayer).margin * 60)
-    starts = at.map(second => almanac_altitude(chosen.place, second))
-    ends = until.map(second => almanac_altitude(chosen.place, second))
-
-    noon = (instant_of(day, day.entry(:dhuhr).begins) - chosen.dhuhr.delay) * 60
-    noon_shadow = (90.0 - almanac_altitude(chosen.place, noon)).to_radians().tan()
-    asr = (1.0 / (noon_shadow + chosen.shadow_ratio)).atan().to_degrees()
-
-    expect starts[0] > -chosen.dawn.angle - slack and ends[0] < horizon + slack
-    expect almanac_altitude(chosen.place, at[1] + 60) < starts[1] and ends[1] > asr - 2.0 * slack
-    expect starts[2] < asr + 2.0 * slack and ends[2] > horizon - slack
-    expect starts[3] < horizon + slack and ends[3] > -dusk.angle - slack
-    expect day.entry(:isha).gathering.is_fallback or starts[4] < -dusk.angle + slack
-    expect at.is_sorted()
-
-    // A beginning is marked unless the sun is at the committee's angle, give or take a minute.
-    for (prayer, angle) in [(Prayer.fajr, chosen.dawn.angle), (Prayer.isha, dusk.angle)] {
-      entry = day.entry(prayer)
-      altitude = almanac_altitude(chosen.place, instant_of(day, entry.begins) * 60)
-      expect entry.begins.is_fallback or altitude.is_near(-angle, 0.25 + slack)
-      expect entry.gathering.is_fallback == entry.begins.is_fallback
-    }
-  }
 }
 
 // The lengths of the runs of a steady time, counted afresh.
@@ -67,6 +30,14 @@ test "Manchester's year keeps every rule" {
   check_against_the_sky(timetable)
   for prayer in Prayer.all {
     expect run_lengths(timetable, prayer).all(length => length >= 7)
+  }
+}
+
+test "Oslo's year keeps every rule, with short runs for Fajr alone" {
+  timetable = build(oslo())
+  check_against_the_sky(timetable)
+  for prayer in Prayer.all {
+    expect run_lengths(timetable, prayer).any(length => length < 7) == (prayer == :fajr)
   }
 }
 
