@@ -54,7 +54,10 @@ fn check_gatherings(chosen: Conventions, day: Day) {
   match chosen.nightfall {
     :angle(dusk) => {
       expect ends[3] > -dusk.angle - slack
-      expect day.entry(:isha).gathering.is_fallback or starts[4] < -dusk.angle + slack
+
+      // If a limit has put dawn off, the sun may be back above this angle by the gathering.
+      nightfall = passes(chosen, day, :evening, -dusk.angle + slack)
+      expect day.entry(:isha).gathering.is_fallback or at[4] >= nightfall
     }
     :after_sunset(fixed) => {
       is_ramadan = chosen.ramadan.covers(:isha, day.date)

@@ -1,3 +1,4 @@
+import ./committees { Committee, TwilightChoice, southern, southern_years }
 import ./conventions { Steady }
 import ./samples { date, manchester, manchester_file, oslo }
 import ./sky { check_against_the_sky }
@@ -90,6 +91,140 @@ test "a year anywhere keeps every rule" (
       expect entry.gathering.clock.minutes % 10 == 0
     }
   }
+}
+
+// The rule in force, read straight from the committee's dates.
+fn rule_on(chosen: Conventions, prayer: Prayer, today: time.Date) -> Gathering {
+  is_eve = prayer == :isha and chosen.ramadan.isha_nights == :before_each_fast
+  fast_day = today.plus_days(if is_eve { 1 } else { 0 }) else panic("not a date")
+  rules = chosen.rules(prayer)
+  is_ramadan = chosen.ramadan.dates.any(fast => fast.first_fast <= fast_day <= fast.last_fast)
+  if is_ramadan { rules.ramadan_gathering else rules.gathering } else { rules.gathering }
+}
+
+fn permitted_instants(
+  chosen: Conventions,
+  prayer: Prayer,
+  today: time.Date,
+  period: Period,
+) -> List<Minute> {
+  (min_wait, max_wait, step) = match rule_on(chosen, prayer, today) {
+    :steady(rule) => (rule.min_wait, rule.max_wait, rule.round_to)
+    :fixed_wait(rule) => (rule.wait, rule.wait, 1)
+  }
+
+  wall = chosen.clocks()
+  var instants = List<Minute>()
+  for instant in period.begins + min_wait..=period.begins + max_wait {
+    if instant + chosen.rules(prayer).margin > period.ends { break }
+    if wall.reading(instant) % step == 0 and not wall.is_ambiguous(instant) {
+      instants.push(instant)
+    }
+  }
+
+  instants
+}
+
+// A year has to keep every rule, unless some gathering has no room, and then it's refused for that.
+fn check_year(chosen: Conventions) {
+  dates = chosen.first_day().through(chosen.last_day())
+  year = dates.map(today => periods.on_date(chosen, today))
+  permitted = Prayer.all.map(prayer => {
+    List.filled_by(
+      dates.size,
+      n => permitted_instants(chosen, prayer, dates[n], year[n].of(prayer)),
+    )
+  })
+
+  for prayer in Prayer.all {
+    n = permitted[Int(prayer)].find_where(instants => instants.is_empty()) else continue
+    refusal = ("built {build(chosen).days.size} days") catch e { "{e}" }
+    expect refusal.starts_with("{prayer.title} on {dates[n]}: its period")
+    return
+  }
+
+  timetable = build(chosen)
+  check_against_the_sky(timetable)
+  for prayer in Prayer.all {
+    expect run_lengths(timetable, prayer).filter(length => length < 7)
+      == timetable.short_runs
+        .filter(((whose, _)) => whose == prayer)
+        .map(((_, run)) => time.days_between(run.first, run.last) + 1)
+    for n, day in timetable.days {
+      entry = day.entry(prayer)
+      shown = entry.gathering.clock
+      expect entry.rule == rule_on(chosen, prayer, day.date)
+      expect permitted[Int(prayer)][n].has(
+        clocks.midnight(day.date) + shown.minutes - shown.offset.minutes
+      )
+    }
+  }
+}
+
+test "any committee's year keeps every rule" (committee: Committee) {
+  check_year(committee.conventions())
+}
+
+test "a southern year keeps every rule, wherever its Ramadans fall" {
+  chosen = each(southern_years())
+  expect build(chosen).days.size == 365
+  check_year(chosen)
+}
+
+test "each fallback rule keeps every rule, at either end of the night" {
+  rule = each(committees.RuleChoice.seventh, :by_angle, :minutes(90), :last_night, :latitude_45)
+  tried = TwilightChoice { angle: 16, applies: each(twilight.Applies.all), rule }
+  other = TwilightChoice { angle: 18, applies: :as_a_limit, rule: :seventh }
+  (prayer, dawn, dusk) = each((Prayer.fajr, tried, other), (Prayer.isha, other, tried))
+  timetable = build(Committee { ..southern(), dawn, nightfall: :angle(dusk) }.conventions())
+  expect timetable.days.any(day => day.entry(prayer).begins.is_fallback)
+  check_against_the_sky(timetable)
+}
+
+test "Isha's margin holds when it's as long as the shortest night permits" {
+  usual = Conventions { ..manchester(), isha_ends: each(conventions.IshaEnd.all) }
+  lengths = usual.first_day().through(usual.last_day()).map(today => {
+    period = periods.on_date(usual, today).of(:isha)
+    period.ends - period.begins
+  })
+
+  gathering: Gathering = :fixed_wait(conventions.FixedWait { wait: 1 })
+  margin = (lengths.min() else panic("a year has days")) - 1
+  isha = conventions.PrayerRules { delay: 0, margin, gathering, ramadan_gathering: none }
+  check_against_the_sky(build(Conventions { ..usual, isha }))
+
+  too_long = conventions.PrayerRules { ..isha, margin: margin + 1 }
+  expect build(Conventions { ..usual, isha: too_long }) fails NoTime { event: "Isha", .. }
+}
+
+test "Isha may gather after a brief darkness, if a limit puts dawn off" {
+  dawn = TwilightChoice { angle: 12, applies: :as_a_limit, rule: :third }
+  dusk = TwilightChoice { angle: 12, applies: :when_twilight_never_ends, rule: :latitude_45 }
+  var committee = Committee {
+    ..southern(),
+    year: 1900,
+    latitude: 55,
+    longitude: 0,
+    dawn,
+    nightfall: :angle(dusk),
+  }
+
+  committee.prayers[4] = committees.PrayerChoice {
+    delay: 6,
+    margin: 1,
+    usual: :steady(14, 0, :ten),
+    in_ramadan: none,
+  }
+
+  committee.zone_error = 0
+  committee.rounding = :nearest
+  check_against_the_sky(build(committee.conventions()))
+}
+
+test "fasts are numbered from each Ramadan's first, even if that was last year" {
+  numbers = southern_years().map(chosen => build(chosen).days.filter_map(day => day.fast?.number))
+  month = List.filled_by(29, n => n + 1)
+  expect numbers == [month + month[..6], month[6..] + month[..17], month]
 }
 
 test "Ramadan has its own gatherings, and a time for suhoor" {
