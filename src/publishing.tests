@@ -2,7 +2,9 @@ import json
 import time
 import server/scenarios { check_all_or_nothing, check_concurrent, run_command }
 import ./clocks { Offset }
+import ./committees { Committee, southern_years }
 import ./conventions { Conventions, Prayer }
+import ./periods { NoTime }
 import ./samples { date, manchester, oslo }
 import ./wording
 
@@ -61,43 +63,100 @@ fn from_timestamp(time_node: json.Node, row_date: time.Date) -> Text {
 }
 
 // This reads the outputs back as text, and never looks at the timetable that they came from.
-test "every output agrees to the minute, with the same marks" {
-  behind = Conventions { ..oslo(), utc_offset: Offset { minutes: 0 }, clock_changes: [] }
-  files = outputs(timetable.build(each(manchester(), oslo(), behind)))
+fn check_agreement(files: Map<Text, Text>) {
   posted = files["notices.txt"].split_text("\n\n").list()
   board_file = json.parse(files["board.json"])
-  var day_count = 0, quoted_count = 0
-  for day in board_file.at("days").items() {
-    day_count += 1
+  days = board_file.at("days").items().list()
+  var quoted_count = 0
+  for index, day in days {
     today = date(day.at("date").text())
-    expected = board_times(day).map(node => from_timestamp(node, today))
-    expect board_times(day).map(node => "{node.at("text").text()}") == expected
+    check_rows(day, files["{today.year_month()}.txt"], files["{today.year_month()}.html"])
 
-    label = "{wording.weekday(today)[..3]} {today.day.zero_pad(2)}"
-    text_row = files["{today.year_month()}.txt"].lines()
-        .first_where(line => line.starts_with(label))
-      else panic("every day has a row")
-    html_row = files["{today.year_month()}.html"].lines()
-        .first_where(line => line.contains(">{label}<"))
-      else panic("every day has a row")
-    words = text_row.words().map(word => "{word}")
-    expect words.filter(word => word.has(':')) == expected
-    expect cells_of(html_row) == words
-
-    notice =
-      posted.first_where(each => each.starts_with("From {wording.long_date(today)} ")) else continue
-    for line in notice.lines()[1..] {
-      (subject, some(rest)) = line.trim().cut(' ') else continue
-      prayer = Prayer.from_name(subject.lower_ascii()) else continue
-      field = if rest.starts_with("gathers") { "gathering" } else { "begins" }
-      quoted = rest.words().first_where(word => word.has(':')) else panic("a change has its time")
-      expect quoted.trim_suffix(".")
-        == from_timestamp(day.at("prayers").at(prayer.name).at(field), today)
-      quoted_count += 1
-    }
+    heading = "From {wording.long_date(today)} "
+    notice = posted.first_where(each => each.starts_with(heading)) else continue
+    quoted_count += check_quotes(notice, days.get(index - 1), day)
   }
 
-  expect day_count >= 365
-  expect quoted_count
-    == posted.sum(notice => notice.count(" gathers ") + notice.count(" begins by "))
+  expect days.size >= 365
+  expect quoted_count == posted.sum(notice => {
+    notice.count(" gathers ")
+      + notice.count(" begins by ")
+      + notice.count("(it was at ")
+      + notice.count("Suhoor")
+  })
+}
+
+// Checks a day's row in both of its month's sheets against the board.
+fn check_rows(day: json.Node, text: Str, html: Str) {
+  today = date(day.at("date").text())
+  expected = board_times(day).map(node => from_timestamp(node, today))
+  expect board_times(day).map(node => "{node.at("text").text()}") == expected
+
+  label = "{wording.weekday(today)[..3]} {today.day.zero_pad(2)}"
+  text_row =
+    text.lines().first_where(line => line.starts_with(label)) else panic("every day has a row")
+  html_row =
+    html.lines().first_where(line => line.contains(">{label}<")) else panic("every day has a row")
+  words = text_row.words().map(word => "{word}")
+  expect cells_of(html_row) == words
+
+  fast: List<Text> = if day.at("ramadan_day").opt_int() is some(number) {
+    expect text.contains("Suhoor  ")
+    ["{number}"]
+  } else if text.contains("Suhoor  ") {
+    ["-", "-"]
+  } else {
+    []
+  }
+
+  expect words[2..] == fast + expected
+  for prayer in Prayer.all {
+    if day.at("prayers").at(prayer.name).at("begins").at("is_fallback").bool() {
+      expect text.contains(mark_note(prayer)) and html.contains("<p>* {prayer.title} by the")
+    }
+  }
+}
+
+fn mark_note(prayer: Prayer) -> Text { "* {prayer.title} by the committee's fallback rule: " }
+
+// Checks each time in a day's notice against the board, and returns how many there were.
+fn check_quotes(notice: Str, yesterday: json.Node?, day: json.Node) -> Int {
+  var count = 0
+  if notice.cut_text("Suhoor ends at ").1 is some(rest) {
+    check_quote(notice, rest, :fajr, day, day.at("suhoor_ends"))
+    count += 1
+  }
+
+  for line in notice.lines()[1..] {
+    (subject, some(rest)) = line.trim().cut(' ') else continue
+    prayer = Prayer.from_name(subject.lower_ascii()) else continue
+    field = if rest.starts_with("gathers") { "gathering" } else { "begins" }
+    check_quote(notice, rest, prayer, day, day.at("prayers").at(prayer.name).at(field))
+    count += 1
+
+    earlier = rest.cut_text("(it was at ").1 else continue
+    before = yesterday else panic("nothing came before the first day")
+    check_quote(notice, earlier, prayer, before, before.at("prayers").at(prayer.name).at(field))
+    count += 1
+  }
+
+  count
+}
+
+// The first time in `phrase` has to be the board's, and the notice has to explain its mark.
+fn check_quote(notice: Str, phrase: Str, prayer: Prayer, day: json.Node, on_board: json.Node) {
+  quoted = phrase.words().first_where(word => word.has(':')) else panic("a change has its time")
+  expect quoted.trim_chars(ascii_set(").")) == from_timestamp(on_board, date(day.at("date").text()))
+  expect not quoted.has('*') or notice.contains(mark_note(prayer))
+}
+
+test "every output agrees to the minute, with the same marks" {
+  behind = Conventions { ..oslo(), utc_offset: Offset { minutes: 0 }, clock_changes: [] }
+  check_agreement(outputs(timetable.build(each(southern_years() + [manchester(), oslo(), behind]))))
+}
+
+test "so do any committee's outputs" (committee: Committee) {
+  // timetable.tests checks that each refusal is called for.
+  year = timetable.build(committee.conventions()) catch NoTime(_) { return }
+  check_agreement(outputs(year))
 }
