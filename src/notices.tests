@@ -1,3 +1,5 @@
+import ./committees { Committee, southern, southern_years }
+import ./periods { NoTime }
 import ./samples { date, manchester, oslo }
 
 fn upcoming_on(day: Str) -> Text? { upcoming(timetable.build(manchester()), date(day)) }
@@ -45,8 +47,10 @@ test "the fallback's start and end are announced, and each mark is explained" {
   }
 }
 
-test "someone who reads only the notices is never wrong, and is told nothing twice" {
-  year = timetable.build(each(manchester(), oslo()))
+fn minutes_in_utc(shown: Time) -> Int { shown.clock.minutes - shown.clock.offset.minutes }
+
+// Someone who reads only the notices is never wrong, and is told nothing twice.
+fn check_gatherings(year: Timetable) {
   posted = file(year).split_text("\n\n").list()
   for prayer in Prayer.all {
     var remembered = ""
@@ -60,8 +64,73 @@ test "someone who reads only the notices is never wrong, and is told nothing twi
       }
 
       entry = day.entry(prayer)
-      wait = entry.gathering.clock.minutes - entry.begins.clock.minutes
-      expect remembered == "at {entry.gathering.clock}" or remembered == "{wait} minutes"
+      wait = minutes_in_utc(entry.gathering) - minutes_in_utc(entry.begins)
+      expect remembered == match entry.rule {
+        :steady(_) => "at {entry.gathering.clock}"
+        :fixed_wait(_) => wait.with_noun("minute", "minutes")
+      }
     }
   }
+}
+
+// A clock change, a first fast, and a fallback's start or end are each announced on just their day.
+fn check_other_news(year: Timetable) {
+  chosen = year.conventions
+  posted = file(year).split_text("\n\n").list()
+  for index, day in year.days {
+    heading = "From {wording.long_date(day.date)} "
+    notice = posted.first_where(each => each.starts_with(heading)) else ""
+    expect notice.count("the clocks go")
+      == chosen.clock_changes.count(each => each.date == day.date)
+    expect notice.count("first fast")
+      == chosen.ramadan.dates.count(each => each.first_fast == day.date)
+    for prayer in Prayer.all {
+      was_marked = index > 0 and year.days[index - 1].entry(prayer).begins.is_fallback
+      is_marked = day.entry(prayer).begins.is_fallback
+      expect notice.contains("{prayer.title} begins by the fallback")
+        == (is_marked and not was_marked)
+      expect notice.contains("{prayer.title} begins by its angle") == (was_marked and not is_marked)
+    }
+  }
+}
+
+// `upcoming` has just the notices that the file says should be up, word for word.
+fn check_upcoming(year: Timetable, today: time.Date) {
+  posted = file(year).trim().split_text("\n\n").list()
+  var expected = List<Text>()
+  for day in year.days {
+    post_on = day.date.plus_days(-year.conventions.notice_days) else panic("not a date")
+    if not (post_on <= today <= day.date) { continue }
+
+    heading = "From {wording.long_date(day.date)} "
+    notice = posted.first_where(each => each.starts_with(heading)) else continue
+    expected.push(notice.replace(" (post on {wording.long_date(post_on)})", ""))
+  }
+
+  text = upcoming(year, today) else panic("it's in the year")
+  paragraphs = text.trim().split_text("\n\n").map(each => "{each}")
+  expect paragraphs.filter(each => each.starts_with("From ")) == expected
+}
+
+test "someone who reads only the notices is never wrong, and is told nothing twice" {
+  year = timetable.build(each(southern_years() + [manchester(), oslo()]))
+  check_gatherings(year)
+  check_other_news(year)
+  for index in [0, 80, 90, 350, 364] { check_upcoming(year, year.days[index].date) }
+}
+
+type DayOfYear = Int where 0 <= it < 365
+
+test "any committee's notices have all of its news" (committee: Committee, today: DayOfYear) {
+  // timetable.tests checks that each refusal is called for.
+  year = timetable.build(committee.conventions()) catch NoTime(_) { return }
+  check_gatherings(year)
+  check_other_news(year)
+  check_upcoming(year, year.days[today].date)
+}
+
+test "southern clocks go back first, and then forward" {
+  text = file(timetable.build(southern().conventions()))
+  expect text.contains("18 March 2030)\n  At 00:00 the clocks go back 60 minutes.\n")
+  expect text.contains("4 October 2030)\n  At 00:00 the clocks go forward 60 minutes.\n")
 }
