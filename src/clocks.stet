@@ -35,6 +35,14 @@ pub data Change { at: Minute, offset: Offset }
 pub data Clocks { first_offset: Offset, changes: List<Change> }
 
 pub fn Clocks.offset_at(self, instant: Minute) -> Offset {
+  claim if every change in @changes { instant < change.at } { result == @first_offset }
+  claim every n, change in @changes {
+    if change.at <= instant
+        and every later in n + 1..@changes.size { instant < @changes[later].at } {
+      result == change.offset
+    }
+  }
+
   if @changes.last_where(change => change.at <= instant) is some(latest) {
     latest.offset
   } else {
@@ -77,6 +85,7 @@ pub data ClockTime {
 
 pub fn Clocks.time_on(self, date: time.Date, instant: Minute) -> ClockTime {
   claim midnight(date) + result.minutes - result.offset.minutes == instant
+  claim result.offset == @offset_at(instant)
 
   ClockTime { minutes: @reading(instant) - midnight(date), offset: @offset_at(instant) }
 }

@@ -93,6 +93,8 @@ pub type RoundStep = Int
 pub data FixedWait { wait: Minutes }
 
 pub fn Conventions.rules(self, prayer: Prayer) -> PrayerRules {
+  claim result == [@fajr, @dhuhr, @asr, @maghrib, @isha][Int(prayer)]
+
   match prayer {
     :fajr => @fajr
     :dhuhr => @dhuhr
@@ -102,14 +104,33 @@ pub fn Conventions.rules(self, prayer: Prayer) -> PrayerRules {
   }
 }
 
+// `day` is counted from the start of 1970.
+pub spec fn Fast.includes(self, day: Int) -> Bool {
+  @first_fast.day_number() <= day <= @last_fast.day_number()
+}
+
 // Which fast of Ramadan falls on this date, counting from 1.
 pub fn Ramadan.fast_on(self, date: time.Date) -> Int? {
+  claim (result is not none) == any fast in @dates { fast.includes(date.day_number()) }
+  claim if result is some(number) {
+    1 <= number <= 30 and any fast in @dates {
+      fast.includes(date.day_number())
+        and fast.first_fast.day_number() + number - 1 == date.day_number()
+    }
+  }
+
   fast = try @dates.first_where(each => each.first_fast <= date <= each.last_fast)
   time.days_between(fast.first_fast, date) + 1
 }
 
 // Whether Ramadan's rules are in force for this prayer.
 pub fn Ramadan.covers(self, prayer: Prayer, date: time.Date) -> Bool {
+  claim if prayer == :isha and @isha_nights == :before_each_fast {
+    result == any fast in @dates { fast.includes(date.day_number() + 1) }
+  } else {
+    result == any fast in @dates { fast.includes(date.day_number()) }
+  }
+
   days_ahead = if prayer == :isha and @isha_nights == :before_each_fast { 1 } else { 0 }
   @dates.any(fast => {
     fast.first_fast.day_number() <= date.day_number() + days_ahead <= fast.last_fast.day_number()
@@ -117,6 +138,13 @@ pub fn Ramadan.covers(self, prayer: Prayer, date: time.Date) -> Bool {
 }
 
 pub fn Conventions.gathering_on(self, prayer: Prayer, date: time.Date) -> Gathering {
+  claim result
+    == if @ramadan.covers(prayer, date) {
+      @rules(prayer).ramadan_gathering else @rules(prayer).gathering
+    } else {
+      @rules(prayer).gathering
+    }
+
   rules = @rules(prayer)
   if rules.ramadan_gathering is some(special) and @ramadan.covers(prayer, date) {
     special
@@ -129,6 +157,16 @@ pub fn Conventions.first_day(self) -> time.Date { time.Date { year: @year, month
 pub fn Conventions.last_day(self) -> time.Date { time.Date { year: @year, month: 12, day: 31 } }
 
 pub fn Conventions.clocks(self) -> Clocks {
+  claim result.first_offset == @utc_offset and result.changes.size == @clock_changes.size
+
+  // Each change comes when the clock that it ends shows the committee's date and time.
+  claim every n, given in @clock_changes {
+    ended = if n == 0 { @utc_offset } else { @clock_changes[n - 1].utc_offset }
+    result.changes[n].offset == given.utc_offset
+      and result.changes[n].at + ended.minutes
+        == given.date.day_number() * 1440 + given.at.hour * 60 + given.at.minute
+  }
+
   var changes = List<clocks.Change>(), before = @utc_offset
   for change in @clock_changes {
     reading = clocks.midnight(change.date) + change.at.hour * 60 + change.at.minute
