@@ -25,7 +25,95 @@ pub NoTime is Shown {
   fn text(self) -> Text { "{@event} on {@date}: {@reason}" }
 }
 
+// Whether `minute` is how the committee would give a beginning that's at `exact`.
+spec fn is_rounded_start(minute: Int, exact: Int, rounding: Rounding) -> Bool {
+  late_by = minute * 60 - exact
+  if rounding == :cautious { 0 <= late_by < 60 } else { -30 < late_by <= 30 }
+}
+
+// The same, for sunrise and the end of suhoor.
+spec fn is_rounded_end(minute: Int, exact: Int, rounding: Rounding) -> Bool {
+  late_by = minute * 60 - exact
+  if rounding == :cautious { -60 < late_by <= 0 } else { -30 < late_by <= 30 }
+}
+
+// Whether the prayer begins its own delay after `event`, and has that event's mark.
+spec fn begins_with(
+  found: Periods,
+  chosen: Conventions,
+  prayer: Prayer,
+  event: Int,
+  is_fallback: Bool,
+) -> Bool {
+  is_rounded_start(found.of(prayer).begins - chosen.rules(prayer).delay, event, chosen.rounding)
+    and found.of(prayer).is_fallback == is_fallback
+}
+
+// Whether the prayer's period ends with the last whole minute before `event`.
+spec fn ends_with(found: Periods, prayer: Prayer, event: Int) -> Bool {
+  0 <= event - found.of(prayer).ends * 60 < 60
+}
+
 pub fn on_date(chosen: Conventions, date: time.Date) -> Periods {
+  // Fajr runs from dawn to sunrise, and suhoor ends its margin before dawn, whatever Fajr's delay.
+  claim if succeeds {
+    dawn = twilight_time(chosen, chosen.dawn, date, :morning)
+    sunrise = horizon_time(chosen, date, :morning)
+    begins_with(result, chosen, :fajr, dawn.at, dawn.is_fallback)
+      and ends_with(result, :fajr, sunrise)
+      and is_rounded_end(result.sunrise, sunrise, chosen.rounding)
+      and is_rounded_end(
+        result.suhoor_ends + chosen.ramadan.suhoor_margin,
+        dawn.at,
+        chosen.rounding,
+      )
+  }
+
+  // Dhuhr runs from noon to Asr's shadow, and Asr from there to sunset, when Maghrib begins.
+  claim if succeeds {
+    noon = noon_on(chosen, date)
+    sunset = horizon_time(chosen, date, :evening)
+    chosen.place.shadow_time(noon, chosen.shadow_ratio) is some(shadow)
+      and begins_with(result, chosen, :dhuhr, noon, is_fallback: false)
+      and ends_with(result, :dhuhr, shadow)
+      and begins_with(result, chosen, :asr, shadow, is_fallback: false)
+      and ends_with(result, :asr, sunset)
+      and begins_with(result, chosen, :maghrib, sunset, is_fallback: false)
+  }
+
+  // Nightfall ends Maghrib and begins Isha.
+  claim if succeeds {
+    match chosen.nightfall {
+      :angle(dusk) => {
+        nightfall = twilight_time(chosen, dusk, date, :evening)
+        ends_with(result, :maghrib, nightfall.at)
+          and begins_with(result, chosen, :isha, nightfall.at, nightfall.is_fallback)
+      }
+      :after_sunset(fixed) => {
+        is_ramadan = chosen.ramadan.covers(:isha, date)
+        nightfall = horizon_time(chosen, date, :evening)
+          + 60 * if is_ramadan { fixed.ramadan_minutes } else { fixed.minutes }
+        ends_with(result, :maghrib, nightfall)
+          and begins_with(result, chosen, :isha, nightfall, is_fallback: false)
+      }
+    }
+  }
+
+  claim if succeeds {
+    ends_with(result, :isha, end_of_isha(chosen, date, horizon_time(chosen, date, :evening)))
+  }
+
+  // Whatever the rules are, Isha never runs into the next Fajr.
+  claim if succeeds and date.plus_days(1) is some(tomorrow) {
+    result.of(:isha).ends * 60 <= twilight_time(chosen, chosen.dawn, tomorrow, :morning).at
+  }
+
+  // With cautious rounding, nobody who goes by the timetable eats after dawn or before sunset.
+  claim if succeeds and chosen.rounding == :cautious {
+    result.suhoor_ends * 60 <= twilight_time(chosen, chosen.dawn, date, :morning).at
+      and result.of(:maghrib).begins * 60 >= horizon_time(chosen, date, :evening)
+  }
+
   noon = noon_on(chosen, date)
   sunrise = horizon_time(chosen, date, :morning)
   sunset = horizon_time(chosen, date, :evening)
@@ -87,15 +175,25 @@ fn round_end(end: Second, rounding: Rounding) -> Minute {
 fn nearest_minute(instant: Second) -> Minute { (instant + 30).floor_div(60) }
 
 fn end_of_isha(chosen: Conventions, date: time.Date, sunset: Second) -> Second {
+  claim if succeeds and date.plus_days(1) is some(next) {
+    dawn = twilight_time(chosen, chosen.dawn, next, :morning).at
+    result == min(dawn, match chosen.isha_ends {
+      :dawn => dawn
+      :half_way_to_dawn => sunset + (dawn - sunset).floor_div(2)
+      :half_way_to_sunrise => sunset + (horizon_time(chosen, next, :morning) - sunset).floor_div(2)
+    })
+  }
+
   tomorrow = date.plus_days(1) else panic("a timetable's year is far from the calendar's end")
   dawn = twilight_time(chosen, chosen.dawn, tomorrow, :morning).at
-  match chosen.isha_ends {
+  chosen_end = match chosen.isha_ends {
     :dawn => dawn
     :half_way_to_dawn => (sunset + dawn).floor_div(2)
-    // A fallback can put dawn before the middle of the night, and Isha never runs into Fajr.
-    :half_way_to_sunrise =>
-      min((sunset + horizon_time(chosen, tomorrow, :morning)).floor_div(2), dawn)
+    :half_way_to_sunrise => (sunset + horizon_time(chosen, tomorrow, :morning)).floor_div(2)
   }
+
+  // A fallback can put dawn anywhere in the night, or before it, and Isha never runs into Fajr.
+  min(chosen_end, dawn)
 }
 
 // Going by the clocks, and not by the longitude, gives the right date beside the date line.
@@ -108,6 +206,10 @@ fn sky(chosen: Conventions) -> Sky {
 }
 
 fn horizon_time(chosen: Conventions, date: time.Date, side: Side) -> Second {
+  claim if succeeds {
+    chosen.place.crossing(noon_on(chosen, date), side, -chosen.horizon_angle) == result
+  }
+
   sky(chosen).horizon_time(noon_on(chosen, date), side) catch problem {
     fail NoTime {
       date,
@@ -118,6 +220,11 @@ fn horizon_time(chosen: Conventions, date: time.Date, side: Side) -> Second {
 }
 
 fn twilight_time(chosen: Conventions, end: Twilight, date: time.Date, side: Side) -> Event {
+  claim if succeeds {
+    here = Sky { place: chosen.place, horizon_angle: chosen.horizon_angle }
+    result == end.event(here, noon_on(chosen, date), side)
+  }
+
   end.event(sky(chosen), noon_on(chosen, date), side) catch problem {
     fail NoTime {
       date,

@@ -49,6 +49,15 @@ test "Isha ends by dawn, even if a fallback puts that before the middle of the n
     == on_date(chosen, date("2027-06-22")).of(:fajr).begins - 1
 }
 
+test "Isha ends by dawn, even if a fallback puts that before sunset" {
+  use: twilight.Rule = :fixed_minutes(twilight.FixedMinutes { minutes: 480 })
+  fallback = twilight.Fallback { applies: :when_twilight_never_ends, use }
+  isha_ends = each(conventions.IshaEnd.all)
+  chosen = Conventions { ..manchester(), dawn: Twilight { angle: 18.0, fallback }, isha_ends }
+  expect on_date(chosen, date("2027-06-21")).of(:isha).ends
+    == on_date(chosen, date("2027-06-22")).of(:fajr).begins - 1
+}
+
 test "an Isha that follows sunset is no fallback, and has its own interval in Ramadan" {
   fixed = conventions.AfterSunset { minutes: 90, ramadan_minutes: 120 }
   chosen = Conventions { ..manchester(), nightfall: :after_sunset(fixed) }
