@@ -42,6 +42,28 @@ pub spec fn meant_by(day: Day, shown: Time) -> Minute {
   day.date.day_number() * 1440 + shown.clock.minutes - shown.clock.offset.minutes
 }
 
+// Whether the time is what the mosque's clocks show at that instant.
+pub spec fn shows(day: Day, shown: Time, instant: Minute, clocks: Clocks) -> Bool {
+  meant_by(day, shown) == instant and shown.clock.offset == clocks.offset_at(instant)
+}
+
+// Whether the row has the day's sunrise, and on just the days of Ramadan, the fast's number and the
+// end of suhoor, which is marked if dawn is.
+pub spec fn is_right_for_fasting(
+  day: Day,
+  found: Periods,
+  chosen: Conventions,
+  clocks: Clocks,
+) -> Bool {
+  shows(day, day.sunrise, found.sunrise, clocks)
+    and not day.sunrise.is_fallback
+    and day.fast?.number == chosen.ramadan.fast_on(day.date)
+    and if day.fast is some(fast) {
+      shows(day, fast.suhoor_ends, found.suhoor_ends, clocks)
+        and fast.suhoor_ends.is_fallback == found.of(:fajr).is_fallback
+    }
+}
+
 // Whether the row gives this period's beginning and mark, and a gathering that the committee's
 // rule for that prayer and date permits.
 pub spec fn is_right(
@@ -53,15 +75,17 @@ pub spec fn is_right(
 ) -> Bool {
   entry = day.entries.get(Int(prayer)) else return false
   gathering = meant_by(day, entry.gathering)
-  meant_by(day, entry.begins) == period.begins
+  shows(day, entry.begins, period.begins, clocks)
+    and entry.rule == chosen.gathering_on(prayer, day.date)
     and gatherings.is_safe(period, chosen.rules(prayer).margin, gathering)
-    and gatherings.keeps_rule(chosen.gathering_on(prayer, day.date), period, clocks, gathering)
+    and gatherings.keeps_rule(entry.rule, period, clocks, gathering)
     and entry.gathering.clock.offset == clocks.offset_at(gathering)
     and entry.begins.is_fallback == period.is_fallback
     and entry.gathering.is_fallback == period.is_fallback
 }
 
 pub fn build(chosen: Conventions) -> Timetable {
+  claim if succeeds { identical(result.conventions, chosen) }
   claim if succeeds {
     result.days.map(day => day.date) == chosen.first_day().through(chosen.last_day())
   }
@@ -70,7 +94,8 @@ pub fn build(chosen: Conventions) -> Timetable {
     clocks = chosen.clocks()
     every day in result.days {
       if periods.on_date(chosen, day.date) returns found {
-        every prayer: Prayer { is_right(day, prayer, found.of(prayer), chosen, clocks) }
+        is_right_for_fasting(day, found, chosen, clocks)
+          and every prayer: Prayer { is_right(day, prayer, found.of(prayer), chosen, clocks) }
       }
     }
   }
@@ -85,6 +110,7 @@ fn arrange(chosen: Conventions, clocks: Clocks, dates: [time.Date], year: [Perio
   claim if succeeds {
     result.days.size == dates.size and every n, day in result.days {
       day.date == dates[n]
+        and is_right_for_fasting(day, year[n], chosen, clocks)
         and every prayer: Prayer { is_right(day, prayer, year[n].of(prayer), chosen, clocks) }
     }
   }
