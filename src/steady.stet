@@ -42,6 +42,31 @@ pub spec fn score(runs: [Run]) -> (Int, Int) {
   (runs.count(run => run.end - run.start < 7), runs.size)
 }
 
+// The next few judge a column of a timetable as its reader would, and know nothing of plans.
+// `times` has each day's steady time, or none for a day that doesn't have one.
+
+pub spec fn is_new(times: [Int?], day: Int) -> Bool {
+  0 <= day < times.size and times[day] is not none and (day == 0 or times[day - 1] != times[day])
+}
+
+// Whether a time comes in on this day, and doesn't last a week.
+pub spec fn is_short_lived(times: [Int?], day: Int) -> Bool {
+  is_new(times, day)
+    and not (day + 7 <= times.size and every later in day..day + 7 { times[later] == times[day] })
+}
+
+// How many times don't last a week, and how many there are in all.
+pub spec fn unsteadiness(times: [Int?]) -> (Int, Int) {
+  days = range_list(0, times.size)
+  (days.count(day => is_short_lived(times, day)), days.count(day => is_new(times, day)))
+}
+
+// Whether each of these days has one of its choices.
+pub spec fn is_chosen_from(times: [Int?], choices: [Set<Int>]) -> Bool {
+  times.size <= choices.size
+    and every day, each in times { each is some(time) and choices[day].has(time) }
+}
+
 // `choices` has the times that each day permits. The runs cover the days in order, and as few of
 // them as possible are under a week. Of such plans, this has the fewest runs, and then the earliest
 // times.
@@ -50,6 +75,12 @@ pub fn plan(choices: [Set<Int>]) -> List<Run> {
   claim covers(result, choices, choices.size)
   claim every other: [Run] {
     if covers(other, choices, choices.size) { score(result) <= score(other) }
+  }
+
+  claim every times: [Int?] {
+    if times.size == choices.size and is_chosen_from(times, choices) {
+      score(result) <= unsteadiness(times)
+    }
   }
 
   // best[n] is the best plan for the first n days.
@@ -72,6 +103,14 @@ pub fn plan(choices: [Set<Int>]) -> List<Run> {
     if covers(other, choices, choices.size) { recorded_score(best[choices.size]) <= score(other) }
   } by {
     no_plan_improves(best, choices, other, choices.size)
+  }
+
+  prove every times: [Int?] {
+    if times.size == choices.size and is_chosen_from(times, choices) {
+      recorded_score(best[choices.size]) <= unsteadiness(times)
+    }
+  } by {
+    no_times_improve(best, choices, times)
   }
 
   best[choices.size].runs

@@ -32,3 +32,98 @@ proof fn no_plan_improves(best: [Plan], choices: [Set<Int>], other: [Run], days:
     no_plan_improves(best, choices, other[..other.size - 1], last.start)
   }
 }
+
+// Nor does any choice of a time for each day, since that falls into runs.
+proof fn no_times_improve(best: [Plan], choices: [Set<Int>], times: [Int?]) {
+  require times.size < best.size <= 1 << 48, recorded_score(best[0]) == (0, 0)
+  require no_run_improves(best, choices), is_chosen_from(times, choices)
+  claim recorded_score(best[times.size]) <= unsteadiness(times)
+
+  if times.size > 0 and times[times.size - 1] is some(time) {
+    start = start_of_run(times, times.size - 1)
+    no_times_improve(best, choices, times[..start])
+    unsteadiness_of_parts(times, start)
+    unsteadiness_of_one_run(times[start..], time)
+    prove fits(Run { start, end: times.size, time }, choices)
+  }
+}
+
+spec fn start_of_run(times: [Int?], day: Int) -> Int {
+  require 0 <= day < times.size
+  claim 0 <= result <= day and (result == 0 or times[result - 1] != times[result])
+  claim every other in result..=day { times[other] == times[day] }
+
+  if day > 0 and times[day - 1] == times[day] { start_of_run(times, day - 1) } else { day }
+}
+
+// What the first `days` days add to the unsteadiness, in a form that suits induction.
+spec fn counted(times: [Int?], days: Int) -> (Int, Int) {
+  claim result.0 == range_list(0, days).count(day => is_short_lived(times, day))
+  claim result.1 == range_list(0, days).count(day => is_new(times, day))
+
+  if days <= 0 { return (0, 0) }
+  before = counted(times, days - 1)
+  (before.0 + Int(is_short_lived(times, days - 1)), before.1 + Int(is_new(times, days - 1)))
+}
+
+proof fn unsteadiness_of_one_run(times: [Int?], time: Int) {
+  require times.size > 0, every each in times { each == time }
+  claim unsteadiness(times) == (if times.size < 7 { 1 } else { 0 }, 1)
+
+  one_run_counted(times, time, times.size)
+}
+
+proof fn one_run_counted(times: [Int?], time: Int, days: Int) {
+  require 0 < days <= times.size, every each in times { each == time }
+  claim counted(times, days) == (if times.size < 7 { 1 } else { 0 }, 1)
+
+  if days > 1 { one_run_counted(times, time, days - 1) }
+}
+
+spec fn is_between_runs(times: [Int?], at: Int) -> Bool {
+  not (0 < at < times.size) or times[at] is none or times[at - 1] != times[at]
+}
+
+// Cutting a column in two can only make it look worse, and only if that cuts a run.
+pub proof fn unsteadiness_of_parts(times: [Int?], at: Int) {
+  require 0 <= at <= times.size
+
+  spec first = unsteadiness(times[..at])
+  spec second = unsteadiness(times[at..])
+  claim unsteadiness(times).0 <= first.0 + second.0 and unsteadiness(times).1 <= first.1 + second.1
+  claim if is_between_runs(times, at) {
+    unsteadiness(times) == (first.0 + second.0, first.1 + second.1)
+  }
+
+  part_counted(times, 0, at, at)
+  part_counted(times, at, times.size, times.size - at)
+}
+
+proof fn part_counted(times: [Int?], start: Int, end: Int, days: Int) {
+  require 0 <= start <= start + days <= end <= times.size
+
+  spec whole = counted(times, start + days)
+  spec before = counted(times, start)
+  spec own = counted(times[start..end], days)
+  claim whole.0 <= before.0 + own.0 and whole.1 <= before.1 + own.1
+  claim if is_between_runs(times, start) and is_between_runs(times, end) {
+    whole == (before.0 + own.0, before.1 + own.1)
+  }
+
+  if days > 0 {
+    part_counted(times, start, end, days - 1)
+    day_of_part(times, start, end, days - 1)
+  }
+}
+
+proof fn day_of_part(times: [Int?], start: Int, end: Int, day: Int) {
+  require 0 <= start <= start + day < end <= times.size
+
+  spec own = times[start..end]
+  claim if is_new(times, start + day) { is_new(own, day) }
+  claim if is_short_lived(times, start + day) { is_short_lived(own, day) }
+  claim if is_between_runs(times, start) and is_between_runs(times, end) {
+    is_new(times, start + day) == is_new(own, day)
+      and is_short_lived(times, start + day) == is_short_lived(own, day)
+  }
+}
