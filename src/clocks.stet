@@ -56,13 +56,18 @@ pub fn Clocks.date_at(self, moment: Moment) -> time.Date {
   time.date(Moment.from_seconds(@reading(moment.seconds().floor_div(60)) * 60))
 }
 
-// Whether the clocks show this reading twice, as they do for an hour when they go back.
-pub fn Clocks.is_ambiguous(self, instant: Minute) -> Bool {
-  claim if not result {
-    every other: Minute {
-      if other + @offset_at(other).minutes == @reading(instant) { other == instant }
+// Whether the clocks show this instant's reading at no other.
+pub spec fn Clocks.shows_once(self, instant: Minute) -> Bool {
+  every other: Minute {
+    if other + @offset_at(other).minutes == instant + @offset_at(instant).minutes {
+      other == instant
     }
   }
+}
+
+// Whether the clocks show this reading twice, as they do for an hour when they go back.
+pub fn Clocks.is_ambiguous(self, instant: Minute) -> Bool {
+  claim result == not @shows_once(instant)
 
   @repeats_under(@first_offset, instant)
     or @changes.any(change => @repeats_under(change.offset, instant))

@@ -1,9 +1,11 @@
 // When the congregation gathers for one prayer, on each of a sequence of days.
+part proofs/gatherings
+
 import time
 import ./clocks { ClockTime, Clocks, Minute }
 import ./conventions { Gathering }
 import ./periods { Period }
-import ./steady
+import ./steady { unsteadiness }
 import ./twilight { Minutes }
 
 // One prayer on one day, with the rule that's in force for it.
@@ -31,14 +33,60 @@ pub spec fn keeps_rule(rule: Gathering, period: Period, clocks: Clocks, instant:
   }
 }
 
-pub spec fn suits(slot: Slot, clocks: Clocks, instant: Minute) -> Bool {
-  is_safe(slot.period, slot.margin, instant) and keeps_rule(slot.rule, slot.period, clocks, instant)
-}
-
 // Whether the congregation may gather then. A reading that comes twice is left out, since people
 // wouldn't know which was meant.
+pub spec fn suits(slot: Slot, clocks: Clocks, instant: Minute) -> Bool {
+  is_safe(slot.period, slot.margin, instant)
+    and keeps_rule(slot.rule, slot.period, clocks, instant)
+    and clocks.shows_once(instant)
+}
+
+pub spec fn has_no_room(slot: Slot, clocks: Clocks) -> Bool {
+  every instant: Minute { not suits(slot, clocks, instant) }
+}
+
+pub spec fn all_suit(slots: [Slot], clocks: Clocks, instants: [Minute]) -> Bool {
+  instants.size == slots.size and every day, slot in slots { suits(slot, clocks, instants[day]) }
+}
+
+// What the clocks show at `instant`, counted from the midnight that starts the slot's date.
+pub spec fn clock_time(slot: Slot, clocks: Clocks, instant: Minute) -> Int {
+  instant + clocks.offset_at(instant).minutes - slot.date.day_number() * 1440
+}
+
+// Each day's time on the clocks, or none for a day that has a fixed wait.
+pub spec fn steady_times(slots: [Slot], clocks: Clocks, instants: [Minute]) -> [Int?] {
+  range_list(0, slots.size).map(day => {
+    if slots.get(day) is some(slot)
+        and slot.rule is :steady(_)
+        and instants.get(day) is some(instant) {
+      some(clock_time(slot, clocks, instant))
+    } else {
+      none
+    }
+  })
+}
+
+// Whether no schedule that suits has fewer times that last under a week, or as few and fewer
+// changes.
+pub spec fn is_steadiest(slots: [Slot], clocks: Clocks, instants: [Minute]) -> Bool {
+  every other: [Minute] {
+    if all_suit(slots, clocks, other) {
+      unsteadiness(steady_times(slots, clocks, instants))
+        <= unsteadiness(steady_times(slots, clocks, other))
+    }
+  }
+}
+
+// Rules 1 to 3 of NOTES.md, with a true count of the runs that are under a week.
+pub spec fn is_best(slots: [Slot], clocks: Clocks, instants: [Minute], short_runs: Int) -> Bool {
+  all_suit(slots, clocks, instants)
+    and is_steadiest(slots, clocks, instants)
+    and short_runs == unsteadiness(steady_times(slots, clocks, instants)).0
+}
+
 fn Slot.permits(self, clocks: Clocks, instant: Minute) -> Bool {
-  claim result == (suits(self, clocks, instant) and not clocks.is_ambiguous(instant))
+  claim result == suits(self, clocks, instant)
 
   wait = instant - @period.begins
   fits_rule = match @rule {
@@ -50,11 +98,19 @@ fn Slot.permits(self, clocks: Clocks, instant: Minute) -> Bool {
   fits_rule and instant + @margin <= @period.ends and not clocks.is_ambiguous(instant)
 }
 
+// Whether these all suit, and no time that suits is left out.
+spec fn are_options(options: Map<Int, Minute>, slot: Slot, clocks: Clocks) -> Bool {
+  (every shown, instant in options {
+    suits(slot, clocks, instant) and shown == clock_time(slot, clocks, instant)
+  })
+    and every instant: Minute {
+      if suits(slot, clocks, instant) { options.has(clock_time(slot, clocks, instant)) }
+    }
+}
+
 // The permitted instants, by the time that the clocks show for each.
 fn Slot.options(self, clocks: Clocks) -> Map<Int, Minute> {
-  claim if succeeds {
-    every _, instant in result { suits(self, clocks, instant) }
-  }
+  claim if succeeds { are_options(result, self, clocks) } else { has_no_room(self, clocks) }
 
   var options = Map<Int, Minute>()
   for instant in @period.begins..@period.ends {
@@ -68,27 +124,62 @@ fn Slot.options(self, clocks: Clocks) -> Map<Int, Minute> {
 // The slots are for consecutive days.
 pub fn schedule(slots: [Slot], clocks: Clocks) -> Schedule {
   claim if succeeds {
-    result.instants.size == slots.size
-      and every day, slot in slots { suits(slot, clocks, result.instants[day]) }
+    is_best(slots, clocks, result.instants, result.short_runs.size)
   }
 
-  options = slots.map(slot => slot.options(clocks))
-  var times = List<Int>(), short_runs = List<ShortRun>()
-  for stretch in slots.chunks_by(slot => slot.rule is :steady(_)) {
-    // A day with a fixed wait has just one option, so its plan is a formality.
-    own_options = options[times.size..times.size + stretch.size]
-    for run in steady.plan(own_options.map(each => Set.of(each.keys()))) {
-      times.grow_by(run.end - run.start, run.time)
+  claim if fails {
+    any slot in slots { has_no_room(slot, clocks) }
+  }
 
-      first = stretch[run.start]
-      if run.is_short() and first.rule is :steady(_) {
-        time = clocks.time_on(first.date, own_options[run.start][run.time])
-        short_runs.push(ShortRun { first: first.date, last: stretch[run.end - 1].date, time })
-      }
+  // No run crosses days that have a fixed wait, so each stretch is planned alone.
+  end = slots.find_where(slot => (slot.rule is :steady(_)) != (slots[0].rule is :steady(_)))
+    else return schedule_stretch(slots, clocks)
+  first = schedule_stretch(slots[..end], clocks)
+  rest = schedule(slots[end..], clocks)
+  proof best_parts_join(slots, clocks, end, first, rest)
+  Schedule {
+    instants: first.instants + rest.instants,
+    short_runs: first.short_runs + rest.short_runs,
+  }
+}
+
+// Either all of these days are steady, or none is.
+fn schedule_stretch(slots: [Slot], clocks: Clocks) -> Schedule {
+  proved require every slot in slots { (slot.rule is :steady(_)) == (slots[0].rule is :steady(_)) }
+  claim if succeeds {
+    is_best(slots, clocks, result.instants, result.short_runs.size)
+  }
+
+  claim if fails {
+    any slot in slots { has_no_room(slot, clocks) }
+  }
+
+  var options = List<Map<Int, Minute>>()
+  for slot in slots { options.push(slot.options(clocks)) }
+
+  // A day with a fixed wait has just one option, so its plan is a formality.
+  choices = options.map(each => Set.of(each.keys()))
+  prove every day, slot in slots { offers_all(choices[day], slot, clocks) }
+  planned = steady.steadiest(choices)
+  instants = List.filled_by(slots.size, day => options[day][planned.times[day]])
+  prove all_suit(slots, clocks, instants)
+  if slots.all(slot => slot.rule is :fixed_wait(_)) {
+    proof fixed_waits_are_best(slots, clocks, instants)
+    return Schedule { instants, short_runs: [] }
+  }
+
+  prove steady_times(slots, clocks, instants) == planned.times.map(each => some(each))
+  proof every_schedule_is_offered(slots, clocks, choices)
+  short_runs = planned.short_runs.map(run => {
+    first = slots[run.start].date
+    ShortRun {
+      first,
+      last: slots[run.end - 1].date,
+      time: clocks.time_on(first, instants[run.start]),
     }
-  }
+  })
 
-  Schedule { instants: List.filled_by(slots.size, day => options[day][times[day]]), short_runs }
+  Schedule { instants, short_runs }
 }
 
 pub fn NoRoom.reason(self, clocks: Clocks) -> Text {

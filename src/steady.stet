@@ -116,6 +116,36 @@ pub fn plan(choices: [Set<Int>]) -> List<Run> {
   best[choices.size].runs
 }
 
+pub data Steadiest { times: List<Int>, short_runs: List<Run> }
+
+// The plan, as a time for each day.
+pub fn steadiest(choices: [Set<Int>]) -> Steadiest {
+  require choices.all(times => not times.is_empty())
+  spec chosen = result.times.map(time => some(time))
+  claim result.times.size == choices.size
+  claim every day, time in result.times { choices[day].has(time) }
+  claim every run in result.short_runs { fits(run, choices) and run.end - run.start < 7 }
+  claim result.short_runs.size == unsteadiness(chosen).0
+  claim every other: [Int?] {
+    if other.size == choices.size and is_chosen_from(other, choices) {
+      unsteadiness(chosen) <= unsteadiness(other)
+    }
+  }
+
+  runs = plan(choices)
+  var times = List<Int>()
+  for index, run in runs {
+    invariant times.map(time => some(time)) == column(runs[..index])
+
+    times.grow_by(run.end - run.start, run.time)
+  }
+
+  proof column_of_plan(runs, choices, choices.size)
+  prove times.map(time => some(time)) == column(runs)
+  prove unsteadiness(column(runs)) == score(runs)
+  Steadiest { times, short_runs: runs.filter(run => run.is_short()) }
+}
+
 // How best to end a plan that's one day longer than any in `best`. Holding each time for as long as
 // it lasts wouldn't do, since that can leave a short run which an earlier change avoids.
 fn best_last_run(choices: [Set<Int>], best: [Plan]) -> Run {

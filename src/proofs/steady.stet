@@ -127,3 +127,24 @@ proof fn day_of_part(times: [Int?], start: Int, end: Int, day: Int) {
       and is_short_lived(times, start + day) == is_short_lived(own, day)
   }
 }
+
+// Each day's time under a plan.
+spec fn column(runs: [Run]) -> [Int?] {
+  last = runs.last() else return []
+  column(runs[..runs.size - 1]) + range_list(last.start, last.end).map(_ => some(last.time))
+}
+
+proof fn column_of_plan(runs: [Run], choices: [Set<Int>], days: Int) {
+  require covers(runs, choices, days)
+  claim column(runs).size == days and is_chosen_from(column(runs), choices)
+  claim every run in runs { fits(run, choices) }
+  claim unsteadiness(column(runs)).0 <= score(runs).0
+    and unsteadiness(column(runs)).1 <= score(runs).1
+
+  if runs.last() is some(last) {
+    column_of_plan(runs[..runs.size - 1], choices, last.start)
+    prove column(runs)[..last.start] == column(runs[..runs.size - 1])
+    unsteadiness_of_parts(column(runs), last.start)
+    unsteadiness_of_one_run(column(runs)[last.start..], last.time)
+  }
+}
