@@ -1,9 +1,12 @@
 // A year of times. Every output is written from this one value, and works out no time of its own.
+part proofs/timetable
+
 import time
 import ./clocks { ClockTime, Clocks, Minute }
 import ./conventions { Conventions, Gathering, Prayer }
 import ./gatherings { NoRoom, Schedule, ShortRun, Slot }
 import ./periods { NoTime, Period, Periods }
+import ./steady { unsteadiness }
 
 // The mark is part of the time's text, so that an output can't leave it off.
 pub data Time { clock: ClockTime, is_fallback: Bool = false }
@@ -80,8 +83,36 @@ pub spec fn is_right(
     and gatherings.is_safe(period, chosen.rules(prayer).margin, gathering)
     and gatherings.keeps_rule(entry.rule, period, clocks, gathering)
     and entry.gathering.clock.offset == clocks.offset_at(gathering)
+    and clocks.shows_once(gathering)
     and entry.begins.is_fallback == period.is_fallback
     and entry.gathering.is_fallback == period.is_fallback
+}
+
+pub spec fn keeps_rules(days: [Day], prayer: Prayer, chosen: Conventions, clocks: Clocks) -> Bool {
+  every day in days {
+    periods.on_date(chosen, day.date) returns found
+      and is_right(day, prayer, found.of(prayer), chosen, clocks)
+  }
+}
+
+// A prayer's gatherings as they're printed, with none for a day that has a fixed wait.
+pub spec fn steady_column(days: [Day], prayer: Prayer) -> [Int?] {
+  days.map(day => {
+    if day.entries.get(Int(prayer)) is some(entry) and entry.rule is :steady(_) {
+      some(entry.gathering.clock.minutes)
+    } else {
+      none
+    }
+  })
+}
+
+pub spec fn has_whole_weeks(days: [Day], prayer: Prayer) -> Bool {
+  every n in 0..days.size { not steady.is_short_lived(steady_column(days, prayer), n) }
+}
+
+// Whether the prayer has fewer short runs than in `other`, or as few and no more changes.
+pub spec fn is_as_steady(days: [Day], other: [Day], prayer: Prayer) -> Bool {
+  unsteadiness(steady_column(days, prayer)) <= unsteadiness(steady_column(other, prayer))
 }
 
 pub fn build(chosen: Conventions) -> Timetable {
@@ -100,8 +131,33 @@ pub fn build(chosen: Conventions) -> Timetable {
     }
   }
 
+  claim if succeeds {
+    every prayer: Prayer {
+      chosen.allow_short_runs.has(prayer) or has_whole_weeks(result.days, prayer)
+    }
+  }
+
+  // Of all the timetables that keep a prayer's rules, this is one of the steadiest.
+  claim if succeeds {
+    clocks = chosen.clocks()
+    every prayer: Prayer {
+      keeps_rules(result.days, prayer, chosen, clocks) and every other: [Day] {
+        if other.map(day => day.date) == result.days.map(day => day.date)
+            and keeps_rules(other, prayer, chosen, clocks) {
+          is_as_steady(result.days, other, prayer)
+        }
+      }
+    }
+  }
+
   dates = chosen.first_day().through(chosen.last_day())
-  arrange(chosen, chosen.clocks(), dates, dates.map(date => periods.on_date(chosen, date)))
+  year = dates.map(date => periods.on_date(chosen, date))
+  clocks = chosen.clocks()
+  prove every prayer: Prayer { right_rows_suit(prayer, chosen, clocks, dates, year) } by {
+    slots_have_the_rules(prayer, chosen, clocks, dates, year)
+  }
+
+  arrange(chosen, clocks, dates, year)
 }
 
 // `year` has the periods of each date.
@@ -115,9 +171,26 @@ fn arrange(chosen: Conventions, clocks: Clocks, dates: [time.Date], year: [Perio
     }
   }
 
+  claim if succeeds { identical(result.conventions, chosen) }
+  claim if succeeds {
+    every prayer: Prayer {
+      are_steadiest(result.days, prayer, slots_of(chosen, prayer, dates, year), clocks)
+        and (chosen.allow_short_runs.has(prayer) or has_whole_weeks(result.days, prayer))
+    }
+  }
+
   var schedules = List<Schedule>(), short_runs = List<(Prayer, ShortRun)>()
-  for prayer in Prayer.all {
+  for index, prayer in Prayer.all {
+    invariant schedules.size == index
+    invariant every done: Prayer {
+      own = slots_of(chosen, done, dates, year)
+      if Int(done) < index {
+        is_acceptable(schedules[Int(done)], own, clocks, chosen.allow_short_runs.has(done))
+      }
+    }
+
     slots = List.filled_by(dates.size, n => slot(chosen, prayer, dates[n], year[n]))
+    prove slots == slots_of(chosen, prayer, dates, year)
     schedule = steady_schedule(chosen, prayer, slots, clocks)
     for run in schedule.short_runs { short_runs.push((prayer, run)) }
     schedules.push(schedule)
@@ -126,6 +199,17 @@ fn arrange(chosen: Conventions, clocks: Clocks, dates: [time.Date], year: [Perio
   days = List.filled_by(dates.size, n => {
     day(chosen, clocks, dates[n], year[n], schedules.map(schedule => schedule.instants[n]))
   })
+
+  prove every prayer: Prayer {
+    are_steadiest(days, prayer, slots_of(chosen, prayer, dates, year), clocks)
+      and (chosen.allow_short_runs.has(prayer) or has_whole_weeks(days, prayer))
+  } by {
+    own = slots_of(chosen, prayer, dates, year)
+    may_be_short = chosen.allow_short_runs.has(prayer)
+    prove gatherings_in(days, prayer) == schedules[Int(prayer)].instants
+    prove rows_suit(days, prayer, own, clocks)
+    rows_are_steady(days, prayer, own, clocks, schedules[Int(prayer)], may_be_short)
+  }
 
   Timetable { conventions: chosen, days, short_runs }
 }
@@ -140,6 +224,19 @@ fn slot(chosen: Conventions, prayer: Prayer, date: time.Date, found: Periods) ->
 }
 
 fn steady_schedule(chosen: Conventions, prayer: Prayer, slots: [Slot], clocks: Clocks) -> Schedule {
+  claim if succeeds {
+    is_acceptable(result, slots, clocks, chosen.allow_short_runs.has(prayer))
+  }
+
+  // A prayer is refused only if there's no way to meet its rules.
+  claim every instants: [Minute] {
+    if gatherings.all_suit(slots, clocks, instants)
+        and (chosen.allow_short_runs.has(prayer)
+          or unsteadiness(gatherings.steady_times(slots, clocks, instants)).0 == 0) {
+      succeeds
+    }
+  }
+
   schedule = gatherings.schedule(slots, clocks) catch NoRoom(e) {
     fail NoTime { date: e.slot.date, event: prayer.title, reason: e.reason(clocks) }
   }
@@ -159,6 +256,17 @@ fn day(
   found: Periods,
   instants: [Minute],
 ) -> Day {
+  require instants.size == Prayer.all.size
+  claim result.date == date and is_right_for_fasting(result, found, chosen, clocks)
+  claim every prayer: Prayer {
+    own = slot(chosen, prayer, date, found)
+    if gatherings.suits(own, clocks, instants[Int(prayer)]) {
+      gathering_in(result, prayer) == instants[Int(prayer)]
+        and row_suits(result, prayer, own, clocks)
+        and is_right(result, prayer, found.of(prayer), chosen, clocks)
+    }
+  }
+
   // A gathering is worked out from its prayer's beginning, so it shares that time's mark.
   entries = Prayer.all.map(prayer => {
     is_fallback = found.of(prayer).is_fallback
