@@ -24,8 +24,26 @@ fn arrangement(entry: Entry) -> Text {
   }
 }
 
+fn gathering_line(prayer: Prayer, before: Entry?, now: Entry) -> Text {
+  var line = "{prayer.title} gathers {arrangement(now)}"
+  if now.rule is :fixed_wait(_) { line += ", which is at {now.gathering} on this day" }
+  if before is some(was) { line += " (it was {arrangement(was)})" }
+  "{line}."
+}
+
+// Whether the lines give the prayer's gathering, if a steady time starts, moves or stops that day.
+spec fn tells_of_change(lines: [Text], prayer: Prayer, yesterday: Day?, day: Day) -> Bool {
+  now = day.entries.get(Int(prayer)) else return false
+  before = if yesterday is some(row) { row.entries.get(Int(prayer)) } else { none }
+  timetable.steady_time(before) == timetable.steady_time(now)
+    or lines.has(gathering_line(prayer, before, now))
+}
+
 // The first day has no day before it, so its notice gives every gathering.
 fn notice_for(chosen: Conventions, yesterday: Day?, day: Day) -> Notice {
+  claim result.date == day.date
+  claim every prayer: Prayer { tells_of_change(result.lines, prayer, yesterday, day) }
+
   var lines = wording.clock_changes(chosen, day.date), quoted = List<(Prayer, Time)>()
   if yesterday is none { lines.push("The timetable for {chosen.year} starts.") }
   if day.fast is some(fast) and fast.number == 1 {
@@ -33,7 +51,11 @@ fn notice_for(chosen: Conventions, yesterday: Day?, day: Day) -> Notice {
     quoted.push((:fajr, fast.suhoor_ends))
   }
 
-  for prayer in Prayer.all {
+  for index, prayer in Prayer.all {
+    invariant every done: Prayer {
+      if Int(done) < index { tells_of_change(lines, done, yesterday, day) }
+    }
+
     now = day.entry(prayer)
     before = yesterday?.entries[Int(prayer)]
     if now.begins.is_fallback != (before?.begins.is_fallback else false) {
@@ -43,21 +65,24 @@ fn notice_for(chosen: Conventions, yesterday: Day?, day: Day) -> Notice {
     }
 
     if before is some(was) and not is_change(was, now) { continue }
-    var line = "{prayer.title} gathers {arrangement(now)}"
-    if now.rule is :fixed_wait(_) { line += ", which is at {now.gathering} on this day" }
+    lines.push(gathering_line(prayer, before, now))
     quoted.push((prayer, now.gathering))
-    if before is some(was) {
-      line += " (it was {arrangement(was)})"
-      if was.rule is :steady(_) { quoted.push((prayer, was.gathering)) }
-    }
-
-    lines.push("{line}.")
+    if before is some(was) and was.rule is :steady(_) { quoted.push((prayer, was.gathering)) }
   }
 
   Notice { date: day.date, lines: lines + wording.mark_notes(chosen, quoted) }
 }
 
 fn all(year: Timetable) -> List<Notice> {
+  // No steady time changes without a notice for that date.
+  claim every n, day in year.days {
+    every prayer: Prayer {
+      tells_of_change([], prayer, year.days.get(n - 1), day) or any notice in result {
+        notice.date == day.date and tells_of_change(notice.lines, prayer, year.days.get(n - 1), day)
+      }
+    }
+  }
+
   var notices = List<Notice>()
   for index, day in year.days {
     notice = notice_for(year.conventions, year.days.get(index - 1), day)

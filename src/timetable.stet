@@ -95,15 +95,13 @@ pub spec fn keeps_rules(days: [Day], prayer: Prayer, chosen: Conventions, clocks
   }
 }
 
-// A prayer's gatherings as they're printed, with none for a day that has a fixed wait.
+// The gathering's time as it's printed, or none if it has a fixed wait.
+pub spec fn steady_time(entry: Entry?) -> Int? {
+  if entry is some(each) and each.rule is :steady(_) { each.gathering.clock.minutes } else { none }
+}
+
 pub spec fn steady_column(days: [Day], prayer: Prayer) -> [Int?] {
-  days.map(day => {
-    if day.entries.get(Int(prayer)) is some(entry) and entry.rule is :steady(_) {
-      some(entry.gathering.clock.minutes)
-    } else {
-      none
-    }
-  })
+  days.map(day => steady_time(day.entries.get(Int(prayer))))
 }
 
 pub spec fn has_whole_weeks(days: [Day], prayer: Prayer) -> Bool {
