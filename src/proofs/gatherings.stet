@@ -18,8 +18,6 @@ proof fn best_parts_join(slots: [Slot], clocks: Clocks, at: Int, first: Schedule
   spec joined = first.instants + rest.instants
   claim is_best(slots, clocks, joined, first.short_runs.size + rest.short_runs.size)
 
-  prove joined[..at] == first.instants and joined[at..] == rest.instants
-  prove all_suit(slots, clocks, joined)
   parts_add_up(slots, clocks, at, joined)
   prove every other: [Minute] {
     if all_suit(slots, clocks, other) {

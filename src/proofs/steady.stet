@@ -110,22 +110,7 @@ proof fn part_counted(times: [Int?], start: Int, end: Int, days: Int) {
     whole == (before.0 + own.0, before.1 + own.1)
   }
 
-  if days > 0 {
-    part_counted(times, start, end, days - 1)
-    day_of_part(times, start, end, days - 1)
-  }
-}
-
-proof fn day_of_part(times: [Int?], start: Int, end: Int, day: Int) {
-  require 0 <= start <= start + day < end <= times.size
-
-  spec own = times[start..end]
-  claim if is_new(times, start + day) { is_new(own, day) }
-  claim if is_short_lived(times, start + day) { is_short_lived(own, day) }
-  claim if is_between_runs(times, start) and is_between_runs(times, end) {
-    is_new(times, start + day) == is_new(own, day)
-      and is_short_lived(times, start + day) == is_short_lived(own, day)
-  }
+  if days > 0 { part_counted(times, start, end, days - 1) }
 }
 
 // Each day's time under a plan.
@@ -143,7 +128,6 @@ proof fn column_of_plan(runs: [Run], choices: [Set<Int>], days: Int) {
 
   if runs.last() is some(last) {
     column_of_plan(runs[..runs.size - 1], choices, last.start)
-    prove column(runs)[..last.start] == column(runs[..runs.size - 1])
     unsteadiness_of_parts(column(runs), last.start)
     unsteadiness_of_one_run(column(runs)[last.start..], last.time)
   }

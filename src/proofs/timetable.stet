@@ -116,17 +116,4 @@ proof fn slots_have_the_rules(
   }
 
   claim right_rows_suit(prayer, chosen, clocks, dates, year)
-
-  prove every days: [Day] {
-    if days.map(day => day.date) == dates and keeps_rules(days, prayer, chosen, clocks) {
-      rows_suit(days, prayer, slots_of(chosen, prayer, dates, year), clocks)
-    }
-  } by {
-    prove every n, day in days {
-      row_suits(day, prayer, slot(chosen, prayer, dates[n], year[n]), clocks)
-    } by {
-      prove day.date == dates[n]
-      prove is_right(day, prayer, year[n].of(prayer), chosen, clocks)
-    }
-  }
 }
