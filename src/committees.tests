@@ -13,6 +13,7 @@ pub data Committee {
   zone_error: ZoneError,
   summer_time: SummerTime,
   change_hour: ChangeHour,
+  is_on_high_ground: Bool,
   dawn: TwilightChoice,
   has_late_asr: Bool,
   nightfall: NightfallChoice,
@@ -74,6 +75,7 @@ pub fn southern() -> Committee {
     zone_error: 32,
     summer_time: :hour,
     change_hour: 0,
+    is_on_high_ground: false,
     dawn: TwilightChoice { angle: 18, applies: :when_twilight_never_ends, rule: :latitude_45 },
     has_late_asr: false,
     nightfall: :angle(TwilightChoice { angle: 17, applies: :as_a_limit, rule: :third }),
@@ -110,7 +112,7 @@ pub fn Committee.conventions(self) -> Conventions {
     place: sun.Place { latitude: F64(@latitude), longitude: F64(@longitude) },
     utc_offset,
     clock_changes,
-    horizon_angle: 0.833,
+    horizon_angle: if @is_on_high_ground { 1.5 } else { 0.833 },
     dawn: @twilight(@dawn),
     shadow_ratio: if @has_late_asr { 2.0 } else { 1.0 },
     nightfall: match @nightfall {

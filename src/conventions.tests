@@ -1,4 +1,4 @@
-import ./samples { date, manchester, manchester_file }
+import ./samples { date, manchester, manchester_file, oslo_file }
 
 // Why the example file is refused after an edit.
 fn complaint(before: Str, after: Str) -> Text {
@@ -27,6 +27,51 @@ test "no convention can be left out" {
     (`"allow_short_runs": [],`, "allow_short_runs"),
   )
   expect complaint(line, "").ends_with("\"{name}\": is needed")
+}
+
+// Each way to leave one member out of a value, at any depth, as its name and the JSON that's left.
+fn omissions(node: json.Node) -> List<(Text, Text)> {
+  var found = List<(Text, Text)>()
+  if node.as_list() is some(items) {
+    for item in items {
+      for (name, rest) in omissions(item) {
+        found.push((name, node.json().replace(item.json(), rest)))
+      }
+    }
+  }
+
+  members = node.as_object() else return found
+  var texts = List<Text>()
+  for each in members { texts.push("\"{each.name}\":{each.value.json()}") }
+
+  for index, each in node.entries() {
+    others = texts[..index] + texts[index + 1..]
+    found.push(("{each.name}", object(others)))
+    for (name, rest) in omissions(each.value) {
+      found.push((name, object(others + ["\"{each.name}\":{rest}"])))
+    }
+  }
+
+  found
+}
+
+fn object(members: [Text]) -> Text { `{` + members.join(",") + `}` }
+
+test "only a fallback and a Ramadan gathering may be left out" {
+  other_rules = manchester_file
+    .replace(`"angle_fraction"`, `"reference_latitude", "latitude": 45`)
+    .replace(`"night_fraction", "parts": 6`, `"fixed_minutes", "minutes": 90`)
+  file = json.parse(each("{manchester_file}", "{oslo_file}", other_rules))
+  damaged = omissions(file.root())
+  expect damaged.size > 60
+  for (name, rest) in damaged {
+    if name == "fallback" or name == "ramadan_gathering" {
+      expect parse(rest) succeeds
+    } else {
+      message = ("accepted for {parse(rest).mosque}") catch e { e.message }
+      expect message.ends_with("{name}\": is needed")
+    }
+  }
 }
 
 test "the list of clock changes is needed even if it's empty" {
