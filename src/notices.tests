@@ -1,6 +1,6 @@
 import ./committees { Committee, southern, southern_years }
 import ./periods { NoTime }
-import ./samples { date, manchester, oslo }
+import ./samples { date, manchester, manchester_file, oslo }
 
 fn upcoming_on(day: Str) -> Text? { upcoming(timetable.build(manchester()), date(day)) }
 
@@ -133,4 +133,12 @@ test "southern clocks go back first, and then forward" {
   text = file(timetable.build(southern().conventions()))
   expect text.contains("18 March 2030)\n  At 00:00 the clocks go back 60 minutes.\n")
   expect text.contains("4 October 2030)\n  At 00:00 the clocks go forward 60 minutes.\n")
+}
+
+test "a fixed wait is no news when the clocks change during it" {
+  late_change = manchester_file.replace(`"at": "01:00"`, `"at": "18:41"`)
+  year = timetable.build(conventions.parse(late_change.replace(`"wait": 15`, `"wait": 1`)))
+  maghrib = year.days[date("2027-03-28").day_of_year() - 1].entry(:maghrib)
+  expect maghrib.gathering.clock.minutes - maghrib.begins.clock.minutes == 65
+  check_gatherings(year)
 }
