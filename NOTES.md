@@ -11,6 +11,13 @@
 - **Friday prayer** isn't in the spec. Fridays show Dhuhr like any other day.
 - **Days with no sunrise or sunset** aren't covered by a rule for twilight, so such a place is
   refused.
+- **Should `nearest` rounding apply to a fast?** With no `suhoor_margin` it can end suhoor up to 30
+  seconds after dawn, and with no delay it can begin Maghrib as long before sunset. For now it does,
+  since those are the committee's choices.
+- **Should a file that leaves out a year's second Ramadan be refused?** 2030 has two. For now the
+  committee's dates are taken as complete, so the missing days are ordinary ones.
+- **Does Ramadan's longer interval to Isha need a notice?** If Isha follows sunset and has a fixed
+  wait, `ramadan_minutes` makes its gathering jump. For now that gets none, as the wait is the same.
 
 ## Rules that must always hold
 1. We never gather before the prayer has begun, and always have the committee's margin left before

@@ -66,23 +66,41 @@ to sunrise.
 | `reference_latitude` | The same share of the night as at the given `latitude`. |
 
 ## What's proved, and what's tested
-Proved, for any timetable that's built:
-- On every day of the year, each gathering is after its prayer's beginning, and leaves the margin
-  before the period's end, even across a clock change. Rounding never eats into either. Finding the
-  periods from the sun, and looking up the clocks and settings for a date, are only tested.
-- Each gathering has a permitted wait, and a steady one is round on the clocks.
-- A dawn or nightfall is either the sun's own time at the committee's angle, or is flagged as a
-  fallback. A fallback is used only if the committee gave one, and only when twilight never ends
-  unless it's a limit. A period's flag reaches both its beginning and its gathering.
-- Among the times that it's offered, the planner finds the fewest runs of under a week, and then the
-  fewest changes. Offering it every permitted time, and using its answer, are only tested.
+The proofs start from the sun's times as the program calculates them, and stop at the timetable and
+the list of notices in memory. They don't rule out a panic. For any timetable that's built:
+- **Periods.** Each prayer begins at its own event, with the committee's rounding and its own delay,
+  and ends when NOTES.md and `isha_ends` say. Isha ends by the next dawn.
+- **Gatherings.** On every day of the year, each gathering is after its prayer's beginning, and
+  leaves the margin before the period's end, even across a clock change. Rounding never eats into
+  either. Its wait is one that's permitted on that date, in or out of Ramadan. A steady one is round
+  on the clocks, and none is at a time that happens twice.
+- **Steadiness.** Every steady time lasts a week or more, unless its prayer is in
+  `allow_short_runs`. No other timetable that keeps a prayer's rules has fewer runs of under a week,
+  or as few and fewer changes. Given its periods, a prayer's schedule is refused only if no times
+  could meet its rules.
+- **Fasting.** Just the days of Ramadan have a fast, numbered from its first. Suhoor ends its margin
+  before dawn, and it and sunrise have the committee's rounding. With `cautious`, suhoor never ends
+  after dawn, and Maghrib never begins before sunset. `nearest` can be out by up to 30 seconds.
+- **Marks.** A dawn or nightfall that goes by an angle is either the sun's own time at that angle,
+  or is flagged as a fallback. A fallback is used only if the committee gave one, and only when
+  twilight never ends unless it's a limit. The flag reaches that prayer's beginning and gathering,
+  and for dawn the end of suhoor, and no other time.
+- **Notices.** Whenever a steady time starts, moves or stops, the list of notices has one for that
+  date, with a line for that prayer. The line's wording, and printing it, are only tested.
 
 Only tested:
-- The sun's position, against published examples and a second set of formulas. On the nights when
-  twilight only just ends, a tiny error in the angle is a minute or more on the clock.
-- Each fallback rule's arithmetic.
-- That conventions which can be met are accepted, and that a missing setting or a short run that
-  isn't allowed is refused.
-- That the sheets, the board and the notices show the same times and marks, and that every change
-  has its notice.
+- The sun's position, against published examples and a second set of formulas, and which noon
+  belongs to a date. On the nights when twilight only just ends, a tiny error in the angle is a
+  minute or more on the clock.
+- Each fallback rule's arithmetic, and which nights a limit shortens.
+- Reading the file, and refusing a setting that's missing, out of order or from another year.
+- That a whole year whose conventions can be met is accepted, that the earliest of equally steady
+  times is chosen, and that `publish` lists the right short runs.
+- That the sheets, the board and the notices show the timetable's times and marks, and agree.
+- The notices of fixed waits, clock changes, Ramadan and fallbacks, and when each notice is up.
 - That a crash, a failing disk or a second `publish` never leaves a mix of old and new files.
+
+The tests of the sky, the outputs and the notices run on the two examples, and on years that
+src/committees.tests draws from 58° south to 58° north. Those have northern and southern clock
+changes, every fallback rule, delays, fixed waits, and Ramadans that come twice or cross the year's
+end.
