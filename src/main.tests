@@ -86,6 +86,26 @@ test "conventions that can't be met leave what's published as it was" with scena
   })
 }
 
+test "messages mark a time that comes from the fallback rule, as the sheets do" with scenarios {
+  with_tool(() => {
+    narrow = manchester_file.replace(
+      `"min_wait": 20, "max_wait": 75, "round_to": 15 },`,
+      `"min_wait": 20, "max_wait": 24, "round_to": 5 },`,
+    )
+    write_file("x", narrow)
+    expect run_command("month x 5").stderr.contains(" 03:10* from 2027-05-06 to 2027-05-11")
+
+    write_file("x", narrow.replace(`"allow_short_runs": []`, `"allow_short_runs": ["fajr"]`))
+    expect run_command("month x 5").stdout.contains("\nThu 06  02:50*  03:10* ")
+    report = run_command("publish x out").stdout
+    expect report.contains("\nUnder a week: Fajr at 03:10* from 2027-05-06 to 2027-05-11\n")
+    expect report.contains("\n* Fajr by the committee's fallback rule: ")
+
+    write_file("x", manchester_file.replace("3,\n    \"margin\": 30", "3, \"margin\": 70"))
+    expect run_command("month x 5").stderr.contains("its period, from 21:13 to 22:27*, has no room")
+  })
+}
+
 test "publish never removes someone else's file" with scenarios {
   with_tool(() => {
     expect run_command("publish mosque.json out").exit_code == 0
