@@ -1,6 +1,7 @@
 // The file that a display board reads.
 import json { Json }
 import time
+import ./clocks
 import ./conventions { Prayer }
 import ./timetable { Timetable }
 import ./wording
@@ -52,6 +53,6 @@ fn board_day(day: timetable.Day) -> Day {
   }
 }
 
-fn board_time(date: time.Date, shown: timetable.Time) -> Time {
+fn board_time(date: time.Date, shown: clocks.Time) -> Time {
   Time { text: "{shown}", at: shown.clock.timestamp(date), is_fallback: shown.is_fallback }
 }

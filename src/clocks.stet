@@ -82,10 +82,10 @@ pub fn midnight(date: time.Date) -> Reading { date.day_number() * minutes_per_da
 
 // A time as a timetable gives it in the row for some date. It's the only form in which times reach
 // the outputs, so they can't round it differently.
-pub data ClockTime {
+pub type ClockTime {
   // Counted from the midnight that starts the row's date. A late Isha can be past the next one.
-  minutes: Int,
-  offset: Offset,
+  pub readonly minutes: Int,
+  pub readonly offset: Offset,
 }
 
 pub fn Clocks.time_on(self, date: time.Date, instant: Minute) -> ClockTime {
@@ -95,11 +95,15 @@ pub fn Clocks.time_on(self, date: time.Date, instant: Minute) -> ClockTime {
   ClockTime { minutes: @reading(instant) - midnight(date), offset: @offset_at(instant) }
 }
 
-// Such as "05:42", or "00:15+1" for a time on the day after its row's date.
-pub ClockTime is Shown {
+// A ClockTime can't be printed by itself, so whatever shows one has to say whether it's marked.
+pub data Time { clock: ClockTime, is_fallback: Bool }
+
+// Such as "05:42", "02:35*" for a fallback, or "00:15+1" on the day after its row's date.
+pub Time is Shown {
   fn text(self) -> Text {
-    days = @days_later()
-    if days == 0 { @face() } else if days > 0 { "{@face()}+{days}" } else { "{@face()}{days}" }
+    days = @clock.days_later()
+    other_day = if days == 0 { "" } else if days > 0 { "+{days}" } else { "{days}" }
+    "{@clock.face()}{other_day}{if @is_fallback { "*" } else { "" }}"
   }
 }
 

@@ -14,7 +14,9 @@ fn british() -> Clocks {
   }
 }
 
-fn shown(row: Str, timestamp: Str) -> Text { "{british().time_on(date(row), minute(timestamp))}" }
+fn shown(row: Str, timestamp: Str) -> Text {
+  "{Time { clock: british().time_on(date(row), minute(timestamp)), is_fallback: false }}"
+}
 
 test shown {
   "2027-03-28", "2027-03-28T00:59:00Z" => "00:59"

@@ -24,7 +24,8 @@ fn described(slots: [Slot]) -> Text {
   found = schedule(slots, british()) catch NoRoom(e) { return e.reason(british()) }
   var times = List<Text>()
   for index, slot in slots {
-    times.push("{british().time_on(slot.date, found.instants[index])}")
+    clock = british().time_on(slot.date, found.instants[index])
+    times.push("{clocks.Time { clock, is_fallback: false }}")
   }
 
   times.dedup()

@@ -1,7 +1,8 @@
 // Notices of what's about to change.
 import time
+import ./clocks { Time }
 import ./conventions { Conventions, Prayer }
-import ./timetable { Day, Entry, Time, Timetable }
+import ./timetable { Day, Entry, Timetable }
 import ./wording
 
 // What's new on one date.

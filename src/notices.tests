@@ -66,7 +66,7 @@ fn check_gatherings(year: Timetable) {
       entry = day.entry(prayer)
       wait = minutes_in_utc(entry.gathering) - minutes_in_utc(entry.begins)
       expect remembered == match entry.rule {
-        :steady(_) => "at {entry.gathering.clock}"
+        :steady(_) => "at {entry.gathering}".replace("*", "")
         :fixed_wait(_) => wait.with_noun("minute", "minutes")
       }
     }

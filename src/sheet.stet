@@ -1,8 +1,9 @@
 // A month's sheet: its cells and footnotes, and their layout as plain text.
 import time
 import unicode
+import ./clocks { Time }
 import ./conventions { Conventions, Prayer }
-import ./timetable { Day, Time, Timetable }
+import ./timetable { Day, Timetable }
 import ./wording
 
 pub const gathering_column = "Gathers"

@@ -1,4 +1,3 @@
-import ./clocks
 import ./samples { manchester, oslo }
 
 fn lines_of(chosen: Conventions, month: time.Month) -> List<Text> {

@@ -1,8 +1,9 @@
 // Judges a timetable by where the sun really is, and not by the program's periods.
 import ./almanac { almanac_altitude, almanac_crossing }
+import ./clocks { Time }
 import ./conventions { Conventions, Prayer }
 import ./sun { Place, Second, Side }
-import ./timetable { Day, Time, Timetable }
+import ./timetable { Day, Timetable }
 import ./twilight { Twilight }
 
 const slack = 0.02  // The almanac's formulas are this many degrees out.

@@ -2,20 +2,11 @@
 part proofs/timetable
 
 import time
-import ./clocks { ClockTime, Clocks, Minute }
+import ./clocks { Clocks, Minute, Time }
 import ./conventions { Conventions, Gathering, Prayer }
 import ./gatherings { NoRoom, Schedule, ShortRun, Slot }
 import ./periods { NoTime, Period, Periods }
 import ./steady { unsteadiness }
-
-// The mark is part of the time's text, so that an output can't leave it off.
-pub data Time { clock: ClockTime, is_fallback: Bool = false }
-
-pub Time is Shown {
-  fn text(self) -> Text {
-    if @is_fallback { "{@clock}*" } else { "{@clock}" }
-  }
-}
 
 pub data Entry { begins: Time, gathering: Time, rule: Gathering }
 pub data Fast { number: Int, suhoor_ends: Time }
@@ -283,7 +274,7 @@ fn day(
   Day {
     date,
     fast: chosen.ramadan.fast_on(date).map(number => Fast { number, suhoor_ends }),
-    sunrise: Time { clock: clocks.time_on(date, found.sunrise) },
+    sunrise: Time { clock: clocks.time_on(date, found.sunrise), is_fallback: false },
     entries,
   }
 }

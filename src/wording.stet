@@ -1,8 +1,7 @@
 // Phrases that more than one output uses.
 import time
-import ./clocks
+import ./clocks { Time }
 import ./conventions { Conventions, Prayer }
-import ./timetable { Time }
 
 const weekdays: [Str; 7] = [
   "Monday", "Tuesday", "Wednesday", "Thursday", "Friday", "Saturday", "Sunday",
