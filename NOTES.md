@@ -43,6 +43,8 @@
   1 January gives every gathering.
 - Nobody is called to gather at a clock time that happens twice, on the night that clocks go back.
 - A gathering is marked on the days when its prayer's beginning is, and suhoor when Fajr's is.
+  In a message, a short run is marked if any of its days is, and a period's end if it's worked out
+  from a fallback.
 - A fixed wait's daily drift gets no notice. Clock changes, Ramadan's first fast, and the start and
   end of a fallback do.
 - Ramadan has 29 or 30 fasts. A file with no Ramadan, or with dates from another year, is refused.

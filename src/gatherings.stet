@@ -2,7 +2,7 @@
 part proofs/gatherings
 
 import time
-import ./clocks { ClockTime, Clocks, Minute }
+import ./clocks { Clocks, Minute, Time }
 import ./conventions { Gathering }
 import ./periods { Period }
 import ./steady { unsteadiness }
@@ -11,7 +11,9 @@ import ./twilight { Minutes }
 // One prayer on one day, with the rule that's in force for it.
 pub data Slot { date: time.Date, period: Period, rule: Gathering, margin: Minutes }
 
-pub data ShortRun { first: time.Date, last: time.Date, time: ClockTime }
+// The time is marked if it is on any of these days.
+pub data ShortRun { first: time.Date, last: time.Date, time: Time }
+
 pub data Schedule { instants: List<Minute>, short_runs: List<ShortRun> }
 
 // No time on this day meets the committee's rule.
@@ -175,7 +177,10 @@ fn schedule_stretch(slots: [Slot], clocks: Clocks) -> Schedule {
     ShortRun {
       first,
       last: slots[run.end - 1].date,
-      time: clocks.time_on(first, instants[run.start]),
+      time: Time {
+        clock: clocks.time_on(first, instants[run.start]),
+        is_fallback: slots[run.start..run.end].any(slot => slot.period.is_fallback),
+      },
     }
   })
 
@@ -189,11 +194,12 @@ pub fn NoRoom.reason(self, clocks: Clocks) -> Text {
     :fixed_wait(fixed) => "a gathering after a wait of {fixed.wait.with_noun("minute", "minutes")},"
   }
 
-  span = "from {clocks.time_on(date, period.begins)} to {clocks.time_on(date, period.ends)}"
+  begins = Time { clock: clocks.time_on(date, period.begins), is_fallback: period.is_fallback }
+  ends = Time { clock: clocks.time_on(date, period.ends), is_fallback: period.is_end_fallback }
   repeats = clocks.is_ambiguous(period.begins)
     or clocks.offset_at(period.begins).minutes > clocks.offset_at(period.ends).minutes
   caveat = if repeats { ", outside the times that the clocks repeat" } else { "" }
-  "its period, {span}, has no room for {wanted} with a margin of {margin}{caveat}"
+  "its period, from {begins} to {ends}, has no room for {wanted} with a margin of {margin}{caveat}"
 }
 
 pub ShortRun is Shown {

@@ -9,7 +9,13 @@ fn british() -> Clocks { manchester().clocks() }
 // A slot with a margin of 20 minutes. `begins` is in minutes from midnight in UTC.
 fn slot_on(day: time.Date, begins: Int, length: Int, rule: Gathering) -> Slot {
   start = clocks.midnight(day) + begins
-  period = Period { begins: start, ends: start + length, is_fallback: false }
+  period = Period {
+    begins: start,
+    ends: start + length,
+    is_fallback: false,
+    is_end_fallback: false,
+  }
+
   Slot { date: day, period, rule, margin: 20 }
 }
 
@@ -25,7 +31,7 @@ fn described(slots: [Slot]) -> Text {
   var times = List<Text>()
   for index, slot in slots {
     clock = british().time_on(slot.date, found.instants[index])
-    times.push("{clocks.Time { clock, is_fallback: false }}")
+    times.push("{Time { clock, is_fallback: false }}")
   }
 
   times.dedup()
@@ -47,6 +53,20 @@ test "a fixed wait moves every day, and only the steady days around it can be sh
     + slots_from("2027-01-04", 3, n => 360 + n, after_five)
     + slots_from("2027-01-07", 7, _ => 360, quarter_hours)
   expect described(slots) == "06:15 06:05 06:06 06:07 06:15; 06:15 from 2027-01-01 to 2027-01-03"
+}
+
+test "a short run is marked if any of its days is" {
+  var slots = slots_from("2027-01-01", 3, _ => 360, quarter_hours)
+  slots[each(0..3)].period.is_fallback = true
+  expect described(slots) == "06:15; 06:15* from 2027-01-01 to 2027-01-03"
+}
+
+test "each end of a period with no room has its own mark" {
+  var slot = slot_on(date("2027-01-01"), 360, 24, after_five)
+  (is_fallback, span) = each((true, "06:00* to 06:24,"), (false, "06:00 to 06:24*,"))
+  slot.period.is_fallback = is_fallback
+  slot.period.is_end_fallback = not is_fallback
+  expect described([slot]).contains(span)
 }
 
 test "the margin may be met exactly, but not missed by a minute" {

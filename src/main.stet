@@ -7,6 +7,7 @@ import ./notices
 import ./publishing
 import ./sheet
 import ./timetable { Timetable }
+import ./wording
 
 // Makes a mosque's prayer timetable for a year, from its committee's conventions.
 data Options { command: Command }
@@ -63,6 +64,9 @@ fn publish(year: Timetable, folder: cli.File) {
 
   var report = "Published {year.conventions.mosque}'s timetable in {folder.text()}/{number}\n"
   for (prayer, run) in year.short_runs { report += "Under a week: {prayer.title} at {run}\n" }
+
+  quoted = year.short_runs.map(((prayer, run)) => (prayer, run.time))
+  for note in wording.mark_notes(year.conventions, quoted) { report += "{note}\n" }
   print(report)
 }
 

@@ -9,7 +9,8 @@ import ./twilight { Event, Sky, Twilight }
 pub data Period {
   begins: Minute,
   ends: Minute,
-  is_fallback: Bool,  // Whether `begins` comes from the fallback rule.
+  is_fallback: Bool,      // Whether `begins` comes from the fallback rule.
+  is_end_fallback: Bool,  // The same for `ends`.
 }
 
 pub data Periods {
@@ -49,9 +50,9 @@ spec fn begins_with(
     and found.of(prayer).is_fallback == is_fallback
 }
 
-// Whether the prayer's period ends with the last whole minute before `event`.
-spec fn ends_with(found: Periods, prayer: Prayer, event: Int) -> Bool {
-  0 <= event - found.of(prayer).ends * 60 < 60
+// Whether the prayer's period ends with the last whole minute before `event`, and has its mark.
+spec fn ends_with(found: Periods, prayer: Prayer, event: Int, is_fallback: Bool) -> Bool {
+  0 <= event - found.of(prayer).ends * 60 < 60 and found.of(prayer).is_end_fallback == is_fallback
 }
 
 pub fn on_date(chosen: Conventions, date: time.Date) -> Periods {
@@ -60,7 +61,7 @@ pub fn on_date(chosen: Conventions, date: time.Date) -> Periods {
     dawn = twilight_time(chosen, chosen.dawn, date, :morning)
     sunrise = horizon_time(chosen, date, :morning)
     begins_with(result, chosen, :fajr, dawn.at, dawn.is_fallback)
-      and ends_with(result, :fajr, sunrise)
+      and ends_with(result, :fajr, sunrise, is_fallback: false)
       and is_rounded_end(result.sunrise, sunrise, chosen.rounding)
       and is_rounded_end(
         result.suhoor_ends + chosen.ramadan.suhoor_margin,
@@ -75,9 +76,9 @@ pub fn on_date(chosen: Conventions, date: time.Date) -> Periods {
     sunset = horizon_time(chosen, date, :evening)
     chosen.place.shadow_time(noon, chosen.shadow_ratio) is some(shadow)
       and begins_with(result, chosen, :dhuhr, noon, is_fallback: false)
-      and ends_with(result, :dhuhr, shadow)
+      and ends_with(result, :dhuhr, shadow, is_fallback: false)
       and begins_with(result, chosen, :asr, shadow, is_fallback: false)
-      and ends_with(result, :asr, sunset)
+      and ends_with(result, :asr, sunset, is_fallback: false)
       and begins_with(result, chosen, :maghrib, sunset, is_fallback: false)
   }
 
@@ -86,21 +87,22 @@ pub fn on_date(chosen: Conventions, date: time.Date) -> Periods {
     match chosen.nightfall {
       :angle(dusk) => {
         nightfall = twilight_time(chosen, dusk, date, :evening)
-        ends_with(result, :maghrib, nightfall.at)
+        ends_with(result, :maghrib, nightfall.at, nightfall.is_fallback)
           and begins_with(result, chosen, :isha, nightfall.at, nightfall.is_fallback)
       }
       :after_sunset(fixed) => {
         is_ramadan = chosen.ramadan.covers(:isha, date)
         nightfall = horizon_time(chosen, date, :evening)
           + 60 * if is_ramadan { fixed.ramadan_minutes } else { fixed.minutes }
-        ends_with(result, :maghrib, nightfall)
+        ends_with(result, :maghrib, nightfall, is_fallback: false)
           and begins_with(result, chosen, :isha, nightfall, is_fallback: false)
       }
     }
   }
 
   claim if succeeds {
-    ends_with(result, :isha, end_of_isha(chosen, date, horizon_time(chosen, date, :evening)))
+    end = end_of_isha(chosen, date, horizon_time(chosen, date, :evening))
+    ends_with(result, :isha, end.at, end.is_fallback)
   }
 
   // Whatever the rules are, Isha never runs into the next Fajr.
@@ -137,10 +139,10 @@ pub fn on_date(chosen: Conventions, date: time.Date) -> Periods {
   rounding = chosen.rounding
   Periods {
     by_prayer: [
-      period(dawn, sunrise, chosen.fajr.delay, rounding),
-      period(Event { at: noon }, asr, chosen.dhuhr.delay, rounding),
-      period(Event { at: asr }, sunset, chosen.asr.delay, rounding),
-      period(Event { at: sunset }, nightfall.at, chosen.maghrib.delay, rounding),
+      period(dawn, Event { at: sunrise }, chosen.fajr.delay, rounding),
+      period(Event { at: noon }, Event { at: asr }, chosen.dhuhr.delay, rounding),
+      period(Event { at: asr }, Event { at: sunset }, chosen.asr.delay, rounding),
+      period(Event { at: sunset }, nightfall, chosen.maghrib.delay, rounding),
       period(nightfall, end_of_isha(chosen, date, sunset), chosen.isha.delay, rounding),
     ],
     sunrise: round_end(sunrise, rounding),
@@ -150,19 +152,24 @@ pub fn on_date(chosen: Conventions, date: time.Date) -> Periods {
 
 pub fn Periods.of(self, prayer: Prayer) -> Period { @by_prayer[Int(prayer)] }
 
-fn period(start: Event, end: Second, delay: MinutesOrZero, rounding: Rounding) -> Period {
+fn period(start: Event, end: Event, delay: MinutesOrZero, rounding: Rounding) -> Period {
   // However the committee rounds, the next minute is after the exact beginning, and a margin
   // that's measured back from `ends` is there in full.
   claim (result.begins + 1) * 60 > start.at + delay * 60
-  claim result.ends * 60 <= end
-  claim result.is_fallback == start.is_fallback
+  claim result.ends * 60 <= end.at
+  claim result.is_fallback == start.is_fallback and result.is_end_fallback == end.is_fallback
 
   begins = match rounding {
     :nearest => nearest_minute(start.at)
     :cautious => start.at.ceil_div(60)
   }
 
-  Period { begins: begins + delay, ends: end.floor_div(60), is_fallback: start.is_fallback }
+  Period {
+    begins: begins + delay,
+    ends: end.at.floor_div(60),
+    is_fallback: start.is_fallback,
+    is_end_fallback: end.is_fallback,
+  }
 }
 
 fn round_end(end: Second, rounding: Rounding) -> Minute {
@@ -174,10 +181,10 @@ fn round_end(end: Second, rounding: Rounding) -> Minute {
 
 fn nearest_minute(instant: Second) -> Minute { (instant + 30).floor_div(60) }
 
-fn end_of_isha(chosen: Conventions, date: time.Date, sunset: Second) -> Second {
+fn end_of_isha(chosen: Conventions, date: time.Date, sunset: Second) -> Event {
   claim if succeeds and date.plus_days(1) is some(next) {
     dawn = twilight_time(chosen, chosen.dawn, next, :morning).at
-    result == min(dawn, match chosen.isha_ends {
+    result.at == min(dawn, match chosen.isha_ends {
       :dawn => dawn
       :half_way_to_dawn => sunset + (dawn - sunset).floor_div(2)
       :half_way_to_sunrise => sunset + (horizon_time(chosen, next, :morning) - sunset).floor_div(2)
@@ -185,15 +192,17 @@ fn end_of_isha(chosen: Conventions, date: time.Date, sunset: Second) -> Second {
   }
 
   tomorrow = date.plus_days(1) else panic("a timetable's year is far from the calendar's end")
-  dawn = twilight_time(chosen, chosen.dawn, tomorrow, :morning).at
+  dawn = twilight_time(chosen, chosen.dawn, tomorrow, :morning)
   chosen_end = match chosen.isha_ends {
     :dawn => dawn
-    :half_way_to_dawn => (sunset + dawn).floor_div(2)
-    :half_way_to_sunrise => (sunset + horizon_time(chosen, tomorrow, :morning)).floor_div(2)
+    :half_way_to_dawn => Event { ..dawn, at: (sunset + dawn.at).floor_div(2) }
+    :half_way_to_sunrise => Event {
+      at: (sunset + horizon_time(chosen, tomorrow, :morning)).floor_div(2),
+    }
   }
 
   // A fallback can put dawn anywhere in the night, or before it, and Isha never runs into Fajr.
-  min(chosen_end, dawn)
+  if chosen_end.at <= dawn.at { chosen_end } else { dawn }
 }
 
 // Going by the clocks, and not by the longitude, gives the right date beside the date line.

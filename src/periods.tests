@@ -41,6 +41,20 @@ test "the committee chooses when Isha ends" {
   expect described(Conventions { ..manchester(), isha_ends }, "2027-01-15").ends_with(expected)
 }
 
+test "Isha's end is marked if it's worked out from a fallback's dawn" {
+  (isha_ends, minutes, is_marked) = each(
+    (conventions.IshaEnd.dawn, 90, true),
+    (conventions.IshaEnd.half_way_to_dawn, 90, true),
+    (conventions.IshaEnd.half_way_to_sunrise, 90, false),
+    (conventions.IshaEnd.half_way_to_sunrise, 240, true),
+  )
+  use: twilight.Rule = :fixed_minutes(twilight.FixedMinutes { minutes })
+  fallback = twilight.Fallback { applies: :when_twilight_never_ends, use }
+  chosen = Conventions { ..manchester(), dawn: Twilight { angle: 18.0, fallback }, isha_ends }
+  expect on_date(chosen, date("2027-06-21")).of(:isha).is_end_fallback == is_marked
+  expect not on_date(chosen, date("2027-01-15")).of(:isha).is_end_fallback
+}
+
 test "Isha ends by dawn, even if a fallback puts that before the middle of the night" {
   use: twilight.Rule = :fixed_minutes(twilight.FixedMinutes { minutes: 240 })
   fallback = twilight.Fallback { applies: :when_twilight_never_ends, use }
