@@ -124,6 +124,29 @@ test "Ramadan is a month of this year" {
     == `"ramadan.dates[1]": must come after the Ramadan before it`
 }
 
+// Why the example file is refused with this year and these Ramadans.
+fn complaint_about(year: Year, dates: [Fast]) -> Text {
+  usual = manchester()
+  ramadan = Ramadan { ..usual.ramadan, dates }
+  file = json.encode(Conventions { ..usual, year, clock_changes: [], ramadan })
+  _ = parse(file) catch e { return e.message }
+  "accepted"
+}
+
+test "a year with two Ramadans needs both" {
+  january = Fast { first_fast: date("2030-01-06"), last_fast: date("2030-02-03") }
+  december = Fast { first_fast: date("2030-12-26"), last_fast: date("2031-01-23") }
+  expect complaint_about(2030, [january, december]) == "accepted"
+  expect complaint_about(2030, [january])
+    == `"ramadan.dates": must leave out no Ramadan, but has none from 2030-02-04 to 2030-12-31`
+  expect complaint_about(2030, [december])
+    == `"ramadan.dates": must leave out no Ramadan, but has none from 2030-01-01 to 2030-12-25`
+
+  // Last year's, left over in the file.
+  expect complaint_about(2031, [december])
+    == `"ramadan.dates": must leave out no Ramadan, but has none from 2031-01-24 to 2031-12-31`
+}
+
 test "Ramadan's Isha is on the nights that the committee says" {
   (isha_nights, first, last) = each(
     (IshaNights.before_each_fast, "2027-02-07", "2027-03-08"),
