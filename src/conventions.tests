@@ -147,6 +147,41 @@ test "a year with two Ramadans needs both" {
     == `"ramadan.dates": must leave out no Ramadan, but has none from 2031-01-24 to 2031-12-31`
 }
 
+// The Ramadans that have a fast in the year, by the tabular Islamic calendar. The moon is sighted
+// `shift` days late in one Islamic year, and as many early in the next.
+fn tabular_ramadans(year: Year, shift: Int) -> List<Fast> {
+  var dates = List<Fast>()
+  for hijri in 1317..=1628 {
+    sighting = if hijri % 2 == 0 { shift } else { -shift }
+    first = (hijri - 1) * 354 + (11 * hijri + 3) / 30 - 491_912 + sighting
+    first_fast = time.Date.from_day_number(first)
+    last_fast = time.Date.from_day_number(first + 29)
+    if first_fast.year == year or last_fast.year == year {
+      dates.push(Fast { first_fast, last_fast })
+    }
+  }
+
+  dates
+}
+
+test "any year's Ramadans are accepted, and none with more than a few fasts in it can be left out" {
+  expect tabular_ramadans(2027, 0) == manchester().ramadan.dates
+
+  shift = each(-1, 0, 1)
+  for year in 1900..=2200 {
+    dates = tabular_ramadans(year, shift)
+    expect complaint_about(year, dates) == "accepted"
+
+    for missing in dates {
+      fasts = missing.first_fast.through(missing.last_fast).count(day => day.year == year)
+
+      // The rest of the year can't tell a few fasts from a late sighting.
+      if fasts < 5 + 2 * shift.abs() { continue }
+      expect complaint_about(year, dates.filter(fast => fast != missing)) != "accepted"
+    }
+  }
+}
+
 test "Ramadan's Isha is on the nights that the committee says" {
   (isha_nights, first, last) = each(
     (IshaNights.before_each_fast, "2027-02-07", "2027-03-08"),
