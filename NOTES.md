@@ -14,8 +14,6 @@
 - **Should `nearest` rounding apply to a fast?** With no `suhoor_margin` it can end suhoor up to 30
   seconds after dawn, and with no delay it can begin Maghrib as long before sunset. For now it does,
   since those are the committee's choices.
-- **Should a file that leaves out a year's second Ramadan be refused?** 2030 has two. For now the
-  committee's dates are taken as complete, so the missing days are ordinary ones.
 - **Does Ramadan's longer interval to Isha need a notice?** If Isha follows sunset and has a fixed
   wait, `ramadan_minutes` makes its gathering jump. For now that gets none, as the wait is the same.
 
@@ -48,6 +46,8 @@
 - A fixed wait's daily drift gets no notice. Clock changes, Ramadan's first fast, and the start and
   end of a fallback do.
 - Ramadan has 29 or 30 fasts. A file with no Ramadan, or with dates from another year, is refused.
+  So is one with more than 328 days in a row without a fast, since it has left a Ramadan out. One
+  that leaves out just a few fasts at the year's start or end can't be told from a late sighting.
 - `round_to` has to divide an hour.
 - `month` and `upcoming` work the whole year out again from the conventions, so after editing those,
   publish again. `upcoming` refuses a date whose notice period is wholly outside the year.

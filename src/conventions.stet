@@ -212,6 +212,9 @@ fn Conventions.check_clock_changes(self) {
   }
 }
 
+// Eleven lunar months are about 325 days, and the moon may be sighted early or late at each end.
+const most_days_between_ramadans = 328
+
 fn Conventions.check_ramadan(self) {
   dates = @ramadan.dates
   if dates.is_empty() {
@@ -223,6 +226,14 @@ fn Conventions.check_ramadan(self) {
     if not @touches(fast.first_fast, fast.last_fast) { fail invalid(path, "isn't in {@year}") }
     if index > 0 and fast.first_fast <= dates[index - 1].last_fast {
       fail invalid(path, "must come after the Ramadan before it")
+    }
+  }
+
+  days = @first_day().through(@last_day())
+  for gap in days.split_where(day => @ramadan.fast_on(day) is not none) {
+    if gap.size > most_days_between_ramadans {
+      span = "from {gap[0]} to {gap[gap.size - 1]}"
+      fail invalid("ramadan.dates", "must leave out no Ramadan, but has none {span}")
     }
   }
 }
