@@ -1,6 +1,6 @@
 import ./committees { Committee, southern, southern_years }
 import ./periods { NoTime }
-import ./samples { date, manchester, manchester_file, oslo }
+import ./samples { date, manchester, manchester_file, oslo, oslo_file }
 
 fn upcoming_on(day: Str) -> Text? { upcoming(timetable.build(manchester()), date(day)) }
 
@@ -45,6 +45,24 @@ test "the fallback's start and end are announced, and each mark is explained" {
     expect notice.body().contains("*") == notice.lines.any(line => line.starts_with("* Fajr by"))
     expect notice.body().contains("+1") == notice.lines.any(line => line.starts_with("+1 is"))
   }
+}
+
+test "Ramadan's interval from sunset to Isha is announced, and so is its end" {
+  fixed = oslo_file.replace(
+    `"steady", "min_wait": 5, "max_wait": 60, "round_to": 15`,
+    `"fixed_wait", "wait": 10`,
+  )
+  text = file(timetable.build(conventions.parse(fixed)))
+  expect text.contains("""
+    From Thursday 27 January 2028 (post on Monday 17 January 2028)
+      Isha begins at 17:57 on this day, as nightfall moves from 80 to 100 minutes after sunset.
+
+    """)
+  expect text.contains("""
+    From Friday 25 February 2028 (post on Tuesday 15 February 2028)
+      Isha begins at 18:53 on this day, as nightfall moves from 100 to 80 minutes after sunset.
+
+    """)
 }
 
 fn minutes_in_utc(shown: Time) -> Int { shown.clock.minutes - shown.clock.offset.minutes }
