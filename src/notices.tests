@@ -112,6 +112,25 @@ fn check_other_news(year: Timetable) {
   }
 }
 
+// No beginning jumps without a notice. Only the sun itself, at a twilight's angle, may move one by
+// more than a few minutes in a day.
+fn check_jumps(year: Timetable) {
+  posted = file(year).split_text("\n\n").list()
+  for index, day in year.days {
+    yesterday = year.days.get(index - 1) else continue
+    for prayer in Prayer.all {
+      (was, now) = (yesterday.entry(prayer).begins, day.entry(prayer).begins)
+      has_angle = prayer == :fajr or (prayer == :isha and year.conventions.nightfall is :angle(_))
+      if has_angle and not was.is_fallback and not now.is_fallback { continue }
+      if (minutes_in_utc(now) - minutes_in_utc(was)).abs() <= 10 { continue }
+
+      heading = "From {wording.long_date(day.date)} "
+      notice = posted.first_where(each => each.starts_with(heading)) else ""
+      expect notice.contains("{prayer.title} begins ")
+    }
+  }
+}
+
 // `upcoming` has just the notices that the file says should be up, word for word.
 fn check_upcoming(year: Timetable, today: time.Date) {
   posted = file(year).trim().split_text("\n\n").list()
@@ -134,6 +153,7 @@ test "someone who reads only the notices is never wrong, and is told nothing twi
   year = timetable.build(each(southern_years() + [manchester(), oslo()]))
   check_gatherings(year)
   check_other_news(year)
+  check_jumps(year)
   for index in [0, 80, 90, 350, 364] { check_upcoming(year, year.days[index].date) }
 }
 
@@ -144,6 +164,7 @@ test "any committee's notices have all of its news" (committee: Committee, today
   year = timetable.build(committee.conventions()) catch NoTime(_) { return }
   check_gatherings(year)
   check_other_news(year)
+  check_jumps(year)
   check_upcoming(year, year.days[today].date)
 }
 
