@@ -14,8 +14,6 @@
 - **Should `nearest` rounding apply to a fast?** With no `suhoor_margin` it can end suhoor up to 30
   seconds after dawn, and with no delay it can begin Maghrib as long before sunset. For now it does,
   since those are the committee's choices.
-- **Does Ramadan's longer interval to Isha need a notice?** If Isha follows sunset and has a fixed
-  wait, `ramadan_minutes` makes its gathering jump. For now that gets none, as the wait is the same.
 
 ## Rules that must always hold
 1. We never gather before the prayer has begun, and always have the committee's margin left before
@@ -43,8 +41,8 @@
 - A gathering is marked on the days when its prayer's beginning is, and suhoor when Fajr's is.
   In a message, a short run is marked if any of its days is, and a period's end if it's worked out
   from a fallback.
-- A fixed wait's daily drift gets no notice. Clock changes, Ramadan's first fast, and the start and
-  end of a fallback do.
+- A fixed wait's daily drift gets no notice. Clock changes, Ramadan's first fast, a change in the
+  minutes from sunset to Isha, and the start and end of a fallback do.
 - Ramadan has 29 or 30 fasts. A file with no Ramadan, or with dates from another year, is refused.
   So is one with more than 328 days in a row without a fast, since it has left a Ramadan out. One
   that leaves out just a few fasts at the year's start or end can't be told from a late sighting.

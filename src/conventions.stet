@@ -137,6 +137,11 @@ pub fn Ramadan.covers(self, prayer: Prayer, date: time.Date) -> Bool {
   })
 }
 
+// From sunset to nightfall on this date.
+pub fn AfterSunset.minutes_on(self, date: time.Date, ramadan: Ramadan) -> Minutes {
+  if ramadan.covers(:isha, date) { @ramadan_minutes } else { @minutes }
+}
+
 pub fn Conventions.gathering_on(self, prayer: Prayer, date: time.Date) -> Gathering {
   claim result
     == if @ramadan.covers(prayer, date) {

@@ -32,6 +32,17 @@ fn gathering_line(prayer: Prayer, before: Entry?, now: Entry) -> Text {
   "{line}."
 }
 
+// If Isha follows sunset, Ramadan's interval makes it jump, and a fixed wait's gathering with it.
+fn nightfall_line(chosen: Conventions, yesterday: Day, day: Day) -> Text? {
+  :after_sunset(fixed) = chosen.nightfall else return none
+  was = fixed.minutes_on(yesterday.date, chosen.ramadan)
+  now = fixed.minutes_on(day.date, chosen.ramadan)
+  if was == now { return none }
+
+  "Isha begins at {day.entry(:isha).begins} on this day, "
+    + "as nightfall moves from {was} to {wording.minutes(now)} after sunset."
+}
+
 // Whether the lines give the prayer's gathering, if a steady time starts, moves or stops that day.
 spec fn tells_of_change(lines: [Text], prayer: Prayer, yesterday: Day?, day: Day) -> Bool {
   now = day.entries.get(Int(prayer)) else return false
@@ -50,6 +61,11 @@ fn notice_for(chosen: Conventions, yesterday: Day?, day: Day) -> Notice {
   if day.fast is some(fast) and fast.number == 1 {
     lines.push("This is Ramadan's first fast. Suhoor ends at {fast.suhoor_ends}.")
     quoted.push((:fajr, fast.suhoor_ends))
+  }
+
+  if yesterday is some(row) and nightfall_line(chosen, row, day) is some(line) {
+    lines.push(line)
+    quoted.push((:isha, day.entry(:isha).begins))
   }
 
   for index, prayer in Prayer.all {

@@ -67,6 +67,10 @@ test "Ramadan's interval from sunset to Isha is announced, and so is its end" {
 
 fn minutes_in_utc(shown: Time) -> Int { shown.clock.minutes - shown.clock.offset.minutes }
 
+fn maghrib_to_isha(day: Day) -> Int {
+  minutes_in_utc(day.entry(:isha).begins) - minutes_in_utc(day.entry(:maghrib).begins)
+}
+
 // Someone who reads only the notices is never wrong, and is told nothing twice.
 fn check_gatherings(year: Timetable) {
   posted = file(year).split_text("\n\n").list()
@@ -91,7 +95,8 @@ fn check_gatherings(year: Timetable) {
   }
 }
 
-// A clock change, a first fast, and a fallback's start or end are each announced on just their day.
+// A clock change, a first fast, a new interval to nightfall, and a fallback's start or end are each
+// announced on just their day.
 fn check_other_news(year: Timetable) {
   chosen = year.conventions
   posted = file(year).split_text("\n\n").list()
@@ -102,6 +107,10 @@ fn check_other_news(year: Timetable) {
       == chosen.clock_changes.count(each => each.date == day.date)
     expect notice.count("first fast")
       == chosen.ramadan.dates.count(each => each.first_fast == day.date)
+    expect notice.contains("as nightfall moves")
+      == (chosen.nightfall is :after_sunset(_)
+        and year.days.get(index - 1) is some(yesterday)
+        and maghrib_to_isha(yesterday) != maghrib_to_isha(day))
     for prayer in Prayer.all {
       was_marked = index > 0 and year.days[index - 1].entry(prayer).begins.is_fallback
       is_marked = day.entry(prayer).begins.is_fallback

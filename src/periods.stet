@@ -124,15 +124,7 @@ pub fn on_date(chosen: Conventions, date: time.Date) -> Periods {
     else fail NoTime { date, event: "Asr", reason: "the sun is too low to cast its shadow" }
   nightfall = match chosen.nightfall {
     :angle(dusk) => twilight_time(chosen, dusk, date, :evening)
-    :after_sunset(fixed) => {
-      minutes = if chosen.ramadan.covers(:isha, date) {
-        fixed.ramadan_minutes
-      } else {
-        fixed.minutes
-      }
-
-      Event { at: sunset + minutes * 60 }
-    }
+    :after_sunset(fixed) => Event { at: sunset + fixed.minutes_on(date, chosen.ramadan) * 60 }
   }
 
   // A delay holds back a prayer's beginning, and doesn't lengthen the period before it.

@@ -81,6 +81,7 @@ fn check_agreement(files: Map<Text, Text>) {
   expect quoted_count == posted.sum(notice => {
     notice.count(" gathers ")
       + notice.count(" begins by ")
+      + notice.count(" begins at ")
       + notice.count("(it was at ")
       + notice.count("Suhoor")
   })
