@@ -9,6 +9,10 @@ fn edited(before: Str, after: Str) -> Conventions {
   conventions.parse(manchester_file.replace(before, after))
 }
 
+fn refusal_of(chosen: Conventions) -> Text {
+  ("built {build(chosen).days.size} days") catch e { "{e}" }
+}
+
 // The lengths of the runs of a steady time, counted afresh.
 fn run_lengths(timetable: Timetable, prayer: Prayer) -> List<Int> {
   var lengths = List<Int>(), current: Int? = none
@@ -138,8 +142,7 @@ fn check_year(chosen: Conventions) {
 
   for prayer in Prayer.all {
     n = permitted[Int(prayer)].find_where(instants => instants.is_empty()) else continue
-    refusal = ("built {build(chosen).days.size} days") catch e { "{e}" }
-    expect refusal.starts_with("{prayer.title} on {dates[n]}: its period")
+    expect refusal_of(chosen).starts_with("{prayer.title} on {dates[n]}: its period")
     return
   }
 
@@ -257,6 +260,18 @@ test "a run of under a week is refused, unless it's allowed for that prayer" {
   allowed = build(Conventions { ..narrow, allow_short_runs: [:asr] })
   expect allowed.short_runs.size > 0
   expect allowed.short_runs.size == run_lengths(allowed, :asr).count(length => length < 7)
+}
+
+test "wider waits aren't advised for five days between the year's start and a fixed wait" {
+  dates: List<conventions.Fast> = [
+    conventions.Fast { first_fast: date("2030-01-06"), last_fast: date("2030-02-03") },
+    conventions.Fast { first_fast: date("2030-12-26"), last_fast: date("2031-01-23") },
+  ]
+  usual = manchester()
+  ramadan = conventions.Ramadan { ..usual.ramadan, dates }
+  expect refusal_of(Conventions { ..usual, year: 2030, clock_changes: [], ramadan })
+    == "Fajr can't keep every time for a week. At best it has 06:45 from 2030-01-01 to 2030-01-05. "
+      + `Wider waits wouldn't prevent that. To accept it, add "fajr" to allow_short_runs`
 }
 
 test "a day with no room for its gathering refuses the whole year" {
