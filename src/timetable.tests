@@ -274,6 +274,52 @@ test "wider waits aren't advised for five days between the year's start and a fi
       + `Wider waits wouldn't prevent that. To accept it, add "fajr" to allow_short_runs`
 }
 
+fn widest(choice: committees.GatheringChoice) -> Gathering {
+  match choice {
+    :steady(_, _, step) => :steady(Steady { min_wait: 1, max_wait: 1440, round_to: step.minutes })
+    :fixed(wait) => :fixed_wait(conventions.FixedWait { wait })
+  }
+}
+
+// Refuses short runs for one prayer, and follows any advice that the refusal gives.
+fn check_advice(committee: Committee, prayer: Prayer) {
+  lenient = committee.conventions()
+  _ = build(lenient) catch NoTime(_) { return }  // check_year checks that these are called for.
+
+  var chosen = Conventions {
+    ..lenient,
+    allow_short_runs: Prayer.all.filter(each => each != prayer),
+  }
+
+  refusal = refusal_of(chosen)
+  if refusal.starts_with("built") { return }
+
+  choice = committee.prayers[Int(prayer)]
+  rules = conventions.PrayerRules {
+    ..chosen.rules(prayer),
+    gathering: widest(choice.usual),
+    ramadan_gathering: choice.in_ramadan.map(each => widest(each)),
+  }
+
+  match prayer {
+    :fajr => chosen.fajr = rules
+    :dhuhr => chosen.dhuhr = rules
+    :asr => chosen.asr = rules
+    :maghrib => chosen.maghrib = rules
+    :isha => chosen.isha = rules
+  }
+
+  expect refusal.contains("Widen its waits") == refusal_of(chosen).starts_with("built")
+}
+
+test "wider waits are advised just when they'd help" (committee: Committee, prayer: Prayer) {
+  check_advice(committee, prayer)
+}
+
+test "so they are in a southern year, whose Ramadan may leave a few days at either end" {
+  check_advice(Committee { ..southern(), ramadan_ends: each(22, 33, 39) }, each(Prayer.all))
+}
+
 test "a day with no room for its gathering refuses the whole year" {
   expect build(edited(`"margin": 45`, `"margin": 100`)) fails NoTime { event: "Asr", .. }
 }
