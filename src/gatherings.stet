@@ -2,8 +2,8 @@
 part proofs/gatherings
 
 import time
-import ./clocks { Clocks, Minute, Time }
-import ./conventions { Gathering }
+import ./clocks { Clocks, Minute, Time, minutes_per_day }
+import ./conventions { Gathering, Steady }
 import ./periods { Period }
 import ./steady { unsteadiness }
 import ./twilight { Minutes }
@@ -185,6 +185,18 @@ fn schedule_stretch(slots: [Slot], clocks: Clocks) -> Schedule {
   })
 
   Schedule { instants, short_runs }
+}
+
+// Whether the widest waits would let every time last a week. None can if, say, only a few days come
+// between the year's start and a fixed wait. The slots have a schedule as they are.
+pub fn could_last_a_week(slots: [Slot], clocks: Clocks) -> Bool {
+  widest = slots.map(slot => {
+    :steady(rule) = slot.rule else return slot
+    Slot { ..slot, rule: :steady(Steady { ..rule, min_wait: 1, max_wait: minutes_per_day }) }
+  })
+
+  found = schedule(widest, clocks) catch NoRoom(_) { panic("wider waits rule out no time") }
+  found.short_runs.is_empty()
 }
 
 pub fn NoRoom.reason(self, clocks: Clocks) -> Text {

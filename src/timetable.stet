@@ -20,14 +20,20 @@ pub type Timetable {
   pub readonly short_runs: List<(Prayer, ShortRun)>,  // Those that the committee allows.
 }
 
-// The waits can't keep every time for a week, and the committee hasn't allowed less.
-pub data Unsteady { prayer: Prayer, short_runs: List<ShortRun> }
+// The rules can't keep every time for a week, and the committee hasn't allowed less.
+pub data Unsteady { prayer: Prayer, short_runs: List<ShortRun>, are_waits_the_cause: Bool }
 
 pub Unsteady is Shown {
   fn text(self) -> Text {
     runs = @short_runs.map(run => "{run}").join(", ")
+    advice = if @are_waits_the_cause {
+      "Widen its waits, or"
+    } else {
+      "Wider waits wouldn't prevent that. To accept it,"
+    }
+
     "{@prayer.title} can't keep every time for a week. At best it has {runs}. "
-      + "Widen its waits, or add \"{@prayer.name}\" to allow_short_runs"
+      + "{advice} add \"{@prayer.name}\" to allow_short_runs"
   }
 }
 
@@ -231,7 +237,8 @@ fn steady_schedule(chosen: Conventions, prayer: Prayer, slots: [Slot], clocks: C
   }
 
   if not schedule.short_runs.is_empty() and not chosen.allow_short_runs.has(prayer) {
-    fail Unsteady { prayer, short_runs: schedule.short_runs }
+    are_waits_the_cause = gatherings.could_last_a_week(slots, clocks)
+    fail Unsteady { prayer, short_runs: schedule.short_runs, are_waits_the_cause }
   }
 
   schedule

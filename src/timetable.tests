@@ -284,7 +284,7 @@ fn widest(choice: committees.GatheringChoice) -> Gathering {
 // Refuses short runs for one prayer, and follows any advice that the refusal gives.
 fn check_advice(committee: Committee, prayer: Prayer) {
   lenient = committee.conventions()
-  _ = build(lenient) catch NoTime(_) { return }  // check_year checks that these are called for.
+  year = build(lenient) catch NoTime(_) { return }  // check_year checks that these are called for.
 
   var chosen = Conventions {
     ..lenient,
@@ -292,7 +292,9 @@ fn check_advice(committee: Committee, prayer: Prayer) {
   }
 
   refusal = refusal_of(chosen)
-  if refusal.starts_with("built") { return }
+  has_short_runs = year.short_runs.any(((whose, _)) => whose == prayer)
+  expect refusal.starts_with("built") == not has_short_runs
+  if not has_short_runs { return }
 
   choice = committee.prayers[Int(prayer)]
   rules = conventions.PrayerRules {
