@@ -82,9 +82,10 @@ the list of notices in memory. They don't rule out a panic. For any timetable th
   before dawn, and it and sunrise have the committee's rounding. With `cautious`, suhoor never ends
   after dawn, and Maghrib never begins before sunset. `nearest` can be out by up to 30 seconds.
 - **Marks.** A dawn or nightfall that goes by an angle is either the sun's own time at that angle,
-  or is flagged as a fallback. A fallback is used only if the committee gave one, and only when
-  twilight never ends unless it's a limit. The flag reaches that prayer's beginning and gathering,
-  and for dawn the end of suhoor, and no other time.
+  or is flagged as a fallback. A flagged time is what the committee's own rule gives, and is used
+  only when twilight never ends unless it's a limit. A limit never lengthens a twilight that ends,
+  and leaves none longer than its rule's. The flag reaches that prayer's beginning and gathering,
+  and for dawn the end of suhoor, and no other time in the timetable's rows.
 - **Notices.** Whenever a steady time starts, moves or stops, the list of notices has one for that
   date, with a line for that prayer. The line's wording, and printing it, are only tested.
 
@@ -92,7 +93,7 @@ Only tested:
 - The sun's position, against published examples and a second set of formulas, and which noon
   belongs to a date. On the nights when twilight only just ends, a tiny error in the angle is a
   minute or more on the clock.
-- Each fallback rule's arithmetic, and which nights a limit shortens.
+- Each fallback rule's arithmetic.
 - Reading the file, and refusing a setting that's missing, out of order or from another year.
 - That a whole year whose conventions can be met is accepted, that the earliest of equally steady
   times is chosen, and that `publish` lists the right short runs.

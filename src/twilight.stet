@@ -61,9 +61,22 @@ pub fn Twilight.event(self, sky: Sky, noon: Second, side: Side) -> Event {
     sky.place.crossing(noon, side, -@angle) == result.at
   }
 
-  claim if succeeds and result.is_fallback { @fallback is not none }
+  claim if succeeds and result.is_fallback {
+    @fallback is some(chosen) and result.at == chosen.use.time(sky, noon, side, @angle)
+  }
+
   claim if succeeds and result.is_fallback and sky.place.crossing(noon, side, -@angle) is not none {
     @fallback is some(chosen) and chosen.applies == :as_a_limit
+  }
+
+  // A limit never lengthens a twilight that ends, and leaves none that's longer than its rule's.
+  claim if succeeds and sky.place.crossing(noon, side, -@angle) is some(own) {
+    if side == :morning { result.at >= own } else { result.at <= own }
+  }
+
+  claim if succeeds and @fallback is some(chosen) and chosen.applies == :as_a_limit {
+    limit = chosen.use.time(sky, noon, side, @angle)
+    if side == :morning { result.at >= limit } else { result.at <= limit }
   }
 
   by_angle = sky.place.crossing(noon, side, -@angle)
