@@ -102,6 +102,6 @@ Only tested:
 - That a crash, a failing disk or a second `publish` never leaves a mix of old and new files.
 
 The tests of the sky, the outputs and the notices run on the two examples, and on years that
-src/committees.tests draws from 58° south to 58° north. Those have northern and southern clock
+src/committees.tests draws from 64° south to 64° north. Those have northern and southern clock
 changes, every fallback rule, delays, fixed waits, and Ramadans that come twice or cross the year's
 end.

@@ -27,7 +27,7 @@ pub data Committee {
   notice_days: conventions.NoticeDays,
 }
 
-pub type Latitude = Int where -58 <= it <= 58
+pub type Latitude = Int where -64 <= it <= 64
 pub type Longitude = Int where -180 <= it <= 180
 pub type ZoneError = Int where -120 <= it <= 120
 pub type ChangeHour = Int where 0 <= it <= 3

@@ -95,7 +95,10 @@ fn rounding_allowance(chosen: Conventions) -> Int {
 
 // Whether `shown` is when the morning sun passes this depression, rounded as an end is.
 fn is_morning_end(chosen: Conventions, day: Day, shown: Second, angle: F64) -> Bool {
-  earliest = passes(chosen, day, :morning, -angle - slack)
+  // If the sun only just reaches the angle, this is midnight. That's counted back from the earliest
+  // that noon can be, since the published one is rounded.
+  noon = event_of(chosen, day, :dhuhr) - 60
+  earliest = almanac_crossing(chosen.place, noon, :morning, -angle - slack)
   latest = passes(chosen, day, :morning, -angle + slack)
   earliest - 60 < shown - rounding_allowance(chosen) <= latest
 }

@@ -224,6 +224,27 @@ test "Isha may gather after a brief darkness, if a limit puts dawn off" {
   check_against_the_sky(build(committee.conventions()))
 }
 
+test "suhoor ends at a dawn that's only seconds after the sun's lowest" {
+  committee = Committee {
+    ..southern(),
+    year: 2131,
+    latitude: -61,
+    longitude: 5,
+    zone_error: 0,
+    dawn: TwilightChoice { angle: 20, applies: :when_twilight_never_ends, rule: :third },
+    nightfall: :after_sunset(60, 60),
+    ramadan_ends: 289,
+    prayers: [committees.PrayerChoice {
+      delay: 0,
+      margin: 1,
+      usual: :fixed(1),
+      in_ramadan: none,
+    }; 5],
+  }
+
+  check_against_the_sky(build(committee.conventions()))
+}
+
 test "fasts are numbered from each Ramadan's first, even if that was last year" {
   numbers = southern_years().map(chosen => build(chosen).days.filter_map(day => day.fast?.number))
   month = List.filled_by(29, n => n + 1)
