@@ -4,6 +4,10 @@
 - **What if the waits can't hold a time for a week?** The spec promises a week, and also keeps to
   the committee's waits. For now the year is refused, with the dates, unless the committee lists
   that prayer in `allow_short_runs`.
+- **Should the few days at either end of a year count as a short run?** In 2030 Ramadan starts on
+  6 January, so a prayer with a fixed wait in Ramadan has five steady days first, whatever its
+  waits. For now the year is refused, unless that prayer is in `allow_short_runs`. The alternative
+  is to let those days pass, as the end of last year's run, which the program can't check.
 - **Which comes first, whole weeks or fewest changes?** Now and then one more change avoids a run of
   under a week. For now whole weeks come first.
 - **Must every gathering be steady?** Most mosques gather for Maghrib a few minutes after sunset, so
@@ -13,7 +17,11 @@
   refused.
 - **Should `nearest` rounding apply to a fast?** With no `suhoor_margin` it can end suhoor up to 30
   seconds after dawn, and with no delay it can begin Maghrib as long before sunset. For now it does,
-  since those are the committee's choices.
+  since those are the committee's choices. The Oslo example does each on 15 of its 29 fasts. The
+  alternative is to round those two cautiously whatever the setting, or to refuse such a file.
+- **Should `publish` protect a file that has an output's name?** For now a hand-written
+  `notices.txt` in the year's folder is replaced, as an old edition's would be. The alternative is
+  to keep a record of what was published, and refuse if a file differs from it.
 
 ## Rules that must always hold
 1. We never gather before the prayer has begun, and always have the committee's margin left before

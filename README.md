@@ -21,7 +21,7 @@ you give. `publish` writes these into a folder that's named for the year, such a
 
 A `*` marks a time that comes from the fallback rule. `00:15+1` is after midnight, and `23:50-1` is
 on the evening before. Publishing again replaces the year's folder in one step, and is refused if
-you've put other files in it.
+you've put other files in it. That goes by their names, so an edit to one of the files above is lost.
 
 It exits with 1 if the conventions can't be met on some day, with 2 for a mistake in the file or the
 command line, and with 3 if it can't write. The message names the setting, or the prayer and date.
@@ -94,11 +94,15 @@ Only tested:
   belongs to a date. On the nights when twilight only just ends, a tiny error in the angle is a
   minute or more on the clock.
 - Each fallback rule's arithmetic.
-- Reading the file, and refusing a setting that's missing, out of order or from another year.
+- Reading the file, and refusing a setting that's missing, out of order or from another year, or
+  a list of Ramadans that leaves one out.
 - That a whole year whose conventions can be met is accepted, that the earliest of equally steady
-  times is chosen, and that `publish` lists the right short runs.
+  times is chosen, that `publish` lists the right short runs, and that wider waits are advised just
+  when they'd help.
 - That the sheets, the board and the notices show the timetable's times and marks, and agree.
-- The notices of fixed waits, clock changes, Ramadan and fallbacks, and when each notice is up.
+- The marks in a refusal and in `publish`'s list of short runs.
+- The notices of fixed waits, clock changes, Ramadan, its interval to Isha and fallbacks, and when
+  each notice is up.
 - That a crash, a failing disk or a second `publish` never leaves a mix of old and new files.
 
 The tests of the sky, the outputs and the notices run on the two examples, and on years that
