@@ -21,7 +21,8 @@ you give. `publish` writes these into a folder that's named for the year, such a
 
 A `*` marks a time that comes from the fallback rule. `00:15+1` is after midnight, and `23:50-1` is
 on the evening before. Publishing again replaces the year's folder in one step, and is refused if
-you've put other files in it. That goes by their names, so an edit to one of the files above is lost.
+you've put other files in it. That goes by their names, so an edit to one of the files above is
+lost.
 
 It exits with 1 if the conventions can't be met on some day, with 2 for a mistake in the file or the
 command line, and with 3 if it can't write. The message names the setting, or the prayer and date.
