@@ -1,39 +1,27 @@
 # Notes
 
 ## Open questions
-- **What if the waits can't hold a time for a week?** The spec promises a week, and also keeps to
-  the committee's waits. For now the year is refused, with the dates, unless the committee lists
-  that prayer in `allow_short_runs`.
-- **Should the few days at either end of a year count as a short run?** In 2030 Ramadan starts on
-  6 January, so a prayer with a fixed wait in Ramadan has five steady days first, whatever its
-  waits. For now the year is refused, unless that prayer is in `allow_short_runs`. The alternative
-  is to let those days pass, as the end of last year's run, which the program can't check.
-- **Which comes first, whole weeks or fewest changes?** Now and then one more change avoids a run of
-  under a week. For now whole weeks come first.
-- **Must every gathering be steady?** Most mosques gather for Maghrib a few minutes after sunset, so
-  the committee may give any prayer a fixed wait. Such a gathering moves daily and isn't round.
-- **Friday prayer** isn't in the spec. Fridays show Dhuhr like any other day.
-- **Days with no sunrise or sunset** aren't covered by a rule for twilight, so such a place is
-  refused.
-- **Should `nearest` rounding apply to a fast?** With no `suhoor_margin` it can end suhoor up to 30
-  seconds after dawn, and with no delay it can begin Maghrib as long before sunset. For now it does,
-  since those are the committee's choices. The Oslo example does each on 15 of its 29 fasts. The
-  alternative is to round those two cautiously whatever the setting, or to refuse such a file.
-- **Should `publish` protect a file that has an output's name?** For now a hand-written
-  `notices.txt` in the year's folder is replaced, as an old edition's would be. The alternative is
-  to keep a record of what was published, and refuse if a file differs from it.
+- **Should a short run of Dhuhr count its Fridays?** With `friday`, Dhuhr is planned as if it gathered
+  every day. So for now a refusal, and `publish`'s list of short runs, are the same as without
+  `friday`, even for a run that's just one Friday and so is on no sheet.
+- **What if the clocks change during Jumu'ah?** For now `spacing` and `sermon` are real minutes, as
+  waits are, and no sermon or prayer is at a clock time that happens twice.
 
 ## Rules that must always hold
 1. We never gather before the prayer has begun, and always have the committee's margin left before
    its period ends.
 2. A steady gathering is at a round time, within the waits that the committee permits.
 3. A steady time lasts a week or more, unless the committee allows less, and changes as seldom as it
-   can.
-4. The sheets, the display board and the notices agree to the minute.
+   can. Dhuhr's week includes the Friday on which Jumu'ah takes its place.
+4. The sheets, the display board and the notices agree to the minute, and on every sitting.
 5. A time that comes from the fallback rule is marked wherever it appears.
 6. Every convention is the committee's. If one is missing or can't be met, we're told, and nothing
    is published.
-7. No steady time changes without a notice.
+7. No steady time or sitting changes without a notice.
+8. With `friday`, every Friday has all its sittings, and shows no gathering for Dhuhr. Each sermon
+   starts after Dhuhr begins and after the previous sitting's prayer, and each prayer leaves Dhuhr's
+   margin.
+9. Adding `friday` moves no other time.
 
 ## Other rules
 - Fajr's period ends at sunrise, Dhuhr's at Asr's shadow, Asr's at sunset and Maghrib's at
@@ -41,10 +29,22 @@
 - Isha's period never runs past the next dawn, whatever `isha_ends` says.
 - Waits count from the published beginning. Margins count back from the period's exact end, and
   both are at least a minute.
+- Whole weeks come before fewest changes, where one more change avoids a run of under a week.
+- Any prayer may have a fixed wait. Such a gathering moves daily and isn't round.
 - Of schedules that are equally steady, the one with the earliest gatherings is chosen.
 - A time may change on any day of the week, and each prayer's changes are planned separately.
 - Each year is planned alone, so its first and last runs must last a week too, and the notice for
-  1 January gives every gathering.
+  1 January gives every gathering. If that day has Jumu'ah, Dhuhr's comes on 2 January.
+- A place that has a day with no sunrise or sunset is refused.
+- `nearest` rounding applies to a fast too. With no `suhoor_margin` it can end suhoor up to 30 seconds
+  after dawn, and with no delay it can begin Maghrib as long before sunset.
+- Jumu'ah's first sermon changes as seldom as it can over the year, and of equally steady plans the
+  earliest on average is chosen. A time that's kept for one Friday isn't a short run.
+- A Friday with no room for all its sittings refuses the year, unless something else does first. The
+  message names the first such date.
+- Jumu'ah has a notice on the year's first Friday, and whenever its sittings differ on the clocks
+  from the last Friday's. A day with Jumu'ah has no line for Dhuhr, so Saturday's Dhuhr is compared
+  with Thursday's.
 - Nobody is called to gather at a clock time that happens twice, on the night that clocks go back.
 - A gathering is marked on the days when its prayer's beginning is, and suhoor when Fajr's is.
   In a message, a short run is marked if any of its days is, and a period's end if it's worked out
