@@ -21,7 +21,7 @@
   "ramadan": {
     "dates": [{ "first_fast": "2028-01-28", "last_fast": "2028-02-25" }],
     "isha_nights": "before_each_fast",
-    "suhoor_margin": 0
+    "suhoor_margin": 1
   },
 
   "fajr": {
@@ -39,7 +39,7 @@
     "margin": 30,
     "gathering": { "rule": "steady", "min_wait": 5, "max_wait": 45, "round_to": 5 }
   },
-  "maghrib": { "delay": 0, "margin": 20, "gathering": { "rule": "fixed_wait", "wait": 5 } },
+  "maghrib": { "delay": 1, "margin": 20, "gathering": { "rule": "fixed_wait", "wait": 5 } },
   "isha": {
     "delay": 0,
     "margin": 20,

@@ -1,6 +1,6 @@
 import ./committees { Committee, southern, southern_years }
 import ./periods { NoTime }
-import ./samples { date, manchester, manchester_file, oslo, oslo_file }
+import ./samples { bare_oslo, date, manchester, manchester_file, oslo, oslo_file }
 
 fn upcoming_on(day: Str) -> Text? { upcoming(timetable.build(manchester()), date(day)) }
 
@@ -159,7 +159,7 @@ fn check_upcoming(year: Timetable, today: time.Date) {
 }
 
 test "someone who reads only the notices is never wrong, and is told nothing twice" {
-  year = timetable.build(each(southern_years() + [manchester(), oslo()]))
+  year = timetable.build(each(southern_years() + [manchester(), oslo(), bare_oslo()]))
   check_gatherings(year)
   check_other_news(year)
   check_jumps(year)

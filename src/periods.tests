@@ -1,4 +1,4 @@
-import ./samples { date, manchester }
+import ./samples { bare_oslo, date, manchester, oslo }
 
 // Each prayer's beginning and end, with a * for a fallback.
 fn described(chosen: Conventions, day: Str) -> Text {
@@ -125,4 +125,23 @@ test "each prayer's delay moves its own beginning, and nothing else" {
 
   day = date("2027-02-10")
   expect on_date(delayed, day).suhoor_ends == on_date(usual, day).suhoor_ends
+}
+
+// How many of the fasts end suhoor after dawn, and how many begin Maghrib before sunset.
+fn fasts_cut_short(chosen: Conventions) -> (Int, Int) {
+  fasts = chosen.ramadan.dates.flat_map(fast => fast.first_fast.through(fast.last_fast))
+  late = fasts.count(day => {
+    on_date(chosen, day).suhoor_ends * 60 > twilight_time(chosen, chosen.dawn, day, :morning).at
+  })
+
+  early = fasts.count(day => {
+    on_date(chosen, day).of(:maghrib).begins * 60 < horizon_time(chosen, day, :evening)
+  })
+
+  (late, early)
+}
+
+test "Oslo's minute at each end of a fast keeps nearest rounding from cutting it short" {
+  expect fasts_cut_short(oslo()) == (0, 0)
+  expect fasts_cut_short(bare_oslo()) == (15, 15)
 }

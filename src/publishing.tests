@@ -5,7 +5,7 @@ import ./clocks { Offset }
 import ./committees { Committee, southern_years }
 import ./conventions { Conventions, Prayer }
 import ./periods { NoTime }
-import ./samples { date, manchester, oslo }
+import ./samples { bare_oslo, date, manchester, oslo }
 import ./wording
 
 // A real year has too many file operations to try a fault or a pause at each, so this command
@@ -153,7 +153,8 @@ fn check_quote(notice: Str, phrase: Str, prayer: Prayer, day: json.Node, on_boar
 
 test "every output agrees to the minute, with the same marks" {
   behind = Conventions { ..oslo(), utc_offset: Offset { minutes: 0 }, clock_changes: [] }
-  check_agreement(outputs(timetable.build(each(southern_years() + [manchester(), oslo(), behind]))))
+  chosen = each(southern_years() + [manchester(), oslo(), bare_oslo(), behind])
+  check_agreement(outputs(timetable.build(chosen)))
 }
 
 test "so do any committee's outputs" (committee: Committee) {

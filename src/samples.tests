@@ -1,4 +1,5 @@
 // Conventions that several modules' tests start from.
+import json
 import time
 import ./conventions { Conventions }
 
@@ -7,5 +8,13 @@ pub const oslo_file: Str = embed "../examples/oslo.json"
 
 pub fn manchester() -> Conventions { conventions.parse(manchester_file) }
 pub fn oslo() -> Conventions { conventions.parse(oslo_file) }
+
+// Oslo with no suhoor margin and no delay for Maghrib.
+pub fn bare_oslo() -> Conventions {
+  var chosen = oslo()
+  chosen.ramadan.suhoor_margin = 0
+  chosen.maghrib.delay = 0
+  conventions.parse(json.encode(chosen))
+}
 
 pub fn date(text: Str) -> time.Date { time.Date.parse(text) else panic("not a date") }

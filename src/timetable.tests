@@ -1,6 +1,6 @@
 import ./committees { Committee, TwilightChoice, southern, southern_years }
 import ./conventions { Steady }
-import ./samples { date, manchester, manchester_file, oslo }
+import ./samples { bare_oslo, date, manchester, manchester_file, oslo }
 import ./sky { check_against_the_sky }
 import ./sun
 import ./twilight
@@ -39,7 +39,7 @@ test "Manchester's year keeps every rule" {
 }
 
 test "Oslo's year keeps every rule, with short runs for Fajr alone" {
-  timetable = build(oslo())
+  timetable = build(each(oslo(), bare_oslo()))
   check_against_the_sky(timetable)
   for prayer in Prayer.all {
     expect run_lengths(timetable, prayer).any(length => length < 7) == (prayer == :fajr)
