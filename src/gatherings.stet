@@ -74,8 +74,8 @@ pub spec fn steady_times(slots: [Slot], clocks: Clocks, instants: [Minute]) -> [
 pub spec fn is_steadiest(slots: [Slot], clocks: Clocks, instants: [Minute]) -> Bool {
   every other: [Minute] {
     if all_suit(slots, clocks, other) {
-      unsteadiness(steady_times(slots, clocks, instants))
-        <= unsteadiness(steady_times(slots, clocks, other))
+      unsteadiness(steady_times(slots, clocks, instants), week: 7)
+        <= unsteadiness(steady_times(slots, clocks, other), week: 7)
     }
   }
 }
@@ -84,7 +84,7 @@ pub spec fn is_steadiest(slots: [Slot], clocks: Clocks, instants: [Minute]) -> B
 pub spec fn is_best(slots: [Slot], clocks: Clocks, instants: [Minute], short_runs: Int) -> Bool {
   all_suit(slots, clocks, instants)
     and is_steadiest(slots, clocks, instants)
-    and short_runs == unsteadiness(steady_times(slots, clocks, instants)).0
+    and short_runs == unsteadiness(steady_times(slots, clocks, instants), week: 7).0
 }
 
 fn Slot.permits(self, clocks: Clocks, instant: Minute) -> Bool {
@@ -162,7 +162,7 @@ fn schedule_stretch(slots: [Slot], clocks: Clocks) -> Schedule {
   // A day with a fixed wait has just one option, so its plan is a formality.
   choices = options.map(each => Set.of(each.keys()))
   prove every day, slot in slots { offers_all(choices[day], slot, clocks) }
-  planned = steady.steadiest(choices)
+  planned = steady.steadiest(choices, week: 7)
   instants = List.filled_by(slots.size, day => options[day][planned.times[day]])
   prove all_suit(slots, clocks, instants)
   if slots.all(slot => slot.rule is :fixed_wait(_)) {

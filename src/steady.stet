@@ -1,12 +1,13 @@
 // Picks one time for each of a stretch of days, so that it changes as seldom as it can.
 part proofs/steady
 
-pub const week = 7
+// How many of the days make a week. It's 7 for a daily prayer, and 1 if they're all Fridays.
+pub type Week = Int where 1 <= it <= 7
 
 // One time, kept from the day numbered `start` until the day before `end`.
 pub data Run { start: Size, end: Size, time: Int }
 
-pub fn Run.is_short(self) -> Bool { @end - @start < week }
+pub fn Run.is_short(self, week: Week) -> Bool { @end - @start < week }
 
 // What a plan is judged by. Each field only settles a tie in those before it.
 data Cost { short_runs: Int = 0, runs: Int = 0, total_of_times: Int = 0 }
@@ -15,9 +16,9 @@ fn Cost.is_less(self, other: Cost) -> Bool {
   (@short_runs, @runs, @total_of_times) < (other.short_runs, other.runs, other.total_of_times)
 }
 
-fn Cost.plus(self, run: Run) -> Cost {
+fn Cost.plus(self, run: Run, week: Week) -> Cost {
   Cost {
-    short_runs: @short_runs + if run.is_short() { 1 } else { 0 },
+    short_runs: @short_runs + if run.is_short(week) { 1 } else { 0 },
     runs: @runs + 1,
     total_of_times: @total_of_times + run.time * (run.end - run.start),
   }
@@ -38,8 +39,8 @@ pub spec fn covers(runs: [Run], choices: [Set<Int>], days: Int) -> Bool {
 }
 
 // How many of the runs are under a week, and how many there are.
-pub spec fn score(runs: [Run]) -> (Int, Int) {
-  (runs.count(run => run.end - run.start < 7), runs.size)
+pub spec fn score(runs: [Run], week: Week) -> (Int, Int) {
+  (runs.count(run => run.end - run.start < week), runs.size)
 }
 
 // The next few judge a column of a timetable as its reader would, and know nothing of plans.
@@ -50,15 +51,16 @@ pub spec fn is_new(times: [Int?], day: Int) -> Bool {
 }
 
 // Whether a time comes in on this day, and doesn't last a week.
-pub spec fn is_short_lived(times: [Int?], day: Int) -> Bool {
+pub spec fn is_short_lived(times: [Int?], day: Int, week: Week) -> Bool {
   is_new(times, day)
-    and not (day + 7 <= times.size and every later in day..day + 7 { times[later] == times[day] })
+    and not (day + week <= times.size
+      and every later in day..day + week { times[later] == times[day] })
 }
 
 // How many times don't last a week, and how many there are in all.
-pub spec fn unsteadiness(times: [Int?]) -> (Int, Int) {
+pub spec fn unsteadiness(times: [Int?], week: Week) -> (Int, Int) {
   days = range_list(0, times.size)
-  (days.count(day => is_short_lived(times, day)), days.count(day => is_new(times, day)))
+  (days.count(day => is_short_lived(times, day, week)), days.count(day => is_new(times, day)))
 }
 
 // Whether each of these days has one of its choices.
@@ -70,16 +72,16 @@ pub spec fn is_chosen_from(times: [Int?], choices: [Set<Int>]) -> Bool {
 // `choices` has the times that each day permits. The runs cover the days in order, and as few of
 // them as possible are under a week. Of such plans, this has the fewest runs, and then the earliest
 // times.
-pub fn plan(choices: [Set<Int>]) -> List<Run> {
+pub fn plan(choices: [Set<Int>], week: Week) -> List<Run> {
   require choices.all(times => not times.is_empty())
   claim covers(result, choices, choices.size)
   claim every other: [Run] {
-    if covers(other, choices, choices.size) { score(result) <= score(other) }
+    if covers(other, choices, choices.size) { score(result, week) <= score(other, week) }
   }
 
   claim every times: [Int?] {
     if times.size == choices.size and is_chosen_from(times, choices) {
-      score(result) <= unsteadiness(times)
+      score(result, week) <= unsteadiness(times, week)
     }
   }
 
@@ -88,29 +90,31 @@ pub fn plan(choices: [Set<Int>]) -> List<Run> {
   for day in 0..choices.size {
     invariant best.size == day + 1, best[0].cost == Cost {}
     invariant every days, each in best {
-      covers(each.runs, choices, days) and recorded_score(each) == score(each.runs)
+      covers(each.runs, choices, days) and recorded_score(each) == score(each.runs, week)
     }
 
     // This is why the plans are best: any other ends in some run, after a plan that's no better.
-    invariant no_run_improves(best, choices)
+    invariant no_run_improves(best, choices, week)
 
-    last = best_last_run(choices, best)
+    last = best_last_run(choices, best, week)
     before = best[last.start]
-    best.push(Plan { runs: before.runs + [last], cost: before.cost.plus(last) })
+    best.push(Plan { runs: before.runs + [last], cost: before.cost.plus(last, week) })
   }
 
   prove every other: [Run] {
-    if covers(other, choices, choices.size) { recorded_score(best[choices.size]) <= score(other) }
+    if covers(other, choices, choices.size) {
+      recorded_score(best[choices.size]) <= score(other, week)
+    }
   } by {
-    no_plan_improves(best, choices, other, choices.size)
+    no_plan_improves(best, choices, other, choices.size, week)
   }
 
   prove every times: [Int?] {
     if times.size == choices.size and is_chosen_from(times, choices) {
-      recorded_score(best[choices.size]) <= unsteadiness(times)
+      recorded_score(best[choices.size]) <= unsteadiness(times, week)
     }
   } by {
-    no_times_improve(best, choices, times)
+    no_times_improve(best, choices, times, week)
   }
 
   best[choices.size].runs
@@ -119,20 +123,20 @@ pub fn plan(choices: [Set<Int>]) -> List<Run> {
 pub data Steadiest { times: List<Int>, short_runs: List<Run> }
 
 // The plan, as a time for each day.
-pub fn steadiest(choices: [Set<Int>]) -> Steadiest {
+pub fn steadiest(choices: [Set<Int>], week: Week) -> Steadiest {
   require choices.all(times => not times.is_empty())
   spec chosen = result.times.map(time => some(time))
   claim result.times.size == choices.size
   claim every day, time in result.times { choices[day].has(time) }
-  claim every run in result.short_runs { fits(run, choices) and run.end - run.start < 7 }
-  claim result.short_runs.size == unsteadiness(chosen).0
+  claim every run in result.short_runs { fits(run, choices) and run.end - run.start < week }
+  claim result.short_runs.size == unsteadiness(chosen, week).0
   claim every other: [Int?] {
     if other.size == choices.size and is_chosen_from(other, choices) {
-      unsteadiness(chosen) <= unsteadiness(other)
+      unsteadiness(chosen, week) <= unsteadiness(other, week)
     }
   }
 
-  runs = plan(choices)
+  runs = plan(choices, week)
   var times = List<Int>()
   for index, run in runs {
     invariant times.map(time => some(time)) == column(runs[..index])
@@ -140,20 +144,20 @@ pub fn steadiest(choices: [Set<Int>]) -> Steadiest {
     times.grow_by(run.end - run.start, run.time)
   }
 
-  proof column_of_plan(runs, choices, choices.size)
+  proof column_of_plan(runs, choices, choices.size, week)
   prove times.map(time => some(time)) == column(runs)
-  prove unsteadiness(column(runs)) == score(runs)
-  Steadiest { times, short_runs: runs.filter(run => run.is_short()) }
+  prove unsteadiness(column(runs), week) == score(runs, week)
+  Steadiest { times, short_runs: runs.filter(run => run.is_short(week)) }
 }
 
 // How best to end a plan that's one day longer than any in `best`. Holding each time for as long as
 // it lasts wouldn't do, since that can leave a short run which an earlier change avoids.
-fn best_last_run(choices: [Set<Int>], best: [Plan]) -> Run {
+fn best_last_run(choices: [Set<Int>], best: [Plan], week: Week) -> Run {
   require 0 < best.size <= choices.size
   claim result.end == best.size and fits(result, choices)
   claim every run: Run {
     if run.end == best.size and fits(run, choices) {
-      score_with(best, result) <= score_with(best, run)
+      score_with(best, result, week) <= score_with(best, run, week)
     }
   }
 
@@ -168,14 +172,15 @@ fn best_last_run(choices: [Set<Int>], best: [Plan]) -> Run {
         if run.end == end
             and fits(run, choices)
             and (times[..index].has(run.time) or (run.time == time and run.start >= start)) {
-          is_as_good(best, chosen, run)
+          is_as_good(best, chosen, run, week)
         }
       }
 
       if not choices[start].has(time) { break }
 
       run = Run { start, end, time }
-      if chosen is some(rival) and not cost_with(best, run).is_less(cost_with(best, rival)) {
+      if chosen is some(rival)
+          and not cost_with(best, run, week).is_less(cost_with(best, rival, week)) {
         continue
       }
 
@@ -186,4 +191,4 @@ fn best_last_run(choices: [Set<Int>], best: [Plan]) -> Run {
   chosen else panic("every day permits some time")
 }
 
-fn cost_with(best: [Plan], last: Run) -> Cost { best[last.start].cost.plus(last) }
+fn cost_with(best: [Plan], last: Run, week: Week) -> Cost { best[last.start].cost.plus(last, week) }

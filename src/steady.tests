@@ -3,8 +3,8 @@ fn days(stretches: [(Int, List<Int>)]) -> List<Set<Int>> {
   stretches.flat_map(((count, times)) => List.filled(count, Set.of(times)))
 }
 
-fn described(choices: [Set<Int>]) -> Text {
-  plan(choices).map(run => "{run.time} for {run.end - run.start}").join(", ")
+fn described(choices: [Set<Int>], week: Week = 7) -> Text {
+  plan(choices, week).map(run => "{run.time} for {run.end - run.start}").join(", ")
 }
 
 test "a time that suits every day never changes, and is the earliest such" {
@@ -22,6 +22,12 @@ test "whole weeks are worth an extra change" {
   expect described(choices) == "10 for 7, 20 for 7, 40 for 7, 50 for 14"
 }
 
+test "if each day is a week, no run is worth an extra change" {
+  choices =
+    days([(7, [10]), (6, [10, 20]), (1, [20, 30]), (1, [30, 40]), (6, [40, 50]), (14, [50])])
+  expect described(choices, week: 1) == "10 for 13, 30 for 2, 50 for 20"
+}
+
 test "a short run is kept when there's no other way" {
   expect described(days([(7, [10]), (6, [20]), (7, [30])])) == "10 for 7, 20 for 6, 30 for 7"
   expect described([]) == ""
@@ -37,14 +43,14 @@ fn every_schedule(choices: [Set<Int>]) -> List<List<Int>> {
   schedules
 }
 
-// The runs of under seven days, the changes, and the total of the times.
-fn score(schedule: [Int]) -> (Int, Int, Int) {
+// The runs of under a week, the changes, and the total of the times.
+fn score(schedule: [Int], week: Week) -> (Int, Int, Int) {
   var short_runs = 0, changes = 0, length = 0
   for day, time in schedule {
     length += 1
     is_last_day = day + 1 == schedule.size
     if is_last_day or schedule[day + 1] != time {
-      if length < 7 { short_runs += 1 }
+      if length < week { short_runs += 1 }
       if not is_last_day { changes += 1 }
       length = 0
     }
@@ -66,8 +72,9 @@ test "no schedule beats the plan" (stretches: Stretches) {
     choices.append(days([(each.alone, [each.time]), (each.together, [each.time, each.other_time])]))
   }
 
-  planned = plan(choices).flat_map(run => List.filled(run.end - run.start, run.time))
+  week: Week = each(7, 1)
+  planned = plan(choices, week).flat_map(run => List.filled(run.end - run.start, run.time))
   schedules = every_schedule(choices)
   expect schedules.has(planned)
-  expect schedules.map(schedule => score(schedule)).min() == score(planned)
+  expect schedules.map(schedule => score(schedule, week)).min() == score(planned, week)
 }

@@ -102,12 +102,15 @@ pub spec fn steady_column(days: [Day], prayer: Prayer) -> [Int?] {
 }
 
 pub spec fn has_whole_weeks(days: [Day], prayer: Prayer) -> Bool {
-  every n in 0..days.size { not steady.is_short_lived(steady_column(days, prayer), n) }
+  every n in 0..days.size {
+    not steady.is_short_lived(steady_column(days, prayer), n, week: 7)
+  }
 }
 
 // Whether the prayer has fewer short runs than in `other`, or as few and no more changes.
 pub spec fn is_as_steady(days: [Day], other: [Day], prayer: Prayer) -> Bool {
-  unsteadiness(steady_column(days, prayer)) <= unsteadiness(steady_column(other, prayer))
+  unsteadiness(steady_column(days, prayer), week: 7)
+    <= unsteadiness(steady_column(other, prayer), week: 7)
 }
 
 pub fn build(chosen: Conventions) -> Timetable {
@@ -227,7 +230,7 @@ fn steady_schedule(chosen: Conventions, prayer: Prayer, slots: [Slot], clocks: C
   claim every instants: [Minute] {
     if gatherings.all_suit(slots, clocks, instants)
         and (chosen.allow_short_runs.has(prayer)
-          or unsteadiness(gatherings.steady_times(slots, clocks, instants)).0 == 0) {
+          or unsteadiness(gatherings.steady_times(slots, clocks, instants), week: 7).0 == 0) {
       succeeds
     }
   }

@@ -21,8 +21,8 @@ proof fn best_parts_join(slots: [Slot], clocks: Clocks, at: Int, first: Schedule
   parts_add_up(slots, clocks, at, joined)
   prove every other: [Minute] {
     if all_suit(slots, clocks, other) {
-      unsteadiness(steady_times(slots, clocks, joined))
-        <= unsteadiness(steady_times(slots, clocks, other))
+      unsteadiness(steady_times(slots, clocks, joined), week: 7)
+        <= unsteadiness(steady_times(slots, clocks, other), week: 7)
     }
   } by {
     parts_add_up(slots, clocks, at, other)
@@ -37,11 +37,13 @@ proof fn parts_add_up(slots: [Slot], clocks: Clocks, at: Int, instants: [Minute]
   spec rest = steady_times(slots[at..], clocks, instants[at..])
   claim all_suit(slots[..at], clocks, instants[..at])
     and all_suit(slots[at..], clocks, instants[at..])
-  claim unsteadiness(whole).0 == unsteadiness(first).0 + unsteadiness(rest).0
-  claim unsteadiness(whole).1 == unsteadiness(first).1 + unsteadiness(rest).1
+  claim unsteadiness(whole, week: 7).0
+    == unsteadiness(first, week: 7).0 + unsteadiness(rest, week: 7).0
+  claim unsteadiness(whole, week: 7).1
+    == unsteadiness(first, week: 7).1 + unsteadiness(rest, week: 7).1
 
   prove whole[..at] == first and whole[at..] == rest
-  steady.unsteadiness_of_parts(whole, at)
+  steady.unsteadiness_of_parts(whole, at, week: 7)
 }
 
 spec fn offers_all(times: Set<Int>, slot: Slot, clocks: Clocks) -> Bool {
