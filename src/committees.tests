@@ -132,6 +132,7 @@ pub fn Committee.conventions(self) -> Conventions {
     asr: @prayers[2].rules(),
     maghrib: @prayers[3].rules(),
     isha: @prayers[4].rules(),
+    friday: none,
     allow_short_runs: copy Prayer.all[..],
     notice_days: @notice_days,
   }))

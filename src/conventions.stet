@@ -33,6 +33,7 @@ pub data Conventions {
   asr: PrayerRules,
   maghrib: PrayerRules,
   isha: PrayerRules,
+  friday: Friday?,  // Without it, Fridays have Dhuhr like any other day.
   allow_short_runs: List<Prayer>,
   notice_days: NoticeDays,
 }
@@ -91,6 +92,23 @@ pub type RoundStep = Int
   where 1 <= it <= 60 and 60 % it == 0, "must divide an hour, as 5 or 15 does"
 
 pub data FixedWait { wait: Minutes }
+
+// The rules for Jumu'ah. `earliest`, `latest`, `max_wait` and `round_to` are for the first sermon.
+pub data Friday {
+  sittings: SittingCount,
+  ramadan_sittings: SittingCount,
+  earliest: WholeMinute,
+  latest: WholeMinute,
+  max_wait: Minutes,  // From Dhuhr's beginning.
+  round_to: RoundStep,
+  spacing: Minutes,  // From the start of one sermon to the start of the next.
+  sermon: Minutes,   // From the start of a sermon to its prayer.
+}
+  where earliest <= latest, "has an earliest that's after its latest",
+    spacing % round_to == 0, "has a spacing that isn't a multiple of its round_to",
+    spacing > sermon, "has a spacing that doesn't exceed its sermon"
+
+pub type SittingCount = Int where 1 <= it <= 6
 
 pub fn Conventions.rules(self, prayer: Prayer) -> PrayerRules {
   claim result == [@fajr, @dhuhr, @asr, @maghrib, @isha][Int(prayer)]
@@ -195,6 +213,7 @@ pub fn parse(text: Str) -> Conventions {
   conventions.check_ramadan()
   conventions.check_twilight("dawn", conventions.dawn)
   if conventions.nightfall is :angle(dusk) { conventions.check_twilight("nightfall", dusk) }
+  conventions.check_notice_days()
   conventions
 }
 
@@ -249,5 +268,12 @@ fn Conventions.check_twilight(self, path: Str, chosen: Twilight) {
   if chosen.fallback?.use is some(:reference_latitude(reference))
       and reference.latitude * @place.latitude < 0.0 {
     fail invalid("{path}.fallback.use.latitude", "must be on the mosque's side of the equator")
+  }
+}
+
+// Someone who comes only on Fridays has to see a notice on the Friday before its change.
+fn Conventions.check_notice_days(self) {
+  if @friday is not none and @notice_days < 7 {
+    fail invalid("notice_days", "must be 7 or more when friday is given")
   }
 }

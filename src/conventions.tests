@@ -1,4 +1,6 @@
-import ./samples { date, manchester, manchester_file, oslo_file }
+import ./samples {
+  date, friday_setting, manchester, manchester_file, manchester_file_with, oslo_file,
+}
 
 // Why the example file is refused after an edit.
 fn complaint(before: Str, after: Str) -> Text {
@@ -57,15 +59,16 @@ fn omissions(node: json.Node) -> List<(Text, Text)> {
 
 fn object(members: [Text]) -> Text { `{` + members.join(",") + `}` }
 
-test "only a fallback and a Ramadan gathering may be left out" {
+test "only a fallback, a Ramadan gathering and the whole of friday may be left out" {
   other_rules = manchester_file
     .replace(`"angle_fraction"`, `"reference_latitude", "latitude": 45`)
     .replace(`"night_fraction", "parts": 6`, `"fixed_minutes", "minutes": 90`)
-  file = json.parse(each("{manchester_file}", "{oslo_file}", other_rules))
+  with_friday = manchester_file_with(friday_setting)
+  file = json.parse(each("{manchester_file}", "{oslo_file}", other_rules, with_friday))
   damaged = omissions(file.root())
   expect damaged.size > 60
   for (name, rest) in damaged {
-    if name == "fallback" or name == "ramadan_gathering" {
+    if name == "fallback" or name == "ramadan_gathering" or name == "friday" {
       expect parse(rest) succeeds
     } else {
       message = ("accepted for {parse(rest).mosque}") catch e { e.message }
@@ -205,4 +208,56 @@ test "each prayer gets its own settings, and Ramadan's only where it has some" {
   expect chosen.gathering_on(:isha, date("2027-02-06")) == chosen.isha.gathering
   expect chosen.gathering_on(:isha, date("2027-02-07")) == chosen.isha.ramadan_gathering
   expect chosen.gathering_on(:asr, date("2027-02-20")) == chosen.asr.gathering
+}
+
+// Why the example is refused with a Friday setting in which `name` has this value.
+fn friday_complaint(name: Str, value: Str) -> Text {
+  usual = json.parse(friday_setting)
+  setting = friday_setting.replace("\"{name}\": {usual.at(name).json()}", "\"{name}\": {value}")
+  _ = parse(manchester_file_with(setting)) catch e { return e.message.trim_prefix("line 60: ") }
+  "accepted"
+}
+
+test "each part of friday has its range" {
+  for name in ["sittings", "ramadan_sittings"] {
+    for value in ["1", "6"] { expect friday_complaint(name, value) == "accepted" }
+    for value in ["0", "7"] {
+      expect friday_complaint(name, value) == "\"friday.{name}\": must be 1 to 6"
+    }
+  }
+
+  for name in ["max_wait", "spacing", "sermon"] {
+    for value in ["0", "1441"] {
+      expect friday_complaint(name, value) == "\"friday.{name}\": must be 1 to 1440"
+    }
+  }
+
+  for name in ["earliest", "latest"] {
+    expect friday_complaint(name, `"13:00:30"`) == "\"friday.{name}\": must be a whole minute"
+    expect friday_complaint(name, `"24:00"`).starts_with("\"friday.{name}\": must be")
+  }
+
+  for value in ["0", "9", "120"] {
+    expect friday_complaint("round_to", value)
+      == `"friday.round_to": must divide an hour, as 5 or 15 does`
+  }
+}
+
+test "the parts of friday have to fit together" {
+  expect friday_complaint("earliest", `"13:30"`) == "accepted"
+  expect friday_complaint("earliest", `"13:31"`)
+    == `"friday": has an earliest that's after its latest`
+  expect friday_complaint("spacing", "40")
+    == `"friday": has a spacing that isn't a multiple of its round_to`
+  expect friday_complaint("sermon", "44") == "accepted"
+  expect friday_complaint("sermon", "45")
+    == `"friday": has a spacing that doesn't exceed its sermon`
+}
+
+test "friday needs a week's notice" {
+  (week, less) = (`"notice_days": 7`, `"notice_days": 6`)
+  expect complaint(week, less) == "accepted"
+  expect parse(manchester_file_with(friday_setting).replace(week, less)) fails Invalid {
+    message: `"notice_days": must be 7 or more when friday is given`,
+  }
 }

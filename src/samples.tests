@@ -17,4 +17,11 @@ pub fn bare_oslo() -> Conventions {
   conventions.parse(json.encode(chosen))
 }
 
+pub const friday_setting = `{ "sittings": 2, "ramadan_sittings": 3, "earliest": "12:30", `
+  + `"latest": "13:30", "max_wait": 60, "round_to": 15, "spacing": 45, "sermon": 15 }`
+
+pub fn manchester_file_with(friday: Str) -> Text {
+  manchester_file.replace(`"notice_days"`, "\"friday\": {friday}, \"notice_days\"")
+}
+
 pub fn date(text: Str) -> time.Date { time.Date.parse(text) else panic("not a date") }
