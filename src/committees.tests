@@ -64,6 +64,18 @@ pub data PrayerChoice {
   in_ramadan: GatheringChoice?,
 }
 
+// Most of these leave room for every sitting, except in a winter that's far from the equator.
+pub data FridayChoice {
+  sittings: conventions.SittingCount,
+  ramadan_sittings: conventions.SittingCount,
+  earliest: Leeway,  // From half an hour before winter's average noon.
+  latest: Leeway,    // From half an hour after summer's.
+  wait: Leeway,
+  step: Step,
+  sermon: Wait,
+  pause: Wait,  // From a prayer to the next sermon, at least.
+}
+
 // Near Cape Horn in 2030. The clocks go back in April and forward in October. There are two
 // Ramadans, both when twilight never ends, and the second runs into the next year.
 pub fn southern() -> Committee {
@@ -103,6 +115,25 @@ pub fn southern_years() -> List<Conventions> {
   })
 }
 
+// The same mosque with Jumu'ah, in a year that starts and ends on a Friday, in one that starts on a
+// Saturday, and in one whose first and last Fridays are fasts.
+pub fn southern_fridays() -> List<Conventions> {
+  friday = FridayChoice {
+    sittings: 2,
+    ramadan_sittings: 6,
+    earliest: 20,
+    latest: 10,
+    wait: 10,
+    step: :five,
+    sermon: 12,
+    pause: 8,
+  }
+
+  [(2027, 33), (2028, 39), (2031, 22)].map(((year, ramadan_ends)) => {
+    Committee { ..southern(), year, ramadan_ends }.with_friday(friday)
+  })
+}
+
 // These go through a file, so they're conventions that the command would accept.
 pub fn Committee.conventions(self) -> Conventions {
   (utc_offset, clock_changes) = @clock_settings()
@@ -136,6 +167,28 @@ pub fn Committee.conventions(self) -> Conventions {
     allow_short_runs: copy Prayer.all[..],
     notice_days: @notice_days,
   }))
+}
+
+pub fn Committee.with_friday(self, choice: FridayChoice) -> Conventions {
+  noon = 12 * 60 + @zone_error
+  step = choice.step.minutes
+  friday = conventions.Friday {
+    sittings: choice.sittings,
+    ramadan_sittings: choice.ramadan_sittings,
+    earliest: time_of_day(noon - 30 + choice.earliest),
+    latest: time_of_day(noon + @summer_time.shift + 30 + choice.latest),
+    max_wait: step + choice.wait * 2,
+    round_to: step,
+    spacing: (choice.sermon + choice.pause).round_up(step),
+    sermon: choice.sermon,
+  }
+
+  notice_days = max(@notice_days, 7)
+  conventions.parse(json.encode(Conventions { ..@conventions(), friday, notice_days }))
+}
+
+fn time_of_day(minutes: Int) -> time.TimeOfDay {
+  time.TimeOfDay.from_ms_since_midnight(minutes * 60_000)
 }
 
 // The date that's this many days after 1 January.

@@ -208,10 +208,15 @@ pub fn NoRoom.reason(self, clocks: Clocks) -> Text {
 
   begins = Time { clock: clocks.time_on(date, period.begins), is_fallback: period.is_fallback }
   ends = Time { clock: clocks.time_on(date, period.ends), is_fallback: period.is_end_fallback }
+  "its period, from {begins} to {ends}, has no room for {wanted} with a margin of {margin}"
+    + repeat_caveat(period, clocks)
+}
+
+// What a refusal adds if the clocks show some of the period's times twice.
+pub fn repeat_caveat(period: Period, clocks: Clocks) -> Str {
   repeats = clocks.is_ambiguous(period.begins)
     or clocks.offset_at(period.begins).minutes > clocks.offset_at(period.ends).minutes
-  caveat = if repeats { ", outside the times that the clocks repeat" } else { "" }
-  "its period, from {begins} to {ends}, has no room for {wanted} with a margin of {margin}{caveat}"
+  if repeats { ", outside the times that the clocks repeat" } else { "" }
 }
 
 pub ShortRun is Shown {

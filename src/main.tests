@@ -2,7 +2,7 @@
 import server/scenarios {
   CommandResult, check_all_or_nothing, read_file, run_command, start_command, write_file,
 }
-import ./samples { manchester_file, oslo_file }
+import ./samples { friday_setting, manchester_file, manchester_file_with, oslo_file }
 
 fn with_tool(scene: fn()) {
   scenarios.run(main, autostart: false, files: [("mosque.json", manchester_file.bytes)], scene)
@@ -50,6 +50,24 @@ test "conventions that can't be met in June exit with 1, even for January's shee
     refused = run_command("month x 1")
     expect refused.exit_code == 1 and refused.stdout == ""
     expect refused.stderr.starts_with("timetable: Fajr on 2027-")
+  })
+}
+
+test "a Friday with no room exits with 1, and a mistake in its setting with 2" with scenarios {
+  (before, after, exit_code, named) = each(
+    (`"sermon": 15`, `"sermon": 22`, 1, "Jumu'ah on 2027-12-03"),
+    (`"spacing": 45`, `"spacing": 40`, 2, "spacing"),
+    (`"notice_days": 7`, `"notice_days": 6`, 2, "notice_days"),
+  )
+  with_tool(() => {
+    write_file("x", manchester_file_with(friday_setting).replace(before, after))
+    for command in ["publish x out", "month x 1"] {
+      refused = run_command(command)
+      expect refused.exit_code == exit_code and refused.stdout == ""
+      expect refused.stderr.contains(named)
+    }
+
+    expect read_file("out/2027/board.json") is none
   })
 }
 

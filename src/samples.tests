@@ -24,4 +24,8 @@ pub fn manchester_file_with(friday: Str) -> Text {
   manchester_file.replace(`"notice_days"`, "\"friday\": {friday}, \"notice_days\"")
 }
 
+pub fn friday_manchester() -> Conventions {
+  conventions.parse(manchester_file_with(friday_setting))
+}
+
 pub fn date(text: Str) -> time.Date { time.Date.parse(text) else panic("not a date") }

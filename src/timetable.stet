@@ -5,12 +5,20 @@ import time
 import ./clocks { Clocks, Minute, Time }
 import ./conventions { Conventions, Gathering, Prayer }
 import ./gatherings { NoRoom, Schedule, ShortRun, Slot }
+import ./jumuah { Sitting }
 import ./periods { NoTime, Period, Periods }
 import ./steady { unsteadiness }
 
 pub data Entry { begins: Time, gathering: Time, rule: Gathering }
 pub data Fast { number: Int, suhoor_ends: Time }
-pub data Day { date: time.Date, fast: Fast?, sunrise: Time, entries: List<Entry> }
+
+pub data Day {
+  date: time.Date,
+  fast: Fast?,
+  sunrise: Time,
+  entries: List<Entry>,
+  sittings: List<Sitting>,  // Jumu'ah's, if it's held on this day.
+}
 
 pub fn Day.entry(self, prayer: Prayer) -> read Entry { @entries[Int(prayer)] }
 
@@ -194,8 +202,11 @@ fn arrange(chosen: Conventions, clocks: Clocks, dates: [time.Date], year: [Perio
     schedules.push(schedule)
   }
 
+  // This comes last, so that any other refusal comes before Jumu'ah's.
+  sittings = jumuah.schedule(chosen, clocks, dates, year)
   days = List.filled_by(dates.size, n => {
-    day(chosen, clocks, dates[n], year[n], schedules.map(schedule => schedule.instants[n]))
+    instants = schedules.map(schedule => schedule.instants[n])
+    day(chosen, clocks, dates[n], year[n], instants, sittings[n])
   })
 
   prove every prayer: Prayer {
@@ -254,6 +265,7 @@ fn day(
   date: time.Date,
   found: Periods,
   instants: [Minute],
+  sittings: [Sitting],
 ) -> Day {
   require instants.size == Prayer.all.size
   claim result.date == date and is_right_for_fasting(result, found, chosen, clocks)
@@ -286,5 +298,6 @@ fn day(
     fast: chosen.ramadan.fast_on(date).map(number => Fast { number, suhoor_ends }),
     sunrise: Time { clock: clocks.time_on(date, found.sunrise), is_fallback: false },
     entries,
+    sittings,
   }
 }

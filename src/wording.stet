@@ -15,6 +15,7 @@ pub fn long_date(date: time.Date) -> Text {
   "{weekday(date)} {date.day} {month_name(date.month)} {date.year}"
 }
 
+pub fn time_of_day(at: time.TimeOfDay) -> Text { "{at.hour.zero_pad(2)}:{at.minute.zero_pad(2)}" }
 pub fn minutes(count: Int) -> Text { count.with_noun("minute", "minutes") }
 
 // Explains the mark on a prayer's times. It's none if the prayer has no fallback rule.
@@ -56,9 +57,8 @@ pub fn clock_changes(chosen: Conventions, date: time.Date) -> List<Text> {
     before = change.utc_offset
     if change.date != date or shift == 0 { continue }
 
-    at = "{change.at.hour.zero_pad(2)}:{change.at.minute.zero_pad(2)}"
     direction = if shift > 0 { "forward" } else { "back" }
-    sentences.push("At {at} the clocks go {direction} {minutes(shift.abs())}.")
+    sentences.push("At {time_of_day(change.at)} the clocks go {direction} {minutes(shift.abs())}.")
   }
 
   sentences
