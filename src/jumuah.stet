@@ -12,6 +12,17 @@ pub const title = "Jumu'ah"
 
 pub data Sitting { sermon: Time, prayer: Time }
 
+// Such as "sermon 12:30, prayer 12:45; sermon 13:15, prayer 13:30".
+pub fn describe(sittings: [Sitting]) -> Text {
+  sittings.map(each => "sermon {each.sermon}, prayer {each.prayer}").join("; ")
+}
+
+// What people go by. Two Fridays have the same sittings if these are equal, even if the clocks have
+// changed between them.
+pub fn clock_times(sittings: [Sitting]) -> List<(Int, Int)> {
+  sittings.map(each => (each.sermon.clock.minutes, each.prayer.clock.minutes))
+}
+
 // One Friday, with the rules that are in force for it.
 data Slot { date: time.Date, dhuhr: Period, margin: Minutes, count: SittingCount, rules: Friday }
 

@@ -1,8 +1,10 @@
 // A month's sheet as a web page that prints on one side of A4.
 import markup
+import ./jumuah
 import ./sheet { Row, Sheet }
 
 const style: Html = embed "page_style.html"
+const jumuah_style: Html = embed "page_jumuah_style.html"
 
 pub fn html(month: Sheet) -> Text {
   var spans = List<Html>(), titles = List<Html>(), headings = List<Html>()
@@ -17,13 +19,14 @@ pub fn html(month: Sheet) -> Text {
   var footnotes = List<Html>()
   for note in month.footnotes { footnotes.push("<p>{note}</p>\n") }
 
+  styles: Html = if month.has_jumuah { "{style}{jumuah_style}" } else { style }
   page: Html = """
     <!doctype html>
     <html lang="en">
     <meta charset="utf-8">
     <meta name="viewport" content="width=device-width, initial-scale=1">
     <title>{month.mosque}: {month.title}</title>
-    {style}
+    {styles}
     <h1 dir="auto">{month.mosque}</h1>
     <h2>{month.title}</h2>
     <table>
@@ -55,8 +58,7 @@ fn table_row(row: Row, columns: [Text]) -> Html {
     }
   }
 
-  friday = 5
-  if row.date.weekday() == friday {
+  if jumuah.is_friday(row.date) {
     "<tr class='friday'>{cells}</tr>\n"
   } else {
     "<tr>{cells}</tr>\n"

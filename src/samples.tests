@@ -1,6 +1,7 @@
 // Conventions that several modules' tests start from.
 import json
 import time
+import ./clocks
 import ./conventions { Conventions }
 
 pub const manchester_file: Str = embed "../examples/manchester.json"
@@ -26,6 +27,27 @@ pub fn manchester_file_with(friday: Str) -> Text {
 
 pub fn friday_manchester() -> Conventions {
   conventions.parse(manchester_file_with(friday_setting))
+}
+
+// One sitting that's at 13:30 all year, though the clocks go forward in the middle of March.
+pub fn unmoved_fridays() -> Conventions {
+  setting = `{ "sittings": 1, "ramadan_sittings": 1, "earliest": "13:30", "latest": "13:30", `
+    + `"max_wait": 120, "round_to": 15, "spacing": 45, "sermon": 15 }`
+  var chosen = conventions.parse(manchester_file_with(setting).replace("03-28", "03-14"))
+  chosen.dhuhr.margin = 10
+  chosen.allow_short_runs = copy conventions.Prayer.all[..]
+  chosen
+}
+
+// These clocks put noon at about 23:00, so the second sitting is after midnight.
+pub fn midnight_fridays() -> Conventions {
+  setting = friday_setting.replace("12:30", "23:15").replace("13:30", "23:30")
+  Conventions {
+    ..conventions.parse(manchester_file_with(setting)),
+    utc_offset: clocks.Offset { minutes: 10 * 60 + 45 },
+    clock_changes: [],
+    allow_short_runs: copy conventions.Prayer.all[..],
+  }
 }
 
 pub fn date(text: Str) -> time.Date { time.Date.parse(text) else panic("not a date") }

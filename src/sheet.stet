@@ -3,6 +3,7 @@ import time
 import unicode
 import ./clocks { Time }
 import ./conventions { Conventions, Prayer }
+import ./jumuah
 import ./timetable { Day, Timetable }
 import ./wording
 
@@ -18,6 +19,7 @@ pub data Sheet {
   groups: List<Group>,
   rows: List<Row>,
   footnotes: List<Text>,
+  has_jumuah: Bool,
 }
 
 pub fn of_month(year: Timetable, month: time.Month) -> Sheet {
@@ -30,6 +32,7 @@ pub fn of_month(year: Timetable, month: time.Month) -> Sheet {
     groups: groups(has_ramadan),
     rows: days.map(day => row(day, has_ramadan)),
     footnotes: footnotes(chosen, days),
+    has_jumuah: chosen.friday is not none,
   }
 }
 
@@ -57,7 +60,8 @@ fn row(day: Day, has_ramadan: Bool) -> Row {
   }
 
   for prayer in Prayer.all {
-    cells.append(["{day.entry(prayer).begins}", "{day.entry(prayer).gathering}"])
+    cells.push("{day.entry(prayer).begins}")
+    cells.push(if day.gathers_for(prayer) { "{day.entry(prayer).gathering}" } else { jumuah.title })
     if prayer == :fajr { cells.push("{day.sunrise}") }
   }
 
@@ -65,7 +69,7 @@ fn row(day: Day, has_ramadan: Bool) -> Row {
 }
 
 fn footnotes(chosen: Conventions, days: [Day]) -> List<Text> {
-  var notes = wording.mark_notes(chosen, days.flat_map(day => times_of(day)))
+  var notes = jumuah_notes(days) + wording.mark_notes(chosen, days.flat_map(day => times_of(day)))
   if days.any(day => day.fast is not none) {
     notes.push("Suhoor ends at the time shown. Iftar is when Maghrib begins.")
   }
@@ -79,14 +83,26 @@ fn footnotes(chosen: Conventions, days: [Day]) -> List<Text> {
   notes + [method(chosen)]
 }
 
-// Sunrise and suhoor are counted with Fajr.
+// A line for each run of Fridays that have the same sittings.
+fn jumuah_notes(days: [Day]) -> List<Text> {
+  fridays = days.filter(day => not day.sittings.is_empty())
+  fridays.chunks_by(day => jumuah.clock_times(day.sittings)).map(run => {
+    dates = run.map(day => "{day.date.day}").join(", ")
+    month = wording.month_name(run[0].date.month)
+    "{jumuah.title} on {dates} {month}: {jumuah.describe(run[0].sittings)}."
+  })
+}
+
+// Sunrise and suhoor are counted with Fajr, and Jumu'ah with Dhuhr.
 fn times_of(day: Day) -> List<(Prayer, Time)> {
   var times: List<(Prayer, Time)> = [(:fajr, day.sunrise)]
   if day.fast is some(fast) { times.push((:fajr, fast.suhoor_ends)) }
   for prayer in Prayer.all {
-    times.append([(prayer, day.entry(prayer).begins), (prayer, day.entry(prayer).gathering)])
+    times.push((prayer, day.entry(prayer).begins))
+    if day.gathers_for(prayer) { times.push((prayer, day.entry(prayer).gathering)) }
   }
 
+  for each in day.sittings { times.append([(:dhuhr, each.sermon), (:dhuhr, each.prayer)]) }
   times
 }
 

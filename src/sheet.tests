@@ -1,4 +1,4 @@
-import ./samples { manchester, oslo }
+import ./samples { friday_manchester, manchester, midnight_fridays, oslo, unmoved_fridays }
 
 fn lines_of(chosen: Conventions, month: time.Month) -> List<Text> {
   of_month(timetable.build(chosen), month).plain_text().lines().map(line => "{line}")
@@ -44,3 +44,62 @@ test "so does a dawn before midnight" {
 }
 
 test "a leap day has a row" { expect of_month(timetable.build(oslo()), 2).rows.size == 29 }
+
+test "a Friday shows Jumu'ah, whose sittings begin the footnotes" {
+  expect of_month(timetable.build(friday_manchester()), 3).plain_text() == """
+    Northgate Central Mosque
+    Prayer times for March 2027
+
+            Ramadan          Fajr                      Dhuhr            Asr              Maghrib           Isha
+    Date    Day      Suhoor  Begins  Gathers  Sunrise  Begins  Gathers  Begins  Gathers  Begins   Gathers  Begins  Gathers
+    Mon 01  22       04:56   05:02   05:17    06:57    12:27   12:45    15:52   16:15    17:50    18:00    19:23   20:00
+    Tue 02  23       04:54   05:00   05:15    06:55    12:27   12:45    15:54   16:15    17:52    18:02    19:24   20:00
+    Wed 03  24       04:51   04:57   05:12    06:52    12:26   12:45    15:55   16:15    17:54    18:04    19:26   20:00
+    Thu 04  25       04:49   04:55   05:10    06:50    12:26   12:45    15:57   16:15    17:55    18:05    19:28   20:00
+    Fri 05  26       04:47   04:52   05:07    06:48    12:26   Jumu'ah  15:59   16:15    17:57    18:07    19:30   20:00
+    Sat 06  27       04:44   04:50   05:05    06:45    12:26   12:45    16:00   16:15    17:59    18:09    19:32   20:00
+    Sun 07  28       04:42   04:48   05:03    06:43    12:26   12:45    16:02   16:15    18:01    18:11    19:34   20:00
+    Mon 08  29       04:39   04:45   05:00    06:41    12:25   12:45    16:03   16:15    18:03    18:13    19:36   20:00
+    Tue 09  30       04:37   04:43   04:58    06:38    12:25   12:45    16:05   16:15    18:05    18:15    19:38   20:00
+    Wed 10  -        -       04:40   05:00    06:36    12:25   12:45    16:07   16:45    18:07    18:12    19:40   20:00
+    Thu 11  -        -       04:38   05:00    06:33    12:25   12:45    16:08   16:45    18:09    18:14    19:42   20:00
+    Fri 12  -        -       04:35   05:00    06:31    12:24   Jumu'ah  16:10   16:45    18:11    18:16    19:44   20:00
+    Sat 13  -        -       04:32   05:00    06:29    12:24   12:45    16:11   16:45    18:12    18:17    19:46   20:00
+    Sun 14  -        -       04:30   05:00    06:26    12:24   12:45    16:13   16:45    18:14    18:19    19:48   20:00
+    Mon 15  -        -       04:27   05:00    06:24    12:23   12:45    16:14   16:45    18:16    18:21    19:50   20:00
+    Tue 16  -        -       04:25   05:00    06:21    12:23   12:45    16:16   16:45    18:18    18:23    19:52   20:30
+    Wed 17  -        -       04:22   05:00    06:19    12:23   12:45    16:17   16:45    18:20    18:25    19:54   20:30
+    Thu 18  -        -       04:19   05:00    06:17    12:23   12:45    16:19   16:45    18:22    18:27    19:56   20:30
+    Fri 19  -        -       04:16   05:00    06:14    12:22   Jumu'ah  16:20   16:45    18:23    18:28    19:58   20:30
+    Sat 20  -        -       04:14   05:00    06:12    12:22   12:45    16:22   16:45    18:25    18:30    20:00   20:30
+    Sun 21  -        -       04:11   05:00    06:09    12:22   12:45    16:23   16:45    18:27    18:32    20:02   20:30
+    Mon 22  -        -       04:08   05:00    06:07    12:21   12:45    16:25   16:45    18:29    18:34    20:04   20:30
+    Tue 23  -        -       04:05   05:00    06:04    12:21   12:45    16:26   16:45    18:31    18:36    20:06   20:30
+    Wed 24  -        -       04:02   05:00    06:02    12:21   12:45    16:28   16:45    18:33    18:38    20:08   20:30
+    Thu 25  -        -       03:59   05:00    06:00    12:20   12:45    16:29   16:45    18:35    18:40    20:11   20:30
+    Fri 26  -        -       03:57   05:00    05:57    12:20   Jumu'ah  16:30   16:45    18:36    18:41    20:13   20:30
+    Sat 27  -        -       03:54   05:00    05:55    12:20   12:45    16:32   16:45    18:38    18:43    20:15   20:30
+    Sun 28  -        -       04:51   05:15    06:52    13:20   13:45    17:33   18:15    19:40    19:45    21:17   22:15
+    Mon 29  -        -       04:48   05:15    06:50    13:19   13:45    17:35   18:15    19:42    19:47    21:19   22:15
+    Tue 30  -        -       04:45   05:15    06:47    13:19   13:45    17:36   18:15    19:44    19:49    21:22   22:15
+    Wed 31  -        -       04:42   05:15    06:45    13:19   13:45    17:37   18:15    19:45    19:50    21:24   22:15
+
+    Jumu'ah on 5 March: sermon 12:30, prayer 12:45; sermon 13:15, prayer 13:30; sermon 14:00, prayer 14:15.
+    Jumu'ah on 12, 19, 26 March: sermon 12:30, prayer 12:45; sermon 13:15, prayer 13:30.
+    Suhoor ends at the time shown. Iftar is when Maghrib begins.
+    Sunday 28 March 2027: At 01:00 the clocks go forward 60 minutes. The times allow for it.
+    Dawn is at 18°, Asr at a shadow ratio of 2, and nightfall at 15°.
+
+    """
+}
+
+test "Fridays with the same times on the clocks share a footnote, across a clock change" {
+  expect lines_of(unmoved_fridays(), 3).filter(line => line.starts_with("Jumu'ah"))
+    == ["Jumu'ah on 5, 12, 19, 26 March: sermon 13:30, prayer 13:45."]
+}
+
+test "a sitting after midnight is explained" {
+  note = "+1 is after midnight, on the next date."
+  lines = lines_of(midnight_fridays(), 1)
+  expect lines.any(line => line.ends_with("sermon 00:00+1, prayer 00:15+1.")) and lines.has(note)
+}
