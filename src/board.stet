@@ -14,9 +14,11 @@ data Day {
   suhoor_ends: Time?,
   sunrise: Time,
   prayers: Map<Text, Entry>,
+  jumuah: List<Sitting>?,
 }
 
-data Entry { begins: Time, gathering: Time }
+data Entry { begins: Time, gathering: Time? }
+data Sitting { sermon: Time, prayer: Time }
 
 // A board shows `text`, which is just what the sheet has, and counts down to `at`.
 data Time { text: Text, at: Text, is_fallback: Bool }
@@ -40,9 +42,13 @@ fn board_day(day: timetable.Day) -> Day {
     entry = day.entry(prayer)
     prayers[prayer.name] = Entry {
       begins: board_time(day.date, entry.begins),
-      gathering: board_time(day.date, entry.gathering),
+      gathering: if day.gathers_for(prayer) { board_time(day.date, entry.gathering) } else { none },
     }
   }
+
+  sittings = day.sittings.map(each => {
+    Sitting { sermon: board_time(day.date, each.sermon), prayer: board_time(day.date, each.prayer) }
+  })
 
   Day {
     date: day.date,
@@ -50,6 +56,7 @@ fn board_day(day: timetable.Day) -> Day {
     suhoor_ends: day.fast.map(fast => board_time(day.date, fast.suhoor_ends)),
     sunrise: board_time(day.date, day.sunrise),
     prayers,
+    jumuah: if sittings.is_empty() { none } else { sittings },
   }
 }
 

@@ -1,4 +1,4 @@
-import ./samples { manchester, oslo }
+import ./samples { friday_manchester, manchester, oslo }
 
 test "the board has a time's text, its instant and its mark" {
   board = json.parse(file(timetable.build(oslo())))
@@ -19,4 +19,24 @@ test "just the fasts have a Ramadan day and an end of suhoor" {
   expect fasts == days.filter(day => day.ramadan_day is not none)
   expect fasts.size == 30 and "{fasts[0].date}" == "2027-02-08"
   expect fasts[2].ramadan_day == 3 and fasts[2].suhoor_ends?.text == "05:34"
+}
+
+test "a Friday has its sittings, and no gathering for Dhuhr" {
+  text = file(timetable.build(friday_manchester()))
+  expect text.count(`"jumuah"`) == 53 and text.count(`"gathering"`) == 365 * 5 - 53
+
+  board = json.parse(text)
+  friday = board.at("days").item(0)
+  expect friday.at("prayers").at("dhuhr").json()
+    == `{"begins":{"text":"12:18","at":"2027-01-01T12:18:00+00:00","is_fallback":false}}`
+  expect friday.at("jumuah").json()
+    == `[{"sermon":{"text":"12:30","at":"2027-01-01T12:30:00+00:00","is_fallback":false},`
+      + `"prayer":{"text":"12:45","at":"2027-01-01T12:45:00+00:00","is_fallback":false}},`
+      + `{"sermon":{"text":"13:15","at":"2027-01-01T13:15:00+00:00","is_fallback":false},`
+      + `"prayer":{"text":"13:30","at":"2027-01-01T13:30:00+00:00","is_fallback":false}}]`
+}
+
+test "without the setting, every day has five gatherings and no Jumu'ah" {
+  text = file(timetable.build(manchester()))
+  expect not text.contains("jumuah") and text.count(`"gathering"`) == 365 * 5
 }
