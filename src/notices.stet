@@ -2,6 +2,7 @@
 import time
 import ./clocks { Time }
 import ./conventions { Conventions, Prayer }
+import ./jumuah
 import ./timetable { Day, Entry, Timetable }
 import ./wording
 
@@ -43,19 +44,58 @@ fn nightfall_line(chosen: Conventions, yesterday: Day, day: Day) -> Text? {
     + "as nightfall moves from {was} to {wording.minutes(now)} after sunset."
 }
 
-// Whether the lines give the prayer's gathering, if a steady time starts, moves or stops that day.
-spec fn tells_of_change(lines: [Text], prayer: Prayer, yesterday: Day?, day: Day) -> Bool {
+fn jumuah_line(before: Day?, now: Day) -> Text {
+  var line = "{jumuah.title}: {jumuah.describe(now.sittings)}"
+  if before is some(was) {
+    line += " (it was at {was.sittings.map(each => "{each.sermon}").join(", ")})"
+  }
+
+  "{line}."
+}
+
+// The times that `jumuah_line` gives.
+fn jumuah_quotes(before: Day?, now: Day) -> List<Time> {
+  var times = now.sittings.flat_map(each => [each.sermon, each.prayer])
+  if before is some(was) { times += was.sittings.map(each => each.sermon) }
+  times
+}
+
+// In the next few, `earlier` has the year's days before `day`.
+
+// Whether the lines give the prayer's gathering, if it's held that day and a steady time has
+// started, moved or stopped since it was last held.
+spec fn tells_of_change(lines: [Text], prayer: Prayer, earlier: [Day], day: Day) -> Bool {
   now = day.entries.get(Int(prayer)) else return false
-  before = if yesterday is some(row) { row.entries.get(Int(prayer)) } else { none }
-  timetable.steady_time(before) == timetable.steady_time(now)
+  last_held = earlier.last_where(row => row.gathers_for(prayer))
+  before = if last_held is some(row) { row.entries.get(Int(prayer)) } else { none }
+  (prayer == :dhuhr and day.sittings.size > 0)
+    or timetable.steady_time(before) == timetable.steady_time(now)
     or lines.has(gathering_line(prayer, before, now))
 }
 
-// The first day has no day before it, so its notice gives every gathering.
-fn notice_for(chosen: Conventions, yesterday: Day?, day: Day) -> Notice {
-  claim result.date == day.date
-  claim every prayer: Prayer { tells_of_change(result.lines, prayer, yesterday, day) }
+// Whether the two days have as many sittings, at the same times on the clocks.
+spec fn sit_alike(one: Day, other: Day) -> Bool {
+  one.sittings.size == other.sittings.size and every n, each in one.sittings {
+    each.sermon.clock.minutes == other.sittings[n].sermon.clock.minutes
+      and each.prayer.clock.minutes == other.sittings[n].prayer.clock.minutes
+  }
+}
 
+// Whether the lines give the day's sittings, unless it has none or they're the last Friday's.
+spec fn tells_of_sittings(lines: [Text], earlier: [Day], day: Day) -> Bool {
+  before = earlier.last_where(row => not row.sittings.is_empty())
+  day.sittings.is_empty()
+    or (before is some(was) and sit_alike(was, day))
+    or lines.has(jumuah_line(before, day))
+}
+
+// A gathering is always announced on the first day of the year that it's held.
+fn notice_for(chosen: Conventions, earlier: [Day], day: Day) -> Notice {
+  claim result.date == day.date
+  claim every prayer: Prayer { tells_of_change(result.lines, prayer, earlier, day) }
+  claim tells_of_sittings(result.lines, earlier, day)
+
+  yesterday = earlier.last()
   var lines = wording.clock_changes(chosen, day.date), quoted = List<(Prayer, Time)>()
   if yesterday is none { lines.push("The timetable for {chosen.year} starts.") }
   if day.fast is some(fast) and fast.number == 1 {
@@ -70,17 +110,31 @@ fn notice_for(chosen: Conventions, yesterday: Day?, day: Day) -> Notice {
 
   for index, prayer in Prayer.all {
     invariant every done: Prayer {
-      if Int(done) < index { tells_of_change(lines, done, yesterday, day) }
+      if Int(done) < index { tells_of_change(lines, done, earlier, day) }
     }
 
+    invariant if Int(Prayer.dhuhr) < index { tells_of_sittings(lines, earlier, day) }
+
     now = day.entry(prayer)
-    before = yesterday?.entries[Int(prayer)]
-    if now.begins.is_fallback != (before?.begins.is_fallback else false) {
+    if now.begins.is_fallback != (yesterday?.entries[Int(prayer)].begins.is_fallback else false) {
       source = if now.begins.is_fallback { "by the fallback rule" } else { "by its angle again" }
       lines.push("{prayer.title} begins {source}, at {now.begins} on this day.")
       quoted.push((prayer, now.begins))
     }
 
+    if not day.gathers_for(prayer) {
+      last_friday = earlier.last_where(row => not row.sittings.is_empty())
+      if last_friday is some(was)
+          and jumuah.clock_times(was.sittings) == jumuah.clock_times(day.sittings) {
+        continue
+      }
+
+      lines.push(jumuah_line(last_friday, day))
+      for shown in jumuah_quotes(last_friday, day) { quoted.push((prayer, shown)) }
+      continue
+    }
+
+    before = earlier.last_where(row => row.gathers_for(prayer))?.entries[Int(prayer)]
     if before is some(was) and not is_change(was, now) { continue }
     lines.push(gathering_line(prayer, before, now))
     quoted.push((prayer, now.gathering))
@@ -94,15 +148,22 @@ fn all(year: Timetable) -> List<Notice> {
   // No steady time changes without a notice for that date.
   claim every n, day in year.days {
     every prayer: Prayer {
-      tells_of_change([], prayer, year.days.get(n - 1), day) or any notice in result {
-        notice.date == day.date and tells_of_change(notice.lines, prayer, year.days.get(n - 1), day)
+      tells_of_change([], prayer, year.days[..n], day) or any notice in result {
+        notice.date == day.date and tells_of_change(notice.lines, prayer, year.days[..n], day)
       }
+    }
+  }
+
+  // Nor does a sitting.
+  claim every n, day in year.days {
+    tells_of_sittings([], year.days[..n], day) or any notice in result {
+      notice.date == day.date and tells_of_sittings(notice.lines, year.days[..n], day)
     }
   }
 
   var notices = List<Notice>()
   for index, day in year.days {
-    notice = notice_for(year.conventions, year.days.get(index - 1), day)
+    notice = notice_for(year.conventions, year.days[..index], day)
     if not notice.lines.is_empty() { notices.push(notice) }
   }
 

@@ -1,6 +1,12 @@
 import ./committees { Committee, southern, southern_years }
+import ./conventions { PrayerRules }
 import ./periods { NoTime }
-import ./samples { bare_oslo, date, manchester, manchester_file, oslo, oslo_file }
+import ./samples {
+  bare_oslo, date, friday_manchester, manchester, manchester_file, manchester_file_with,
+  midnight_fridays, oslo, oslo_file, unmoved_fridays,
+}
+import ./sun
+import ./twilight { Twilight }
 
 fn upcoming_on(day: Str) -> Text? { upcoming(timetable.build(manchester()), date(day)) }
 
@@ -189,4 +195,165 @@ test "a fixed wait is no news when the clocks change during it" {
   maghrib = year.days[date("2027-03-28").day_of_year() - 1].entry(:maghrib)
   expect maghrib.gathering.clock.minutes - maghrib.begins.clock.minutes == 65
   check_gatherings(year)
+}
+
+test "a year that starts on a Friday has Dhuhr's first line on 2 January" {
+  expect upcoming(timetable.build(friday_manchester()), date("2026-12-28")) == """
+    Northgate Central Mosque
+    Changes from Friday 1 January 2027 to Monday 4 January 2027
+
+    From Friday 1 January 2027
+      The timetable for 2027 starts.
+      Fajr gathers at 06:45.
+      Jumu'ah: sermon 12:30, prayer 12:45; sermon 13:15, prayer 13:30.
+      Asr gathers at 14:45.
+      Maghrib gathers 5 minutes after it begins, which is at 16:09 on this day.
+      Isha gathers at 18:30.
+
+    From Saturday 2 January 2027
+      Dhuhr gathers at 12:45.
+
+    """
+}
+
+test "a change of sittings gives the last Friday's sermons" {
+  expect upcoming(timetable.build(friday_manchester()), date("2027-03-26")) == """
+    Northgate Central Mosque
+    Changes from Friday 26 March 2027 to Friday 2 April 2027
+
+    From Sunday 28 March 2027
+      At 01:00 the clocks go forward 60 minutes.
+      Fajr gathers at 05:15 (it was at 05:00).
+      Dhuhr gathers at 13:45 (it was at 12:45).
+      Asr gathers at 18:15 (it was at 16:45).
+      Isha gathers at 22:15 (it was at 20:30).
+
+    From Friday 2 April 2027
+      Jumu'ah: sermon 13:30, prayer 13:45; sermon 14:15, prayer 14:30 (it was at 12:30, 13:15).
+
+    """
+}
+
+test "if the clocks change on a Friday, Saturday's Dhuhr is compared with Thursday's" {
+  setting = `{ "sittings": 1, "ramadan_sittings": 1, "earliest": "12:00", "latest": "13:30", `
+    + `"max_wait": 60, "round_to": 15, "spacing": 45, "sermon": 25 }`
+  egyptian_clocks = manchester_file_with(setting)
+    .replace("+00:00", "+02:00")
+    .replace("+01:00", "+03:00")
+    .replace(`03-28", "at": "01:00"`, `04-30", "at": "00:00"`)
+    .replace(`10-31", "at": "02:00"`, `10-29", "at": "00:00"`)
+  cairo = Conventions {
+    ..conventions.parse(egyptian_clocks),
+    mosque: "Nile Street Mosque",
+    place: sun.Place { latitude: 30.0444, longitude: 31.2357 },
+    dawn: Twilight { angle: 19.5, fallback: none },
+    shadow_ratio: 1.0,
+    nightfall: :angle(Twilight { angle: 17.5, fallback: none }),
+  }
+
+  expect upcoming(timetable.build(cairo), date("2027-04-24")) == """
+    Nile Street Mosque
+    Changes from Saturday 24 April 2027 to Saturday 1 May 2027
+
+    From Friday 30 April 2027
+      At 00:00 the clocks go forward 60 minutes.
+      Fajr gathers at 05:15 (it was at 04:45).
+      Jumu'ah: sermon 13:15, prayer 13:40 (it was at 12:30).
+      Asr gathers at 17:00 (it was at 15:45).
+      Isha gathers at 21:45 (it was at 20:15).
+
+    From Saturday 1 May 2027
+      Dhuhr gathers at 13:30 (it was at 12:30).
+
+    """
+}
+
+test "a year's notices have each change of time or of number, even for one last Friday" {
+  setting = `{ "sittings": 2, "ramadan_sittings": 3, "earliest": "12:00", "latest": "14:00", `
+    + `"max_wait": 60, "round_to": 5, "spacing": 35, "sermon": 20 }`
+  usual = conventions.parse(manchester_file_with(setting))
+  gathering: conventions.Gathering = :fixed_wait(conventions.FixedWait { wait: 10 })
+  chosen = Conventions {
+    ..usual,
+    shadow_ratio: 1.0,
+    fajr: PrayerRules { ..usual.fajr, gathering, ramadan_gathering: none },
+    dhuhr: PrayerRules { ..usual.dhuhr, gathering, margin: 22 },
+    asr: PrayerRules { ..usual.asr, gathering },
+    maghrib: PrayerRules { ..usual.maghrib, gathering, ramadan_gathering: none },
+    isha: PrayerRules { ..usual.isha, gathering, ramadan_gathering: none },
+    notice_days: 364,
+  }
+
+  expect upcoming(timetable.build(chosen), date("2027-01-01")) == """
+    Northgate Central Mosque
+    Changes from Friday 1 January 2027 to Friday 31 December 2027
+
+    From Friday 1 January 2027
+      The timetable for 2027 starts.
+      Fajr gathers 10 minutes after it begins, which is at 06:25 on this day.
+      Jumu'ah: sermon 12:25, prayer 12:45; sermon 13:00, prayer 13:20.
+      Asr gathers 10 minutes after it begins, which is at 13:55 on this day.
+      Maghrib gathers 10 minutes after it begins, which is at 16:14 on this day.
+      Isha gathers 10 minutes after it begins, which is at 18:00 on this day.
+
+    From Saturday 2 January 2027
+      Dhuhr gathers 10 minutes after it begins, which is at 12:28 on this day.
+
+    From Friday 22 January 2027
+      Jumu'ah: sermon 12:30, prayer 12:50; sermon 13:05, prayer 13:25 (it was at 12:25, 13:00).
+
+    From Monday 8 February 2027
+      This is Ramadan's first fast. Suhoor ends at 05:37.
+
+    From Friday 12 February 2027
+      Jumu'ah: sermon 12:30, prayer 12:50; sermon 13:05, prayer 13:25; sermon 13:40, prayer 14:00 (it was at 12:30, 13:05).
+
+    From Friday 12 March 2027
+      Jumu'ah: sermon 12:30, prayer 12:50; sermon 13:05, prayer 13:25 (it was at 12:30, 13:05, 13:40).
+
+    From Sunday 28 March 2027
+      At 01:00 the clocks go forward 60 minutes.
+
+    From Friday 2 April 2027
+      Jumu'ah: sermon 13:25, prayer 13:45; sermon 14:00, prayer 14:20 (it was at 12:30, 13:05).
+
+    From Thursday 8 April 2027
+      Isha begins by the fallback rule, at 21:42* on this day.
+      * Isha by the committee's fallback rule: 1/6 of the night after sunset.
+
+    From Saturday 1 May 2027
+      Fajr begins by the fallback rule, at 02:54* on this day.
+      * Fajr by the committee's fallback rule: 1/60 of the night before sunrise for each degree of its angle.
+
+    From Saturday 14 August 2027
+      Fajr begins by its angle again, at 03:05 on this day.
+
+    From Saturday 4 September 2027
+      Isha begins by its angle again, at 21:37 on this day.
+
+    From Sunday 31 October 2027
+      At 02:00 the clocks go back 60 minutes.
+
+    From Friday 5 November 2027
+      Jumu'ah: sermon 12:15, prayer 12:35; sermon 12:50, prayer 13:10 (it was at 13:25, 14:00).
+
+    From Friday 31 December 2027
+      Jumu'ah: sermon 12:20, prayer 12:40; sermon 12:55, prayer 13:15 (it was at 12:15, 12:50).
+
+    """
+}
+
+test "sittings that keep their times across a clock change are no news" {
+  expect file(timetable.build(unmoved_fridays())).count("Jumu'ah") == 1
+}
+
+test "a sitting after midnight is explained, even if it's only the last Friday's" {
+  var chosen = midnight_fridays()
+  chosen.friday = chosen.friday.map(rules => conventions.Friday { ..rules, sittings: 1 })
+  notices = all(timetable.build(chosen))
+  news = "Jumu'ah: sermon 23:15, prayer 23:30 (it was at 23:15, 00:00+1, 00:45+1)."
+  expect notices.any(notice => notice.lines.has(news))
+  for notice in notices {
+    expect notice.body().contains("+1") == notice.lines.any(line => line.starts_with("+1 is"))
+  }
 }

@@ -24,7 +24,11 @@ pub fn Day.entry(self, prayer: Prayer) -> read Entry { @entries[Int(prayer)] }
 
 // Dhuhr's entry has a gathering on every day, but Jumu'ah takes its place, so no output may show
 // it.
-pub fn Day.gathers_for(self, prayer: Prayer) -> Bool { prayer != :dhuhr or @sittings.is_empty() }
+pub fn Day.gathers_for(self, prayer: Prayer) -> Bool {
+  claim result == not (prayer == :dhuhr and @sittings.size > 0)
+
+  prayer != :dhuhr or @sittings.is_empty()
+}
 
 pub type Timetable {
   pub readonly conventions: Conventions,
