@@ -1,4 +1,4 @@
-import ./committees { Committee, southern, southern_years }
+import ./committees { Committee, FridayChoice, southern, southern_fridays, southern_years }
 import ./conventions { PrayerRules }
 import ./periods { NoTime }
 import ./samples {
@@ -77,6 +77,10 @@ fn maghrib_to_isha(day: Day) -> Int {
   minutes_in_utc(day.entry(:isha).begins) - minutes_in_utc(day.entry(:maghrib).begins)
 }
 
+fn has_jumuah(year: Timetable, day: Day) -> Bool {
+  year.conventions.friday is not none and wording.weekday(day.date) == "Friday"
+}
+
 // Someone who reads only the notices is never wrong, and is told nothing twice.
 fn check_gatherings(year: Timetable) {
   posted = file(year).split_text("\n\n").list()
@@ -84,6 +88,11 @@ fn check_gatherings(year: Timetable) {
     var remembered = ""
     for day in year.days {
       notice = posted.first_where(each => each.starts_with("From {wording.long_date(day.date)} "))
+      if prayer == :dhuhr and has_jumuah(year, day) {
+        expect not (notice else "").contains("Dhuhr")
+        continue
+      }
+
       if notice is some(text) and text.cut_text("{prayer.title} gathers ").1 is some(rest) {
         // Such as "at 05:00", or "15 minutes".
         told = rest.words().list()[..2].join(" ").trim_chars(ascii_set(".*"))
@@ -165,7 +174,8 @@ fn check_upcoming(year: Timetable, today: time.Date) {
 }
 
 test "someone who reads only the notices is never wrong, and is told nothing twice" {
-  year = timetable.build(each(southern_years() + [manchester(), oslo(), bare_oslo()]))
+  examples = [manchester(), oslo(), bare_oslo(), friday_manchester()]
+  year = timetable.build(each(southern_years() + southern_fridays() + examples))
   check_gatherings(year)
   check_other_news(year)
   check_jumps(year)
@@ -180,6 +190,14 @@ test "any committee's notices have all of its news" (committee: Committee, today
   check_gatherings(year)
   check_other_news(year)
   check_jumps(year)
+  check_upcoming(year, year.days[today].date)
+}
+
+test "so do they with Jumu'ah" (committee: Committee, friday: FridayChoice, today: DayOfYear) {
+  // jumuah.tests checks that each refusal is called for.
+  year = timetable.build(committee.with_friday(friday)) catch NoTime(_) { return }
+  check_gatherings(year)
+  check_other_news(year)
   check_upcoming(year, year.days[today].date)
 }
 
@@ -266,6 +284,17 @@ test "if the clocks change on a Friday, Saturday's Dhuhr is compared with Thursd
       Dhuhr gathers at 13:30 (it was at 12:30).
 
     """
+}
+
+test "if Ramadan starts on a Friday, Dhuhr's fixed wait is announced on the Saturday" {
+  var chosen = friday_manchester()
+  chosen.ramadan.dates = [
+    conventions.Fast { first_fast: date("2027-02-05"), last_fast: date("2027-03-05") },
+  ]
+  chosen.dhuhr.ramadan_gathering = :fixed_wait(conventions.FixedWait { wait: 10 })
+  notice =
+    all(timetable.build(chosen)).first_where(each => each.body().contains("Dhuhr gathers 10"))
+  expect notice?.date == date("2027-02-06")
 }
 
 test "a year's notices have each change of time or of number, even for one last Friday" {

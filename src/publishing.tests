@@ -2,10 +2,12 @@ import json
 import time
 import server/scenarios { check_all_or_nothing, check_concurrent, run_command }
 import ./clocks { Offset }
-import ./committees { Committee, southern_years }
+import ./committees { Committee, FridayChoice, southern_fridays, southern_years }
 import ./conventions { Conventions, Prayer }
 import ./periods { NoTime }
-import ./samples { bare_oslo, date, manchester, oslo }
+import ./samples {
+  bare_oslo, date, friday_manchester, manchester, midnight_fridays, oslo, unmoved_fridays,
+}
 import ./wording
 
 // A real year has too many file operations to try a fault or a pause at each, so this command
@@ -30,6 +32,8 @@ test "two people who publish at once don't mix their files" with scenarios {
     check_concurrent("first out", "second out")
   })
 }
+
+fn unescaped(html: Str) -> Text { html.replace("&#39;", "'") }
 
 // The words of an HTML row's cells.
 fn cells_of(row: Str) -> List<Text> {
@@ -62,6 +66,9 @@ fn from_timestamp(time_node: json.Node, row_date: time.Date) -> Text {
   "{at[11..16]}{suffix}{if time_node.at("is_fallback").bool() { "*" } else { "" }}"
 }
 
+fn is_given(time_node: json.Node) -> Bool { time_node.as_object() is not none }
+fn has_jumuah(day: json.Node) -> Bool { day.at("jumuah").as_list() is not none }
+
 // This reads the outputs back as text, and never looks at the timetable that they came from.
 fn check_agreement(files: Map<Text, Text>) {
   posted = files["notices.txt"].split_text("\n\n").list()
@@ -70,12 +77,16 @@ fn check_agreement(files: Map<Text, Text>) {
   var quoted_count = 0
   for index, day in days {
     today = date(day.at("date").text())
-    check_rows(day, files["{today.year_month()}.txt"], files["{today.year_month()}.html"])
+    month = today.year_month()
+    check_rows(day, files["{month}.txt"], unescaped(files["{month}.html"]))
 
     heading = "From {wording.long_date(today)} "
     notice = posted.first_where(each => each.starts_with(heading)) else continue
-    quoted_count += check_quotes(notice, days.get(index - 1), day)
+    quoted_count += check_quotes(notice, days[..index], day)
   }
+
+  check_jumuah_footnotes(files, days)
+  quoted_count += check_jumuah_notices(posted, days)
 
   expect days.size >= 365
   expect quoted_count == posted.sum(notice => {
@@ -90,8 +101,13 @@ fn check_agreement(files: Map<Text, Text>) {
 // Checks a day's row in both of its month's sheets against the board.
 fn check_rows(day: json.Node, text: Str, html: Str) {
   today = date(day.at("date").text())
-  expected = board_times(day).map(node => from_timestamp(node, today))
-  expect board_times(day).map(node => "{node.at("text").text()}") == expected
+  var expected = List<Text>()
+  for node in board_times(day) {
+    if is_given(node) { expect node.at("text").text() == from_timestamp(node, today) }
+    expected.push(if is_given(node) { from_timestamp(node, today) } else { "Jumu'ah" })
+  }
+
+  expect expected.count(cell => cell == "Jumu'ah") == Int(has_jumuah(day))
 
   label = "{wording.weekday(today)[..3]} {today.day.zero_pad(2)}"
   text_row =
@@ -118,10 +134,66 @@ fn check_rows(day: json.Node, text: Str, html: Str) {
   }
 }
 
+// The board's sermons or its prayers on a Friday, going by their timestamps.
+fn board_sittings(friday: json.Node, field: Str) -> List<Text> {
+  friday.at("jumuah").items().list().map(sitting => {
+    shown = from_timestamp(sitting.at(field), date(friday.at("date").text()))
+    expect sitting.at(field).at("text").text() == shown
+    shown
+  })
+}
+
+fn sittings_phrase(friday: json.Node) -> Text {
+  (sermons, prayers) = (board_sittings(friday, "sermon"), board_sittings(friday, "prayer"))
+  List.filled_by(sermons.size, n => "sermon {sermons[n]}, prayer {prayers[n]}").join("; ")
+}
+
+// Both of a month's sheets list each of its Fridays once, in order, with the board's sittings.
+fn check_jumuah_footnotes(files: Map<Text, Text>, days: [json.Node]) {
+  for month in days.chunks_by(day => date(day.at("date").text()).month) {
+    first = date(month[0].at("date").text())
+    html = unescaped(files["{first.year_month()}.html"])
+    var listed = List<(Text, Text)>()
+    for line in files["{first.year_month()}.txt"].lines() {
+      rest = line.strip_prefix("Jumu'ah on ") else continue
+      (numbers, some(phrase)) = rest.cut_text(" {wording.month_name(first.month)}: ")
+        else panic("a footnote names its month")
+      expect html.contains("<p>{line}</p>") and listed.last()?.1 != phrase
+      for number in numbers.split_text(", ") { listed.push((number, phrase)) }
+    }
+
+    expect listed == month.filter(day => has_jumuah(day)).map(friday => {
+      ("{date(friday.at("date").text()).day}", "{sittings_phrase(friday)}.")
+    })
+  }
+}
+
+// Just the Fridays whose sittings are new on the board have a line, which has the board's times.
+// Returns how many of the lines quote the Friday before.
+fn check_jumuah_notices(posted: [Str], days: [json.Node]) -> Int {
+  fridays = days.filter(day => has_jumuah(day))
+  var count = 0, quoted_count = 0
+  for week, friday in fridays {
+    var line = "Jumu'ah: {sittings_phrase(friday)}"
+    if fridays.get(week - 1) is some(last) {
+      if sittings_phrase(last) == sittings_phrase(friday) { continue }
+      line += " (it was at {board_sittings(last, "sermon").join(", ")})"
+      quoted_count += 1
+    }
+
+    heading = "From {wording.long_date(date(friday.at("date").text()))} "
+    expect posted.any(notice => notice.starts_with(heading) and notice.lines().has("  {line}."))
+    count += 1
+  }
+
+  expect posted.sum(notice => notice.count("Jumu'ah")) == count
+  quoted_count
+}
+
 fn mark_note(prayer: Prayer) -> Text { "* {prayer.title} by the committee's fallback rule: " }
 
 // Checks each time in a day's notice against the board, and returns how many there were.
-fn check_quotes(notice: Str, yesterday: json.Node?, day: json.Node) -> Int {
+fn check_quotes(notice: Str, days_before: [json.Node], day: json.Node) -> Int {
   var count = 0
   if notice.cut_text("Suhoor ends at ").1 is some(rest) {
     check_quote(notice, rest, :fajr, day, day.at("suhoor_ends"))
@@ -136,7 +208,8 @@ fn check_quotes(notice: Str, yesterday: json.Node?, day: json.Node) -> Int {
     count += 1
 
     earlier = rest.cut_text("(it was at ").1 else continue
-    before = yesterday else panic("nothing came before the first day")
+    is_after_jumuah = prayer == :dhuhr and has_jumuah(days_before[days_before.size - 1])
+    before = days_before[days_before.size - if is_after_jumuah { 2 } else { 1 }]
     check_quote(notice, earlier, prayer, before, before.at("prayers").at(prayer.name).at(field))
     count += 1
   }
@@ -160,5 +233,16 @@ test "every output agrees to the minute, with the same marks" {
 test "so do any committee's outputs" (committee: Committee) {
   // timetable.tests checks that each refusal is called for.
   year = timetable.build(committee.conventions()) catch NoTime(_) { return }
+  check_agreement(outputs(year))
+}
+
+test "every output agrees on every sitting" {
+  chosen = each(southern_fridays() + [friday_manchester(), unmoved_fridays(), midnight_fridays()])
+  check_agreement(outputs(timetable.build(chosen)))
+}
+
+test "so do any committee's, with Jumu'ah" (committee: Committee, friday: FridayChoice) {
+  // jumuah.tests checks that each refusal is called for.
+  year = timetable.build(committee.with_friday(friday)) catch NoTime(_) { return }
   check_agreement(outputs(year))
 }

@@ -39,6 +39,14 @@ sed -e 's/"gathering": {[^}]*}/"gathering": { "rule": "steady", "min_wait": 1, "
 expect_exit 0 "$PROGRAM" publish widest.json times
 expect_text times/2028/notices.txt 'The timetable for 2028 starts.'
 
+# The same with the most sittings, whose first sermon may be at any minute.
+friday='"sittings": 6, "ramadan_sittings": 6, "earliest": "00:00", "latest": "23:59",'
+friday="$friday"' "max_wait": 1440, "round_to": 1, "spacing": 2, "sermon": 1'
+sed "s/\"notice_days\"/\"friday\": { $friday }, &/" widest.json > fridays.json
+expect_exit 0 "$PROGRAM" publish fridays.json times
+expect_text times/2028/2028-03.txt "Jumu'ah on 3, 10, 17, 24, 31 March: "
+test "$(grep -c "Jumu'ah" times/2028/notices.txt)" -eq 1
+
 expect_exit 2 "$PROGRAM" month missing.json 1
 expect_text err 'no such file or folder'
 
