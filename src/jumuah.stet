@@ -4,7 +4,7 @@ import ./clocks { Clocks, Minute, Time }
 import ./conventions { Conventions, Friday, SittingCount }
 import ./gatherings
 import ./periods { NoTime, Period, Periods }
-import ./steady
+import ./steady { unsteadiness }
 import ./twilight { Minutes }
 import ./wording
 
@@ -28,6 +28,79 @@ data Slot { date: time.Date, dhuhr: Period, margin: Minutes, count: SittingCount
 
 pub fn is_friday(date: time.Date) -> Bool { date.weekday() == 5 }
 
+// The instant that a time on this date stands for.
+spec fn meant_by(date: time.Date, shown: Time) -> Minute {
+  date.day_number() * 1440 + shown.clock.minutes - shown.clock.offset.minutes
+}
+
+// What must never fail, whatever the rules are.
+pub spec fn is_safe(sittings: [Sitting], date: time.Date, dhuhr: Period, margin: Int) -> Bool {
+  every n, each in sittings {
+    dhuhr.begins < meant_by(date, each.sermon) < meant_by(date, each.prayer) <= dhuhr.ends - margin
+      and (n == 0 or meant_by(date, sittings[n - 1].prayer) < meant_by(date, each.sermon))
+  }
+}
+
+// What the clocks show at `instant`, counted from the midnight that starts the slot's date.
+spec fn clock_time(slot: Slot, clocks: Clocks, instant: Minute) -> Int {
+  instant + clocks.offset_at(instant).minutes - slot.date.day_number() * 1440
+}
+
+// Whether a sermon may start then. As for any gathering, a reading that comes twice is left out.
+spec fn has_room(slot: Slot, clocks: Clocks, sermon: Minute) -> Bool {
+  slot.dhuhr.begins < sermon
+    and sermon + slot.rules.sermon + slot.margin <= slot.dhuhr.ends
+    and clocks.shows_once(sermon)
+    and clocks.shows_once(sermon + slot.rules.sermon)
+}
+
+// Whether the first sermon may start then.
+spec fn suits(slot: Slot, clocks: Clocks, first: Minute) -> Bool {
+  Friday { earliest, latest, max_wait, round_to, spacing, .. } = slot.rules
+  shown = clock_time(slot, clocks, first)
+  earliest.hour * 60 + earliest.minute <= shown <= latest.hour * 60 + latest.minute
+    and shown.floor_mod(round_to) == 0
+    and slot.dhuhr.begins < first <= slot.dhuhr.begins + max_wait
+    and every n in 0..slot.count { has_room(slot, clocks, first + n * spacing) }
+}
+
+// Whether the instant is in Dhuhr's period, and the time is what the clocks show then, with no
+// mark.
+spec fn shows(slot: Slot, clocks: Clocks, shown: Time, instant: Minute) -> Bool {
+  slot.dhuhr.begins <= instant <= slot.dhuhr.ends
+    and meant_by(slot.date, shown) == instant
+    and shown.clock.offset == clocks.offset_at(instant)
+    and not shown.is_fallback
+}
+
+// Whether these are all of the slot's sittings, when the first sermon is at `first`.
+spec fn start_at(sittings: [Sitting], slot: Slot, clocks: Clocks, first: Minute) -> Bool {
+  sittings.size == slot.count and every n, each in sittings {
+    sermon = first + n * slot.rules.spacing
+    shows(slot, clocks, each.sermon, sermon)
+      and shows(slot, clocks, each.prayer, sermon + slot.rules.sermon)
+  }
+}
+
+// Whether the date has just the sittings that the committee asks for, at times that it permits.
+pub spec fn keeps_rules(
+  sittings: [Sitting],
+  date: time.Date,
+  dhuhr: Period,
+  chosen: Conventions,
+  clocks: Clocks,
+) -> Bool {
+  rules = chosen.friday else return sittings.size == 0
+  if date.weekday() != 5 { return sittings.size == 0 }
+
+  is_fast = any fast in chosen.ramadan.dates { fast.includes(date.day_number()) }
+  count = if is_fast { rules.ramadan_sittings } else { rules.sittings }
+  slot = Slot { date, dhuhr, margin: chosen.dhuhr.margin, count, rules }
+  any first in dhuhr.begins..dhuhr.ends {
+    suits(slot, clocks, first) and start_at(sittings, slot, clocks, first)
+  }
+}
+
 // The sittings on each date, in order. `year` has the periods of each date.
 pub fn schedule(
   chosen: Conventions,
@@ -36,6 +109,12 @@ pub fn schedule(
   year: [Periods],
 ) -> List<List<Sitting>> {
   require dates.size == year.size
+  claim if succeeds {
+    result.size == dates.size and every n, sittings in result {
+      keeps_rules(sittings, dates[n], year[n].of(:dhuhr), chosen, clocks)
+        and is_safe(sittings, dates[n], year[n].of(:dhuhr), chosen.dhuhr.margin)
+    }
+  }
 
   rules = chosen.friday else return List.filled(dates.size, List<Sitting>())
   fridays = List.filled_by(dates.size, n => n).filter(n => is_friday(dates[n]))
@@ -51,17 +130,78 @@ fn slot_on(chosen: Conventions, rules: Friday, date: time.Date, dhuhr: Period) -
   Slot { date, dhuhr, margin: chosen.dhuhr.margin, count, rules }
 }
 
+spec fn has_no_room(slot: Slot, clocks: Clocks) -> Bool {
+  every first: Minute { not suits(slot, clocks, first) }
+}
+
+spec fn all_suit(slots: [Slot], clocks: Clocks, starts: [Minute]) -> Bool {
+  starts.size == slots.size and every week, slot in slots { suits(slot, clocks, starts[week]) }
+}
+
+// Each Friday's first sermon, on the clocks.
+spec fn column(slots: [Slot], clocks: Clocks, starts: [Minute]) -> [Int?] {
+  require starts.size == slots.size
+
+  range_list(0, slots.size).map(week => some(clock_time(slots[week], clocks, starts[week])))
+}
+
+spec fn offers_all(times: Set<Int>, slot: Slot, clocks: Clocks) -> Bool {
+  every first: Minute {
+    if suits(slot, clocks, first) { times.has(clock_time(slot, clocks, first)) }
+  }
+}
+
 // The slots are for consecutive Fridays.
 fn first_sermons(slots: [Slot], clocks: Clocks) -> List<Minute> {
+  claim if succeeds {
+    all_suit(slots, clocks, result)
+  } else {
+    any slot in slots { has_no_room(slot, clocks) }
+  }
+
+  // No other plan changes the time less often.
+  claim if succeeds {
+    every other: [Minute] {
+      if all_suit(slots, clocks, other) {
+        unsteadiness(column(slots, clocks, result), week: 1).1
+          <= unsteadiness(column(slots, clocks, other), week: 1).1
+      }
+    }
+  }
+
   var options = List<Map<Int, Minute>>()
   for slot in slots { options.push(slot.options(clocks)) }
 
-  planned = steady.steadiest(options.map(each => Set.of(each.keys())), week: 1)
-  List.filled_by(slots.size, week => options[week][planned.times[week]])
+  choices = options.map(each => Set.of(each.keys()))
+  prove every week, slot in slots { offers_all(choices[week], slot, clocks) }
+  planned = steady.steadiest(choices, week: 1)
+  starts = List.filled_by(slots.size, week => options[week][planned.times[week]])
+  prove all_suit(slots, clocks, starts)
+  prove column(slots, clocks, starts) == planned.times.map(each => some(each))
+  prove every other: [Minute] {
+    if all_suit(slots, clocks, other) {
+      steady.is_chosen_from(column(slots, clocks, other), choices)
+        and unsteadiness(column(slots, clocks, other), week: 1).0 == 0
+    }
+  }
+
+  starts
+}
+
+// Whether these all suit, and no time that suits is left out.
+spec fn are_options(options: Map<Int, Minute>, slot: Slot, clocks: Clocks) -> Bool {
+  (every shown, first in options {
+    suits(slot, clocks, first) and shown == clock_time(slot, clocks, first)
+  })
+    and every first: Minute {
+      if suits(slot, clocks, first) { options.has(clock_time(slot, clocks, first)) }
+    }
 }
 
 // The instants that are permitted for the first sermon, by the time that the clocks show for each.
 fn Slot.options(self, clocks: Clocks) -> Map<Int, Minute> {
+  claim if succeeds { are_options(result, self, clocks) } else { has_no_room(self, clocks) }
+
   var options = Map<Int, Minute>()
   for first in @dhuhr.begins..@dhuhr.ends {
     if @permits(clocks, first) { options[clocks.time_on(@date, first).minutes] = first }
@@ -75,6 +215,8 @@ fn Slot.options(self, clocks: Clocks) -> Map<Int, Minute> {
 }
 
 fn Slot.permits(self, clocks: Clocks, first: Minute) -> Bool {
+  claim result == suits(self, clocks, first)
+
   shown = clocks.time_on(@date, first).minutes
   minute_of_day(@rules.earliest) <= shown <= minute_of_day(@rules.latest)
     and shown % @rules.round_to == 0
@@ -95,6 +237,10 @@ fn Slot.sermons(self, first: Minute) -> List<Minute> {
 
 // Dhuhr never begins by a fallback rule, so none of these times is marked.
 fn Slot.sittings(self, clocks: Clocks, first: Minute) -> List<Sitting> {
+  claim if suits(self, clocks, first) {
+    start_at(result, self, clocks, first) and is_safe(result, @date, @dhuhr, @margin)
+  }
+
   @sermons(first).map(sermon => Sitting {
     sermon: Time { clock: clocks.time_on(@date, sermon), is_fallback: false },
     prayer: Time { clock: clocks.time_on(@date, sermon + @rules.sermon), is_fallback: false },

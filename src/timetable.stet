@@ -101,6 +101,17 @@ pub spec fn is_right(
     and entry.gathering.is_fallback == period.is_fallback
 }
 
+// Rule 8 of NOTES.md, and the committee's rules for Jumu'ah.
+pub spec fn has_right_sittings(
+  day: Day,
+  dhuhr: Period,
+  chosen: Conventions,
+  clocks: Clocks,
+) -> Bool {
+  jumuah.is_safe(day.sittings, day.date, dhuhr, chosen.dhuhr.margin)
+    and jumuah.keeps_rules(day.sittings, day.date, dhuhr, chosen, clocks)
+}
+
 pub spec fn keeps_rules(days: [Day], prayer: Prayer, chosen: Conventions, clocks: Clocks) -> Bool {
   every day in days {
     periods.on_date(chosen, day.date) returns found
@@ -164,6 +175,14 @@ pub fn build(chosen: Conventions) -> Timetable {
     }
   }
 
+  claim if succeeds {
+    clocks = chosen.clocks()
+    every day in result.days {
+      periods.on_date(chosen, day.date) returns found
+        and has_right_sittings(day, found.of(:dhuhr), chosen, clocks)
+    }
+  }
+
   dates = chosen.first_day().through(chosen.last_day())
   year = dates.map(date => periods.on_date(chosen, date))
   clocks = chosen.clocks()
@@ -191,6 +210,10 @@ fn arrange(chosen: Conventions, clocks: Clocks, dates: [time.Date], year: [Perio
       are_steadiest(result.days, prayer, slots_of(chosen, prayer, dates, year), clocks)
         and (chosen.allow_short_runs.has(prayer) or has_whole_weeks(result.days, prayer))
     }
+  }
+
+  claim if succeeds {
+    every n, day in result.days { has_right_sittings(day, year[n].of(:dhuhr), chosen, clocks) }
   }
 
   var schedules = List<Schedule>(), short_runs = List<(Prayer, ShortRun)>()
@@ -277,6 +300,7 @@ fn day(
 ) -> Day {
   require instants.size == Prayer.all.size
   claim result.date == date and is_right_for_fasting(result, found, chosen, clocks)
+  claim result.sittings == sittings
   claim every prayer: Prayer {
     own = slot(chosen, prayer, date, found)
     if gatherings.suits(own, clocks, instants[Int(prayer)]) {
