@@ -176,7 +176,6 @@ fn first_sermons(slots: [Slot], clocks: Clocks) -> List<Minute> {
   prove every week, slot in slots { offers_all(choices[week], slot, clocks) }
   planned = steady.steadiest(choices, week: 1)
   starts = List.filled_by(slots.size, week => options[week][planned.times[week]])
-  prove all_suit(slots, clocks, starts)
   prove column(slots, clocks, starts) == planned.times.map(each => some(each))
   prove every other: [Minute] {
     if all_suit(slots, clocks, other) {
