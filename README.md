@@ -30,8 +30,8 @@ command line, and with 3 if it can't write. The message names the setting, or th
 ## The conventions
 Start from [examples/manchester.json](examples/manchester.json) or
 [examples/oslo.json](examples/oslo.json), whose mosques are made up. There are no defaults. Only
-`fallback` and `ramadan_gathering` may be left out. Angles are degrees below the horizon, and waits,
-delays and margins are minutes.
+`fallback`, `ramadan_gathering` and `friday` may be left out. Angles are degrees below the horizon,
+and waits, delays and margins are minutes.
 
 | Setting | Meaning |
 |-|-|
@@ -48,8 +48,9 @@ delays and margins are minutes.
 | `ramadan.isha_nights` | Whether Ramadan's Isha is `before_each_fast` or `after_each_fast`. |
 | `ramadan.suhoor_margin` | How long before dawn suhoor ends. |
 | `fajr` … `isha` | Each has a `delay` from the sun's event to its beginning, a `margin` to leave before its period ends, a `gathering`, and perhaps a `ramadan_gathering`. |
+| `friday` | The sittings of [Friday prayer](#friday-prayer). Without it, Fridays show Dhuhr like any other day. |
 | `allow_short_runs` | The prayers whose time may last less than a week, where the waits leave no other way. `publish` lists each such run. |
-| `notice_days` | How many days ahead a change is posted. |
+| `notice_days` | How many days ahead a change is posted. With `friday`, it must be 7 or more. |
 
 A gathering's `rule` is `steady`, with `min_wait`, `max_wait` and `round_to`, or `fixed_wait`, with a
 `wait`.
@@ -66,6 +67,26 @@ to sunrise.
 | `last_true_night` | Until its time on the last night when it really ended, moved by any clock change. |
 | `reference_latitude` | The same share of the night as at the given `latitude`. |
 
+### Friday prayer
+To hold Jumu'ah in place of Friday's Dhuhr, add this setting, with all its parts:
+
+    "friday": { "sittings": 2, "ramadan_sittings": 3, "earliest": "12:30", "latest": "13:30",
+                "max_wait": 60, "round_to": 15, "spacing": 45, "sermon": 15 }
+
+| Part | Meaning |
+|-|-|
+| `sittings`, `ramadan_sittings` | How many there are, from 1 to 6, on a usual Friday and on one that's a fast. |
+| `earliest`, `latest` | The first sermon starts at or between these times on the clocks. |
+| `max_wait` | It starts from 1 to this many minutes after Dhuhr begins. Dhuhr's own waits don't apply. |
+| `round_to` | It's on a multiple of this many minutes, which must divide an hour. |
+| `spacing` | The minutes from one sermon's start to the next. It must be a multiple of `round_to`, and exceed `sermon`. |
+| `sermon` | The minutes from a sermon's start to its prayer. Every prayer leaves Dhuhr's `margin`. |
+
+The first sermon's time changes as seldom as it can. A sheet has `Jumu'ah` in Dhuhr's gathering
+cell, and the sittings in its first footnotes. On the board, a Friday's `dhuhr` has no `gathering`,
+and `jumuah`, beside `prayers`, lists each sitting's `sermon` and `prayer`. The notices give the
+year's first sittings, and each change in them.
+
 ## What's proved, and what's tested
 The proofs start from the sun's times as the program calculates them, and stop at the timetable and
 the list of notices in memory. They don't rule out a panic. For any timetable that's built:
@@ -78,7 +99,14 @@ the list of notices in memory. They don't rule out a panic. For any timetable th
 - **Steadiness.** Every steady time lasts a week or more, unless its prayer is in
   `allow_short_runs`. No other timetable that keeps a prayer's rules has fewer runs of under a week,
   or as few and fewer changes. Given its periods, a prayer's schedule is refused only if no times
-  could meet its rules.
+  could meet its rules. All of this counts the Dhuhr that's planned for a Friday with Jumu'ah, though
+  it isn't shown.
+- **Jumu'ah.** With `friday`, every Friday has its number of sittings, in or out of Ramadan, and no
+  other day has any. Each sermon starts after Dhuhr begins and after the previous sitting's prayer,
+  and each prayer leaves Dhuhr's margin. The times keep every part of the setting, and none happens
+  twice. Given the Fridays and their periods, the planner changes the first sermon as seldom as any
+  plan could, and refuses only if some Friday has no room. That the timetable's times are that
+  plan's is only tested.
 - **Fasting.** Just the days of Ramadan have a fast, numbered from its first. Suhoor ends its margin
   before dawn, and it and sunrise have the committee's rounding. With `cautious`, suhoor never ends
   after dawn, and Maghrib never begins before sunset. `nearest` can be out by up to 30 seconds.
@@ -88,7 +116,10 @@ the list of notices in memory. They don't rule out a panic. For any timetable th
   and leaves none longer than its rule's. The flag reaches that prayer's beginning and gathering,
   and for dawn the end of suhoor, and no other time in the timetable's rows.
 - **Notices.** Whenever a steady time starts, moves or stops, the list of notices has one for that
-  date, with a line for that prayer. The line's wording, and printing it, are only tested.
+  date, with a line for that prayer. Dhuhr is compared with the last day that it gathered, so a
+  change on a day with Jumu'ah is told on the Saturday. The first Friday with sittings has a line for
+  them, and so does each whose sittings differ from the last's. A line's wording, and printing it,
+  are only tested.
 
 Only tested:
 - The sun's position, against published examples and a second set of formulas, and which noon
@@ -100,7 +131,10 @@ Only tested:
 - That a whole year whose conventions can be met is accepted, that the earliest of equally steady
   times is chosen, that `publish` lists the right short runs, and that wider waits are advised just
   when they'd help.
-- That the sheets, the board and the notices show the timetable's times and marks, and agree.
+- That adding `friday` moves no other time, and that its refusal comes after any other and names the
+  first Friday with no room.
+- That the sheets, the board and the notices show the timetable's times, sittings and marks, and
+  agree, and that none shows Dhuhr's gathering on a day with Jumu'ah.
 - The marks in a refusal and in `publish`'s list of short runs.
 - The notices of fixed waits, clock changes, Ramadan, its interval to Isha and fallbacks, and when
   each notice is up.
@@ -108,5 +142,5 @@ Only tested:
 
 The tests of the sky, the outputs and the notices run on the two examples, and on years that
 src/committees.tests draws from 64° south to 64° north. Those have northern and southern clock
-changes, every fallback rule, delays, fixed waits, and Ramadans that come twice or cross the year's
-end.
+changes, every fallback rule, delays, fixed waits, one to six sittings or none, and Ramadans that
+come twice or cross the year's end. No test lays a page out, so none shows that it fits on A4.
