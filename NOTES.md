@@ -1,18 +1,18 @@
 # Notes
 
 ## Open questions
-- **Should a short run of Dhuhr count its Fridays?** With `friday`, Dhuhr is planned as if it gathered
-  every day. So for now a refusal, and `publish`'s list of short runs, are the same as without
-  `friday`, even for a run that's just one Friday and so is on no sheet.
-- **What if the clocks change during Jumu'ah?** For now `spacing` and `sermon` are real minutes, as
-  waits are, and no sermon or prayer is at a clock time that happens twice.
+- **What if no time can wait for `change_day`?** A clock change moves every prayer by an hour, and
+  Ramadan's own waits may share no time with the usual ones. For now the year is refused (rule 6):
+  no time changes on another day, and no wait is stretched. So the Manchester example, whose clocks
+  change on Sundays, is refused with `friday` unless its waits are widened. Should a time be allowed
+  to change on the day that the clocks do?
 
 ## Rules that must always hold
 1. We never gather before the prayer has begun, and always have the committee's margin left before
    its period ends.
 2. A steady gathering is at a round time, within the waits that the committee permits.
 3. A steady time lasts a week or more, unless the committee allows less, and changes as seldom as it
-   can. Dhuhr's week includes the Friday on which Jumu'ah takes its place.
+   can while keeping rule 10. Dhuhr's week includes the Friday on which Jumu'ah takes its place.
 4. The sheets, the display board and the notices agree to the minute, and on every sitting.
 5. A time that comes from the fallback rule is marked wherever it appears.
 6. Every convention is the committee's. If one is missing or can't be met, we're told, and nothing
@@ -22,6 +22,9 @@
    starts after Dhuhr begins and after the previous sitting's prayer, and each prayer leaves Dhuhr's
    margin.
 9. Adding `friday` moves no other time.
+10. With `change_day`, one steady time gives way to another only on that weekday, going by the row's
+    date. If that day has Jumu'ah, Dhuhr's new time is first shown on the Saturday.
+11. Adding `change_day` moves no prayer's beginning, no fixed wait's gathering and no sitting.
 
 ## Other rules
 - Fajr's period ends at sunrise, Dhuhr's at Asr's shadow, Asr's at sunset and Maghrib's at
@@ -32,7 +35,15 @@
 - Whole weeks come before fewest changes, where one more change avoids a run of under a week.
 - Any prayer may have a fixed wait. Such a gathering moves daily and isn't round.
 - Of schedules that are equally steady, the one with the earliest gatherings is chosen.
-- A time may change on any day of the week, and each prayer's changes are planned separately.
+- Without `change_day`, a time may change on any day of the week. Each prayer's changes are planned
+  separately.
+- `change_day` also holds when the clocks change, when Ramadan has steady waits of its own, and for
+  a prayer in `allow_short_runs`. If a time can't be kept until that weekday, the year is refused,
+  and the message names the prayer and the first days that no one time suits.
+- A time that starts on 1 January or after a fixed wait needn't start on `change_day`. If it then
+  has to change within a week, that's a short run like any other.
+- With `friday`, Dhuhr is planned as if it gathered every day. So a short run or a refusal counts its
+  Fridays, even for a run that's just one Friday and so is on no sheet.
 - Each year is planned alone, so its first and last runs must last a week too, and the notice for
   1 January gives every gathering. If that day has Jumu'ah, Dhuhr's comes on 2 January.
 - A place that has a day with no sunrise or sunset is refused.
@@ -40,6 +51,8 @@
   after dawn, and with no delay it can begin Maghrib as long before sunset.
 - Jumu'ah's first sermon changes as seldom as it can over the year, and of equally steady plans the
   earliest on average is chosen. A time that's kept for one Friday isn't a short run.
+- If the clocks change during Jumu'ah, `spacing` and `sermon` are real minutes, and no sermon or
+  prayer is at a clock time that happens twice.
 - A Friday with no room for all its sittings refuses the year, unless something else does first. The
   message names the first such date.
 - Jumu'ah has a notice on the year's first Friday, and whenever its sittings differ on the clocks
