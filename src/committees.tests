@@ -164,6 +164,7 @@ pub fn Committee.conventions(self) -> Conventions {
     maghrib: @prayers[3].rules(),
     isha: @prayers[4].rules(),
     friday: none,
+    change_day: none,
     allow_short_runs: copy Prayer.all[..],
     notice_days: @notice_days,
   }))

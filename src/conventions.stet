@@ -15,6 +15,17 @@ pub table Prayer | title: Str {
   isha           | "Isha"
 }
 
+// Each has the number that `Date.weekday` gives it.
+pub table Weekday | number: Int {
+  monday          | 1
+  tuesday         | 2
+  wednesday       | 3
+  thursday        | 4
+  friday          | 5
+  saturday        | 6
+  sunday          | 7
+}
+
 pub data Conventions {
   mosque: Name,
   year: Year,
@@ -33,7 +44,8 @@ pub data Conventions {
   asr: PrayerRules,
   maghrib: PrayerRules,
   isha: PrayerRules,
-  friday: Friday?,  // Without it, Fridays have Dhuhr like any other day.
+  friday: Friday?,       // Without it, Fridays have Dhuhr like any other day.
+  change_day: Weekday?,  // Without it, a steady time may change on any day.
   allow_short_runs: List<Prayer>,
   notice_days: NoticeDays,
 }
@@ -214,6 +226,7 @@ pub fn parse(text: Str) -> Conventions {
   conventions.check_twilight("dawn", conventions.dawn)
   if conventions.nightfall is :angle(dusk) { conventions.check_twilight("nightfall", dusk) }
   conventions.check_notice_days()
+  conventions.check_change_day(text)
   conventions
 }
 
@@ -275,5 +288,13 @@ fn Conventions.check_twilight(self, path: Str, chosen: Twilight) {
 fn Conventions.check_notice_days(self) {
   if @friday is not none and @notice_days < 7 {
     fail invalid("notice_days", "must be 7 or more when friday is given")
+  }
+}
+
+// The decoder takes a null for a setting that's left out, but it isn't a weekday's name.
+fn Conventions.check_change_day(self, text: Str) {
+  file = json.parse(text) catch _ { panic("the text has been decoded") }
+  if @change_day is none and file.root().get("change_day") is not none {
+    fail invalid("change_day", "must be a weekday, from monday to sunday")
   }
 }

@@ -1,6 +1,8 @@
 import ./samples {
   date, friday_setting, manchester, manchester_file, manchester_file_with, oslo_file,
+  with_change_day,
 }
+import ./wording
 
 // Why the example file is refused after an edit.
 fn complaint(before: Str, after: Str) -> Text {
@@ -260,4 +262,36 @@ test "friday needs a week's notice" {
   expect parse(manchester_file_with(friday_setting).replace(week, less)) fails Invalid {
     message: `"notice_days": must be 7 or more when friday is given`,
   }
+}
+
+test "change_day is a weekday's full name in lower case" {
+  expect manchester().change_day is none
+  for day in date("2027-01-01").through(date("2027-01-07")) {
+    name = wording.weekday(day).lower_ascii()
+    expect parse(with_change_day(manchester_file, "\"{name}\"")).change_day?.number == day.weekday()
+  }
+}
+
+test "any other change_day is refused" {
+  value = each(
+    `"fri"`,
+    `"Friday"`,
+    `"friday "`,
+    `""`,
+    "5",
+    "true",
+    "null",
+    `["friday"]`,
+    `{"friday":null}`,
+    `{"friday":[]}`,
+  )
+  message = ("accepted for {parse(with_change_day(manchester_file, value)).mosque}") catch e {
+    e.message
+  }
+
+  expect message.contains(`"change_day": must be `)
+}
+
+test "a null friday is still one that's left out" {
+  expect parse(manchester_file_with("null")).friday is none
 }

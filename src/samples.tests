@@ -25,6 +25,11 @@ pub fn manchester_file_with(friday: Str) -> Text {
   manchester_file.replace(`"notice_days"`, "\"friday\": {friday}, \"notice_days\"")
 }
 
+// `value` is JSON.
+pub fn with_change_day(file: Str, value: Str) -> Text {
+  file.replace(`"notice_days"`, "\"change_day\": {value}, \"notice_days\"")
+}
+
 pub fn friday_manchester() -> Conventions {
   conventions.parse(manchester_file_with(friday_setting))
 }
