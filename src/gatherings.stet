@@ -5,7 +5,7 @@ import time
 import ./clocks { Clocks, Minute, Time, minutes_per_day }
 import ./conventions { Gathering, Steady }
 import ./periods { Period }
-import ./steady { unsteadiness }
+import ./steady { Choice, NoPlan, unsteadiness }
 import ./twilight { Minutes }
 
 // One prayer on one day, with the rule that's in force for it.
@@ -160,9 +160,12 @@ fn schedule_stretch(slots: [Slot], clocks: Clocks) -> Schedule {
   for slot in slots { options.push(slot.options(clocks)) }
 
   // A day with a fixed wait has just one option, so its plan is a formality.
-  choices = options.map(each => Set.of(each.keys()))
-  prove every day, slot in slots { offers_all(choices[day], slot, clocks) }
-  planned = steady.steadiest(choices, week: 7)
+  choices = options.map(each => Choice { times: Set.of(each.keys()), may_change: true })
+  prove every day, slot in slots { offers_all(choices[day].times, slot, clocks) }
+  planned = steady.steadiest(choices, week: 7) catch NoPlan(_) {
+    panic("every day permits some time")
+  }
+
   instants = List.filled_by(slots.size, day => options[day][planned.times[day]])
   prove all_suit(slots, clocks, instants)
   if slots.all(slot => slot.rule is :fixed_wait(_)) {

@@ -4,7 +4,7 @@ import ./clocks { Clocks, Minute, Time }
 import ./conventions { Conventions, Friday, SittingCount }
 import ./gatherings
 import ./periods { NoTime, Period, Periods }
-import ./steady { unsteadiness }
+import ./steady { Choice, NoPlan, unsteadiness }
 import ./twilight { Minutes }
 import ./wording
 
@@ -172,9 +172,12 @@ fn first_sermons(slots: [Slot], clocks: Clocks) -> List<Minute> {
   var options = List<Map<Int, Minute>>()
   for slot in slots { options.push(slot.options(clocks)) }
 
-  choices = options.map(each => Set.of(each.keys()))
-  prove every week, slot in slots { offers_all(choices[week], slot, clocks) }
-  planned = steady.steadiest(choices, week: 1)
+  choices = options.map(each => Choice { times: Set.of(each.keys()), may_change: true })
+  prove every week, slot in slots { offers_all(choices[week].times, slot, clocks) }
+  planned = steady.steadiest(choices, week: 1) catch NoPlan(_) {
+    panic("every Friday permits some time, and may change to it")
+  }
+
   starts = List.filled_by(slots.size, week => options[week][planned.times[week]])
   prove column(slots, clocks, starts) == planned.times.map(each => some(each))
   prove every other: [Minute] {

@@ -4,6 +4,13 @@ part proofs/steady
 // How many of the days make a week. It's 7 for a daily prayer, and 1 if they're all Fridays.
 pub type Week = Int where 1 <= it <= 7
 
+// The times that one day permits, and whether its time may differ from the day before's.
+pub data Choice { times: Set<Int>, may_change: Bool }
+
+// The time can't change after the day numbered `first` until after `last`, and no time suits all of
+// those days.
+pub data NoPlan { first: Size, last: Size }
+
 // One time, kept from the day numbered `start` until the day before `end`.
 pub data Run { start: Size, end: Size, time: Int }
 
@@ -26,14 +33,16 @@ fn Cost.plus(self, run: Run, week: Week) -> Cost {
 
 data Plan { runs: List<Run>, cost: Cost }
 
-// Whether the run has at least one day, and each of its days permits its time.
-pub spec fn fits(run: Run, choices: [Set<Int>]) -> Bool {
+// Whether the run has at least one day, may start when it does, and each of its days permits its
+// time.
+pub spec fn fits(run: Run, choices: [Choice]) -> Bool {
   run.start < run.end <= choices.size
-    and every day in run.start..run.end { choices[day].has(run.time) }
+    and (run.start == 0 or choices[run.start].may_change)
+    and every day in run.start..run.end { choices[day].times.has(run.time) }
 }
 
 // Whether the runs fit, and follow each other with no gap over the first `days` days.
-pub spec fn covers(runs: [Run], choices: [Set<Int>], days: Int) -> Bool {
+pub spec fn covers(runs: [Run], choices: [Choice], days: Int) -> Bool {
   last = runs.last() else return days == 0
   last.end == days and fits(last, choices) and covers(runs[..runs.size - 1], choices, last.start)
 }
@@ -63,25 +72,26 @@ pub spec fn unsteadiness(times: [Int?], week: Week) -> (Int, Int) {
   (days.count(day => is_short_lived(times, day, week)), days.count(day => is_new(times, day)))
 }
 
-// Whether each of these days has one of its choices.
-pub spec fn is_chosen_from(times: [Int?], choices: [Set<Int>]) -> Bool {
+// Whether each of these days has one of its choices, and the time changes only where it may.
+pub spec fn is_chosen_from(times: [Int?], choices: [Choice]) -> Bool {
   times.size <= choices.size
-    and every day, each in times { each is some(time) and choices[day].has(time) }
+    and (every day, each in times { each is some(time) and choices[day].times.has(time) })
+    and every day in 1..times.size { choices[day].may_change or times[day - 1] == times[day] }
 }
 
-// `choices` has the times that each day permits. The runs cover the days in order, and as few of
-// them as possible are under a week. Of such plans, this has the fewest runs, and then the earliest
-// times.
-pub fn plan(choices: [Set<Int>], week: Week) -> List<Run> {
-  require choices.all(times => not times.is_empty())
-  claim covers(result, choices, choices.size)
+// `choices` has what each day permits. The runs cover the days in order, and as few of them as
+// possible are under a week. Of such plans, this has the fewest runs, and then the earliest times.
+pub fn plan(choices: [Choice], week: Week) -> List<Run> {
+  claim if succeeds { covers(result, choices, choices.size) }
   claim every other: [Run] {
-    if covers(other, choices, choices.size) { score(result, week) <= score(other, week) }
+    if succeeds and covers(other, choices, choices.size) {
+      score(result, week) <= score(other, week)
+    }
   }
 
   claim every times: [Int?] {
     if times.size == choices.size and is_chosen_from(times, choices) {
-      score(result, week) <= unsteadiness(times, week)
+      succeeds and score(result, week) <= unsteadiness(times, week)
     }
   }
 
@@ -96,7 +106,11 @@ pub fn plan(choices: [Set<Int>], week: Week) -> List<Run> {
     // This is why the plans are best: any other ends in some run, after a plan that's no better.
     invariant no_run_improves(best, choices, week)
 
-    last = best_last_run(choices, best, week)
+    last = best_last_run(choices, best, week) else {
+      first = choices[..day + 1].find_last_where(choice => choice.may_change) else 0
+      fail NoPlan { first, last: day }
+    }
+
     before = best[last.start]
     best.push(Plan { runs: before.runs + [last], cost: before.cost.plus(last, week) })
   }
@@ -123,16 +137,19 @@ pub fn plan(choices: [Set<Int>], week: Week) -> List<Run> {
 pub data Steadiest { times: List<Int>, short_runs: List<Run> }
 
 // The plan, as a time for each day.
-pub fn steadiest(choices: [Set<Int>], week: Week) -> Steadiest {
-  require choices.all(times => not times.is_empty())
-  spec chosen = result.times.map(time => some(time))
-  claim result.times.size == choices.size
-  claim every day, time in result.times { choices[day].has(time) }
-  claim every run in result.short_runs { fits(run, choices) and run.end - run.start < week }
-  claim result.short_runs.size == unsteadiness(chosen, week).0
+pub fn steadiest(choices: [Choice], week: Week) -> Steadiest {
+  claim if succeeds {
+    chosen = result.times.map(time => some(time))
+    result.times.size == choices.size
+      and is_chosen_from(chosen, choices)
+      and result.short_runs.size == unsteadiness(chosen, week).0
+      and every run in result.short_runs { fits(run, choices) and run.end - run.start < week }
+  }
+
   claim every other: [Int?] {
     if other.size == choices.size and is_chosen_from(other, choices) {
-      unsteadiness(chosen, week) <= unsteadiness(other, week)
+      succeeds
+        and unsteadiness(result.times.map(time => some(time)), week) <= unsteadiness(other, week)
     }
   }
 
@@ -152,21 +169,19 @@ pub fn steadiest(choices: [Set<Int>], week: Week) -> Steadiest {
 
 // How best to end a plan that's one day longer than any in `best`. Holding each time for as long as
 // it lasts wouldn't do, since that can leave a short run which an earlier change avoids.
-fn best_last_run(choices: [Set<Int>], best: [Plan], week: Week) -> Run {
+fn best_last_run(choices: [Choice], best: [Plan], week: Week) -> Run? {
   require 0 < best.size <= choices.size
-  claim result.end == best.size and fits(result, choices)
+  claim if result is some(run) { run.end == best.size and fits(run, choices) }
   claim every run: Run {
-    if run.end == best.size and fits(run, choices) {
-      score_with(best, result, week) <= score_with(best, run, week)
-    }
+    if run.end == best.size and fits(run, choices) { is_as_good(best, result, run, week) }
   }
 
   end = best.size
   var chosen: Run? = none
-  times = choices[end - 1].keys()
+  times = choices[end - 1].times.keys()
   for index, time in times {
     for start in reverse 0..end {
-      invariant every day in start..end { choices[day].has(time) }
+      invariant every day in start..end { choices[day].times.has(time) }
       invariant if chosen is some(run) { run.end == end and fits(run, choices) }
       invariant every run: Run {
         if run.end == end
@@ -176,7 +191,8 @@ fn best_last_run(choices: [Set<Int>], best: [Plan], week: Week) -> Run {
         }
       }
 
-      if not choices[start].has(time) { break }
+      if not choices[start].times.has(time) { break }
+      if start > 0 and not choices[start].may_change { continue }
 
       run = Run { start, end, time }
       if chosen is some(rival)
@@ -188,7 +204,7 @@ fn best_last_run(choices: [Set<Int>], best: [Plan], week: Week) -> Run {
     }
   }
 
-  chosen else panic("every day permits some time")
+  chosen
 }
 
 fn cost_with(best: [Plan], last: Run, week: Week) -> Cost { best[last.start].cost.plus(last, week) }

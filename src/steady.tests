@@ -1,9 +1,17 @@
 // Days that permit the same times, as a count of days and those times.
-fn days(stretches: [(Int, List<Int>)]) -> List<Set<Int>> {
-  stretches.flat_map(((count, times)) => List.filled(count, Set.of(times)))
+fn days(stretches: [(Int, List<Int>)]) -> List<Choice> {
+  stretches.flat_map(((count, times)) => List.filled(count, Choice {
+    times: Set.of(times),
+    may_change: true,
+  }))
 }
 
-fn described(choices: [Set<Int>], week: Week = 7) -> Text {
+// The same days, when the time may change on just those with these numbers.
+fn changing_on(numbers: [Int], choices: [Choice]) -> List<Choice> {
+  List.filled_by(choices.size, day => Choice { ..choices[day], may_change: numbers.has(day) })
+}
+
+fn described(choices: [Choice], week: Week = 7) -> Text {
   plan(choices, week).map(run => "{run.time} for {run.end - run.start}").join(", ")
 }
 
@@ -33,11 +41,37 @@ test "a short run is kept when there's no other way" {
   expect described([]) == ""
 }
 
-// Every way to give each day one of its times.
-fn every_schedule(choices: [Set<Int>]) -> List<List<Int>> {
+test "a change waits for a day that permits one, or comes early for it" {
+  choices = days([(8, [10]), (6, [10, 20]), (10, [20])])
+  expect described(choices) == "10 for 14, 20 for 10"
+  expect described(changing_on([2, 9, 16], choices)) == "10 for 9, 20 for 15"
+}
+
+test "keeping to those days can cost a change, or a short run" {
+  choices = days([(7, [10]), (3, [10, 20]), (1, [10, 20, 30]), (3, [20, 30]), (7, [30])])
+  expect described(choices) == "10 for 11, 30 for 10"
+  expect described(changing_on([7, 14], choices)) == "10 for 7, 20 for 7, 30 for 7"
+  expect described(changing_on([3, 10], days([(9, [10, 20]), (9, [20])]))) == "20 for 18"
+  expect described(changing_on([3, 10], days([(3, [10]), (6, [10, 20]), (9, [20])])))
+    == "10 for 3, 20 for 15"
+}
+
+test "there's no plan if no time lasts until it may change" {
+  choices = days([(9, [10]), (9, [20]), (9, [30])])
+  expect plan(changing_on([7, 14], choices), 7) fails NoPlan { first: 7, last: 9 }
+  expect plan(changing_on([14], choices), 7) fails NoPlan { first: 0, last: 9 }
+  expect plan(changing_on([9, 16], choices), 7) fails NoPlan { first: 16, last: 18 }
+}
+
+// Every way to give each day one of its times, with no change on a day that permits none.
+fn every_schedule(choices: [Choice]) -> List<List<Int>> {
   var schedules: List<List<Int>> = [[]]
-  for times in choices {
-    schedules = schedules.flat_map(schedule => times.keys().map(time => schedule + [time]))
+  for choice in choices {
+    schedules = schedules.flat_map(schedule => {
+      choice.times.keys()
+        .filter(time => choice.may_change or schedule.is_empty() or schedule.last() == time)
+        .map(time => schedule + [time])
+    })
   }
 
   schedules
@@ -66,15 +100,23 @@ type Days = Int where 0 <= it <= 8
 type Overlap = Int where 0 <= it <= 3
 type Stretches = List<Stretch> where it.size <= 4
 
-test "no schedule beats the plan" (stretches: Stretches) {
-  var choices = List<Set<Int>>()
+test "no schedule beats the plan" (stretches: Stretches, shift: Days) {
+  var choices = List<Choice>()
   for each in stretches {
     choices.append(days([(each.alone, [each.time]), (each.together, [each.time, each.other_time])]))
   }
 
   week: Week = each(7, 1)
-  planned = plan(choices, week).flat_map(run => List.filled(run.end - run.start, run.time))
+  days_apart = each(1, 2, 7)
+  for day, edit choice in choices { choice.may_change = (day + shift) % days_apart == 0 }
+
   schedules = every_schedule(choices)
+  if schedules.is_empty() {
+    expect plan(choices, week) fails NoPlan { .. }
+    return
+  }
+
+  planned = plan(choices, week).flat_map(run => List.filled(run.end - run.start, run.time))
   expect schedules.has(planned)
   expect schedules.map(schedule => score(schedule, week)).min() == score(planned, week)
 }

@@ -52,10 +52,12 @@ spec fn offers_all(times: Set<Int>, slot: Slot, clocks: Clocks) -> Bool {
   }
 }
 
-proof fn every_schedule_is_offered(slots: [Slot], clocks: Clocks, choices: [Set<Int>]) {
+proof fn every_schedule_is_offered(slots: [Slot], clocks: Clocks, choices: [Choice]) {
   require choices.size == slots.size
   require every day, slot in slots {
-    slot.rule is :steady(_) and offers_all(choices[day], slot, clocks)
+    slot.rule is :steady(_)
+      and choices[day].may_change
+      and offers_all(choices[day].times, slot, clocks)
   }
 
   claim every instants: [Minute] {

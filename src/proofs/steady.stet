@@ -14,7 +14,7 @@ spec fn is_as_good(best: [Plan], chosen: Run?, other: Run, week: Week) -> Bool {
   chosen is some(run) and score_with(best, run, week) <= score_with(best, other, week)
 }
 
-spec fn no_run_improves(best: [Plan], choices: [Set<Int>], week: Week) -> Bool {
+spec fn no_run_improves(best: [Plan], choices: [Choice], week: Week) -> Bool {
   every run: Run {
     if fits(run, choices) and run.end < best.size {
       recorded_score(best[run.end]) <= score_with(best, run, week)
@@ -23,7 +23,7 @@ spec fn no_run_improves(best: [Plan], choices: [Set<Int>], week: Week) -> Bool {
 }
 
 // If no single run improves on any of the plans, then no list of runs does.
-proof fn no_plan_improves(best: [Plan], choices: [Set<Int>], other: [Run], days: Int, week: Week) {
+proof fn no_plan_improves(best: [Plan], choices: [Choice], other: [Run], days: Int, week: Week) {
   require 0 <= days < best.size, recorded_score(best[0]) == (0, 0)
   require no_run_improves(best, choices, week), covers(other, choices, days)
   claim recorded_score(best[days]) <= score(other, week)
@@ -34,7 +34,7 @@ proof fn no_plan_improves(best: [Plan], choices: [Set<Int>], other: [Run], days:
 }
 
 // Nor does any choice of a time for each day, since that falls into runs.
-proof fn no_times_improve(best: [Plan], choices: [Set<Int>], times: [Int?], week: Week) {
+proof fn no_times_improve(best: [Plan], choices: [Choice], times: [Int?], week: Week) {
   require times.size < best.size <= 1 << 48, recorded_score(best[0]) == (0, 0)
   require no_run_improves(best, choices, week), is_chosen_from(times, choices)
   claim recorded_score(best[times.size]) <= unsteadiness(times, week)
@@ -120,7 +120,7 @@ spec fn column(runs: [Run]) -> [Int?] {
   column(runs[..runs.size - 1]) + range_list(last.start, last.end).map(_ => some(last.time))
 }
 
-proof fn column_of_plan(runs: [Run], choices: [Set<Int>], days: Int, week: Week) {
+proof fn column_of_plan(runs: [Run], choices: [Choice], days: Int, week: Week) {
   require covers(runs, choices, days)
   claim column(runs).size == days and is_chosen_from(column(runs), choices)
   claim every run in runs { fits(run, choices) }
