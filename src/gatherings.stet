@@ -3,13 +3,19 @@ part proofs/gatherings
 
 import time
 import ./clocks { Clocks, Minute, Time, minutes_per_day }
-import ./conventions { Gathering, Steady }
+import ./conventions { Gathering, Steady, Weekday }
 import ./periods { Period }
 import ./steady { Choice, NoPlan, unsteadiness }
 import ./twilight { Minutes }
 
-// One prayer on one day, with the rule that's in force for it.
-pub data Slot { date: time.Date, period: Period, rule: Gathering, margin: Minutes }
+// One prayer on one day, with the rules that are in force for it.
+pub data Slot {
+  date: time.Date,
+  period: Period,
+  rule: Gathering,
+  margin: Minutes,
+  change_day: Weekday?,
+}
 
 // The time is marked if it is on any of these days.
 pub data ShortRun { first: time.Date, last: time.Date, time: Time }
@@ -18,6 +24,10 @@ pub data Schedule { instants: List<Minute>, short_runs: List<ShortRun> }
 
 // No time on this day meets the committee's rule.
 pub data NoRoom { slot: Slot }
+
+// The time would have to change after `since` and by the slot's date, and none of those days is the
+// committee's day for changes.
+pub data CannotWait { since: time.Date, slot: Slot }
 
 // What must never fail, whatever the rule is.
 pub spec fn is_safe(period: Period, margin: Int, instant: Minute) -> Bool {
@@ -47,8 +57,23 @@ pub spec fn has_no_room(slot: Slot, clocks: Clocks) -> Bool {
   every instant: Minute { not suits(slot, clocks, instant) }
 }
 
+// Whether a day may have the steady time `now` when the day before had `was`. Each is none if its
+// day has a fixed wait.
+pub spec fn may_follow(was: Int?, now: Int?, date: time.Date, change_day: Weekday?) -> Bool {
+  chosen = change_day else return true
+  was is none or now is none or was == now or date.weekday() == chosen.number
+}
+
+pub spec fn keeps_change_day(slots: [Slot], times: [Int?]) -> Bool {
+  times.size == slots.size and every day in 1..slots.size {
+    may_follow(times[day - 1], times[day], slots[day].date, slots[day].change_day)
+  }
+}
+
 pub spec fn all_suit(slots: [Slot], clocks: Clocks, instants: [Minute]) -> Bool {
-  instants.size == slots.size and every day, slot in slots { suits(slot, clocks, instants[day]) }
+  instants.size == slots.size
+    and (every day, slot in slots { suits(slot, clocks, instants[day]) })
+    and keeps_change_day(slots, steady_times(slots, clocks, instants))
 }
 
 // What the clocks show at `instant`, counted from the midnight that starts the slot's date.
@@ -80,7 +105,7 @@ pub spec fn is_steadiest(slots: [Slot], clocks: Clocks, instants: [Minute]) -> B
   }
 }
 
-// Rules 1 to 3 of NOTES.md, with a true count of the runs that are under a week.
+// Rules 1 to 3 and 10 of NOTES.md, with a true count of the runs that are under a week.
 pub spec fn is_best(slots: [Slot], clocks: Clocks, instants: [Minute], short_runs: Int) -> Bool {
   all_suit(slots, clocks, instants)
     and is_steadiest(slots, clocks, instants)
@@ -98,6 +123,11 @@ fn Slot.permits(self, clocks: Clocks, instant: Minute) -> Bool {
   }
 
   fits_rule and instant + @margin <= @period.ends and not clocks.is_ambiguous(instant)
+}
+
+fn Slot.may_change(self) -> Bool {
+  chosen = @change_day else return true
+  @date.weekday() == chosen.number
 }
 
 // Whether these all suit, and no time that suits is left out.
@@ -129,8 +159,12 @@ pub fn schedule(slots: [Slot], clocks: Clocks) -> Schedule {
     is_best(slots, clocks, result.instants, result.short_runs.size)
   }
 
-  claim if fails {
+  claim if fails NoRoom(_) {
     any slot in slots { has_no_room(slot, clocks) }
+  }
+
+  claim every instants: [Minute] {
+    if all_suit(slots, clocks, instants) { succeeds }
   }
 
   // No run crosses days that have a fixed wait, so each stretch is planned alone.
@@ -152,29 +186,38 @@ fn schedule_stretch(slots: [Slot], clocks: Clocks) -> Schedule {
     is_best(slots, clocks, result.instants, result.short_runs.size)
   }
 
-  claim if fails {
+  claim if fails NoRoom(_) {
     any slot in slots { has_no_room(slot, clocks) }
+  }
+
+  claim every instants: [Minute] {
+    if all_suit(slots, clocks, instants) { succeeds }
   }
 
   var options = List<Map<Int, Minute>>()
   for slot in slots { options.push(slot.options(clocks)) }
 
-  // A day with a fixed wait has just one option, so its plan is a formality.
-  choices = options.map(each => Choice { times: Set.of(each.keys()), may_change: true })
+  // A day with a fixed wait has just one option, so there's nothing to plan.
+  if slots.all(slot => slot.rule is :fixed_wait(_)) {
+    fixed = options.map(each => each.values()[0])
+    proof fixed_waits_are_best(slots, clocks, fixed)
+    return Schedule { instants: fixed, short_runs: [] }
+  }
+
+  choices = List.filled_by(slots.size, day => Choice {
+    times: Set.of(options[day].keys()),
+    may_change: slots[day].may_change(),
+  })
+
   prove every day, slot in slots { offers_all(choices[day].times, slot, clocks) }
-  planned = steady.steadiest(choices, week: 7) catch NoPlan(_) {
-    panic("every day permits some time")
+  proof every_schedule_is_offered(slots, clocks, choices)
+  planned = steady.steadiest(choices, week: 7) catch NoPlan(e) {
+    fail CannotWait { since: slots[e.first].date, slot: slots[e.last] }
   }
 
   instants = List.filled_by(slots.size, day => options[day][planned.times[day]])
-  prove all_suit(slots, clocks, instants)
-  if slots.all(slot => slot.rule is :fixed_wait(_)) {
-    proof fixed_waits_are_best(slots, clocks, instants)
-    return Schedule { instants, short_runs: [] }
-  }
-
   prove steady_times(slots, clocks, instants) == planned.times.map(each => some(each))
-  proof every_schedule_is_offered(slots, clocks, choices)
+  prove all_suit(slots, clocks, instants)
   short_runs = planned.short_runs.map(run => {
     first = slots[run.start].date
     ShortRun {
@@ -198,12 +241,12 @@ pub fn could_last_a_week(slots: [Slot], clocks: Clocks) -> Bool {
     Slot { ..slot, rule: :steady(Steady { ..rule, min_wait: 1, max_wait: minutes_per_day }) }
   })
 
-  found = schedule(widest, clocks) catch NoRoom(_) { panic("wider waits rule out no time") }
+  found = schedule(widest, clocks) catch _ { panic("wider waits rule out no time") }
   found.short_runs.is_empty()
 }
 
 pub fn NoRoom.reason(self, clocks: Clocks) -> Text {
-  Slot { date, period, rule, margin } = @slot
+  Slot { date, period, rule, margin, .. } = @slot
   wanted = match rule {
     :steady(each) => "a gathering on a multiple of {each.round_to} minutes, after a wait of {each.min_wait} to {each.max_wait},"
     :fixed_wait(fixed) => "a gathering after a wait of {fixed.wait.with_noun("minute", "minutes")},"
@@ -213,6 +256,12 @@ pub fn NoRoom.reason(self, clocks: Clocks) -> Text {
   ends = Time { clock: clocks.time_on(date, period.ends), is_fallback: period.is_end_fallback }
   "its period, from {begins} to {ends}, has no room for {wanted} with a margin of {margin}"
     + repeat_caveat(period, clocks)
+}
+
+pub fn CannotWait.reason(self) -> Text {
+  chosen = @slot.change_day else panic("without a change day, a time never has to wait")
+  "no one time meets its rules on every day from {@since} to {@slot.date}, "
+    + "and it can't change in between, since change_day is \"{chosen.name}\""
 }
 
 // What a refusal adds if the clocks show some of the period's times twice.

@@ -16,7 +16,7 @@ fn slot_on(day: time.Date, begins: Int, length: Int, rule: Gathering) -> Slot {
     is_end_fallback: false,
   }
 
-  Slot { date: day, period, rule, margin: 20 }
+  Slot { date: day, period, rule, margin: 20, change_day: none }
 }
 
 fn slots_from(first: Str, count: Int, begins: fn(Int) -> Int, rule: Gathering) -> List<Slot> {
@@ -27,10 +27,17 @@ fn slots_from(first: Str, count: Int, begins: fn(Int) -> Int, rule: Gathering) -
 
 // The times that a schedule takes in turn, and then its short runs, or else why there isn't one.
 fn described(slots: [Slot]) -> Text {
-  found = schedule(slots, british()) catch NoRoom(e) { return e.reason(british()) }
+  wall = british()
+  found = schedule(slots, wall) catch e {
+    return match e {
+      NoRoom(no_room) => no_room.reason(wall)
+      CannotWait(stuck) => stuck.reason()
+    }
+  }
+
   var times = List<Text>()
   for index, slot in slots {
-    clock = british().time_on(slot.date, found.instants[index])
+    clock = wall.time_on(slot.date, found.instants[index])
     times.push("{Time { clock, is_fallback: false }}")
   }
 
@@ -53,6 +60,33 @@ test "a fixed wait moves every day, and only the steady days around it can be sh
     + slots_from("2027-01-04", 3, n => 360 + n, after_five)
     + slots_from("2027-01-07", 7, _ => 360, quarter_hours)
   expect described(slots) == "06:15 06:05 06:06 06:07 06:15; 06:15 from 2027-01-01 to 2027-01-03"
+}
+
+fn changing_on(change_day: Weekday, slots: [Slot]) -> List<Slot> {
+  slots.map(slot => Slot { ..slot, change_day })
+}
+
+test "a time changes on the committee's day, even if that takes an extra change" {
+  // 06:30 suits until Thursday 21 January, and 07:00 from that day.
+  slots = slots_from("2027-01-01", 40, n => 6 * 60 + n, quarter_hours)
+  expect described(changing_on(:thursday, slots)) == "06:30 07:00"
+  expect described(changing_on(:friday, slots)) == "06:30 07:00"
+  expect described(changing_on(:monday, slots)) == "06:30 06:45 07:00"
+}
+
+test "a time that can't wait for that day is refused, even when the clocks change" {
+  slots = slots_from("2027-03-21", 14, _ => 12 * 60 + 15, quarter_hours)
+  expect described(changing_on(:sunday, slots)) == "12:30 13:30"
+  expect described(changing_on(:friday, slots))
+    == "no one time meets its rules on every day from 2027-03-26 to 2027-03-28, "
+      + `and it can't change in between, since change_day is "friday"`
+}
+
+test "a fixed wait starts and stops on its own dates, whatever the day for changes" {
+  slots = slots_from("2027-01-01", 7, _ => 360, quarter_hours)
+    + slots_from("2027-01-08", 3, n => 360 + n, after_five)
+    + slots_from("2027-01-11", 7, _ => 420, quarter_hours)
+  expect described(changing_on(each(Weekday.all), slots)) == "06:15 06:05 06:06 06:07 07:15"
 }
 
 test "a short run is marked if any of its days is" {

@@ -2,7 +2,9 @@
 import server/scenarios {
   CommandResult, check_all_or_nothing, read_file, run_command, start_command, write_file,
 }
-import ./samples { friday_setting, manchester_file, manchester_file_with, oslo_file }
+import ./samples {
+  friday_setting, manchester_file, manchester_file_with, oslo_file, with_change_day,
+}
 
 fn with_tool(scene: fn()) {
   scenarios.run(main, autostart: false, files: [("mosque.json", manchester_file.bytes)], scene)
@@ -65,6 +67,29 @@ test "a Friday with no room exits with 1, and a mistake in its setting with 2" w
       refused = run_command(command)
       expect refused.exit_code == exit_code and refused.stdout == ""
       expect refused.stderr.contains(named)
+    }
+
+    expect read_file("out/2027/board.json") is none
+  })
+}
+
+test "a change_day that can't be kept exits with 1, and one that's no weekday with 2"
+    with scenarios {
+  (value, exit_code, named) = each(
+    (
+      `"friday"`,
+      1,
+      "timetable: Fajr on 2027-03-28: no one time meets its rules on every day from 2027-03-26",
+    ),
+    (`"fri"`, 2, "change_day"),
+    ("5", 2, "change_day"),
+  )
+  with_tool(() => {
+    write_file("x", with_change_day(manchester_file, value))
+    for command in ["publish x out", "month x 1"] {
+      refused = run_command(command)
+      expect refused.exit_code == exit_code and refused.stdout == ""
+      expect refused.stderr.contains(named) and refused.stderr.contains("change_day")
     }
 
     expect read_file("out/2027/board.json") is none

@@ -3,8 +3,8 @@ part proofs/timetable
 
 import time
 import ./clocks { Clocks, Minute, Time }
-import ./conventions { Conventions, Gathering, Prayer }
-import ./gatherings { NoRoom, Schedule, ShortRun, Slot }
+import ./conventions { Conventions, Gathering, Prayer, Weekday }
+import ./gatherings { CannotWait, NoRoom, Schedule, ShortRun, Slot }
 import ./jumuah { Sitting }
 import ./periods { NoTime, Period, Periods }
 import ./steady { unsteadiness }
@@ -112,8 +112,20 @@ pub spec fn has_right_sittings(
     and jumuah.keeps_rules(day.sittings, day.date, dhuhr, chosen, clocks)
 }
 
+// Rule 10 of NOTES.md: if two rows in a row have steady times that differ, the second is on the
+// committee's weekday.
+pub spec fn changes_on(days: [Day], prayer: Prayer, change_day: Weekday?) -> Bool {
+  chosen = change_day else return true
+  column = steady_column(days, prayer)
+  every n in 1..days.size {
+    if column[n - 1] is some(was) and column[n] is some(now) and was != now {
+      days[n].date.weekday() == chosen.number
+    }
+  }
+}
+
 pub spec fn keeps_rules(days: [Day], prayer: Prayer, chosen: Conventions, clocks: Clocks) -> Bool {
-  every day in days {
+  changes_on(days, prayer, chosen.change_day) and every day in days {
     periods.on_date(chosen, day.date) returns found
       and is_right(day, prayer, found.of(prayer), chosen, clocks)
   }
@@ -160,6 +172,10 @@ pub fn build(chosen: Conventions) -> Timetable {
     every prayer: Prayer {
       chosen.allow_short_runs.has(prayer) or has_whole_weeks(result.days, prayer)
     }
+  }
+
+  claim if succeeds {
+    every prayer: Prayer { changes_on(result.days, prayer, chosen.change_day) }
   }
 
   // Of all the timetables that keep a prayer's rules, this is one of the steadiest.
@@ -260,6 +276,7 @@ fn slot(chosen: Conventions, prayer: Prayer, date: time.Date, found: Periods) ->
     period: found.of(prayer),
     rule: chosen.gathering_on(prayer, date),
     margin: chosen.rules(prayer).margin,
+    change_day: chosen.change_day,
   }
 }
 
@@ -277,8 +294,13 @@ fn steady_schedule(chosen: Conventions, prayer: Prayer, slots: [Slot], clocks: C
     }
   }
 
-  schedule = gatherings.schedule(slots, clocks) catch NoRoom(e) {
-    fail NoTime { date: e.slot.date, event: prayer.title, reason: e.reason(clocks) }
+  schedule = gatherings.schedule(slots, clocks) catch e {
+    (date, reason) = match e {
+      NoRoom(no_room) => (no_room.slot.date, no_room.reason(clocks))
+      CannotWait(stuck) => (stuck.slot.date, stuck.reason())
+    }
+
+    fail NoTime { date, event: prayer.title, reason }
   }
 
   if not schedule.short_runs.is_empty() and not chosen.allow_short_runs.has(prayer) {

@@ -56,7 +56,7 @@ proof fn every_schedule_is_offered(slots: [Slot], clocks: Clocks, choices: [Choi
   require choices.size == slots.size
   require every day, slot in slots {
     slot.rule is :steady(_)
-      and choices[day].may_change
+      and choices[day].may_change == slot.may_change()
       and offers_all(choices[day].times, slot, clocks)
   }
 
