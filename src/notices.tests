@@ -2,8 +2,8 @@ import ./committees { Committee, FridayChoice, southern, southern_fridays, south
 import ./conventions { PrayerRules }
 import ./periods { NoTime }
 import ./samples {
-  bare_oslo, date, friday_manchester, manchester, manchester_file, manchester_file_with,
-  midnight_fridays, oslo, oslo_file, unmoved_fridays,
+  bare_oslo, date, friday_lahore, friday_manchester, lahore, manchester, manchester_file,
+  manchester_file_with, midnight_fridays, oslo, oslo_file, unmoved_fridays,
 }
 import ./sun
 import ./twilight { Twilight }
@@ -385,4 +385,58 @@ test "a sitting after midnight is explained, even if it's only the last Friday's
   for notice in notices {
     expect notice.body().contains("+1") == notice.lines.any(line => line.starts_with("+1 is"))
   }
+}
+
+test "if Friday is the day for changes and has Jumu'ah, Dhuhr's are announced on the Saturday" {
+  expect upcoming(timetable.build(friday_lahore(:friday)), date("2027-03-20")) == """
+    Canal Road Mosque
+    Changes from Saturday 20 March 2027 to Saturday 27 March 2027
+
+    From Friday 26 March 2027
+      Fajr gathers at 05:00 (it was at 05:30).
+      Asr gathers at 17:00 (it was at 16:45).
+
+    From Saturday 27 March 2027
+      Dhuhr gathers at 12:30 (it was at 12:45).
+
+    """
+}
+
+test "a fixed wait starts on its own date, and not on the day for changes" {
+  expect upcoming(timetable.build(lahore(:saturday)), date("2027-02-02")) == """
+    Canal Road Mosque
+    Changes from Tuesday 2 February 2027 to Tuesday 9 February 2027
+
+    From Saturday 6 February 2027
+      Asr gathers at 16:30 (it was at 16:15).
+      Isha gathers at 19:45 (it was at 19:15).
+
+    From Monday 8 February 2027
+      This is Ramadan's first fast. Suhoor ends at 05:23.
+      Fajr gathers 15 minutes after it begins, which is at 05:44 on this day (it was at 06:00).
+      Maghrib gathers 10 minutes after it begins, which is at 17:57 on this day (it was 5 minutes after it begins).
+
+    """
+}
+
+test "the day for changes may pass with none" {
+  expect upcoming(timetable.build(lahore(:friday)), date("2027-10-28")) == """
+    Canal Road Mosque
+    Changes from Thursday 28 October 2027 to Thursday 4 November 2027
+
+    There are none.
+
+    """
+}
+
+test "the week's changes share one notice" {
+  expect upcoming(timetable.build(lahore(:tuesday)), date("2027-10-14")) == """
+    Canal Road Mosque
+    Changes from Thursday 14 October 2027 to Thursday 21 October 2027
+
+    From Tuesday 19 October 2027
+      Asr gathers at 16:00 (it was at 16:30).
+      Isha gathers at 19:00 (it was at 19:15).
+
+    """
 }

@@ -2,7 +2,9 @@
 import json
 import time
 import ./clocks
-import ./conventions { Conventions }
+import ./conventions { Conventions, Steady, Weekday }
+import ./sun
+import ./twilight { Twilight }
 
 pub const manchester_file: Str = embed "../examples/manchester.json"
 pub const oslo_file: Str = embed "../examples/oslo.json"
@@ -53,6 +55,37 @@ pub fn midnight_fridays() -> Conventions {
     clock_changes: [],
     allow_short_runs: copy conventions.Prayer.all[..],
   }
+}
+
+// A mosque in Lahore, whose clocks never change, so that any weekday will do.
+pub fn lahore(change_day: Weekday) -> Conventions {
+  by_angle = Twilight { angle: 18.0, fallback: none }
+  var chosen = Conventions {
+    ..manchester(),
+    mosque: "Canal Road Mosque",
+    place: sun.Place { latitude: 31.5204, longitude: 74.3587 },
+    utc_offset: clocks.Offset { minutes: 5 * 60 },
+    clock_changes: [],
+    dawn: by_angle,
+    nightfall: :angle(by_angle),
+    change_day,
+  }
+
+  chosen.fajr.gathering = :steady(Steady { min_wait: 20, max_wait: 55, round_to: 15 })
+  chosen.dhuhr.gathering = :steady(Steady { min_wait: 15, max_wait: 45, round_to: 15 })
+  chosen.asr.gathering = :steady(Steady { min_wait: 10, max_wait: 40, round_to: 15 })
+  chosen.isha.gathering = :steady(Steady { min_wait: 10, max_wait: 45, round_to: 15 })
+  chosen.isha.ramadan_gathering = none
+  chosen
+}
+
+pub fn friday_lahore(change_day: Weekday) -> Conventions {
+  friday = conventions.parse(manchester_file_with(friday_setting.replace("12:30", "12:00"))).friday
+  Conventions { ..lahore(change_day), friday }
+}
+
+pub fn sunday_manchester() -> Conventions {
+  conventions.parse(with_change_day(manchester_file, `"sunday"`))
 }
 
 pub fn date(text: Str) -> time.Date { time.Date.parse(text) else panic("not a date") }

@@ -1,4 +1,6 @@
-import ./samples { friday_manchester, manchester, midnight_fridays, oslo, unmoved_fridays }
+import ./samples {
+  friday_manchester, lahore, manchester, midnight_fridays, oslo, sunday_manchester, unmoved_fridays,
+}
 
 fn lines_of(chosen: Conventions, month: time.Month) -> List<Text> {
   of_month(timetable.build(chosen), month).plain_text().lines().map(line => "{line}")
@@ -102,4 +104,93 @@ test "a sitting after midnight is explained" {
   note = "+1 is after midnight, on the next date."
   lines = lines_of(midnight_fridays(), 1)
   expect lines.any(line => line.ends_with("sermon 00:00+1, prayer 00:15+1.")) and lines.has(note)
+}
+
+test "times change on Fridays, but the one after a fixed wait starts the next day" {
+  expect of_month(timetable.build(lahore(:friday)), 3).plain_text() == """
+    Canal Road Mosque
+    Prayer times for March 2027
+
+            Ramadan          Fajr                      Dhuhr            Asr              Maghrib           Isha
+    Date    Day      Suhoor  Begins  Gathers  Sunrise  Begins  Gathers  Begins  Gathers  Begins   Gathers  Begins  Gathers
+    Mon 01  22       05:04   05:10   05:25    06:30    12:20   12:45    16:21   16:45    18:04    18:14    19:22   19:45
+    Tue 02  23       05:03   05:09   05:24    06:29    12:20   12:45    16:22   16:45    18:04    18:14    19:22   19:45
+    Wed 03  24       05:02   05:08   05:23    06:27    12:20   12:45    16:22   16:45    18:05    18:15    19:23   19:45
+    Thu 04  25       05:01   05:07   05:22    06:26    12:20   12:45    16:23   16:45    18:06    18:16    19:24   19:45
+    Fri 05  26       04:59   05:05   05:20    06:25    12:20   12:45    16:24   16:45    18:07    18:17    19:24   19:45
+    Sat 06  27       04:58   05:04   05:19    06:24    12:19   12:45    16:24   16:45    18:07    18:17    19:25   19:45
+    Sun 07  28       04:57   05:03   05:18    06:23    12:19   12:45    16:25   16:45    18:08    18:18    19:26   19:45
+    Mon 08  29       04:56   05:02   05:17    06:21    12:19   12:45    16:25   16:45    18:09    18:19    19:27   19:45
+    Tue 09  30       04:55   05:01   05:16    06:20    12:19   12:45    16:26   16:45    18:10    18:20    19:27   19:45
+    Wed 10  -        -       04:59   05:30    06:19    12:18   12:45    16:26   16:45    18:10    18:15    19:28   19:45
+    Thu 11  -        -       04:58   05:30    06:18    12:18   12:45    16:27   16:45    18:11    18:16    19:29   19:45
+    Fri 12  -        -       04:57   05:30    06:17    12:18   12:45    16:27   16:45    18:12    18:17    19:29   19:45
+    Sat 13  -        -       04:56   05:30    06:15    12:18   12:45    16:28   16:45    18:12    18:17    19:30   19:45
+    Sun 14  -        -       04:54   05:30    06:14    12:17   12:45    16:28   16:45    18:13    18:18    19:31   19:45
+    Mon 15  -        -       04:53   05:30    06:13    12:17   12:45    16:29   16:45    18:14    18:19    19:32   19:45
+    Tue 16  -        -       04:52   05:30    06:12    12:17   12:45    16:29   16:45    18:14    18:19    19:32   19:45
+    Wed 17  -        -       04:51   05:30    06:10    12:17   12:45    16:30   16:45    18:15    18:20    19:33   19:45
+    Thu 18  -        -       04:49   05:30    06:09    12:16   12:45    16:30   16:45    18:16    18:21    19:34   19:45
+    Fri 19  -        -       04:48   05:30    06:08    12:16   12:45    16:31   16:45    18:17    18:22    19:35   20:15
+    Sat 20  -        -       04:47   05:30    06:07    12:16   12:45    16:31   16:45    18:17    18:22    19:35   20:15
+    Sun 21  -        -       04:45   05:30    06:05    12:15   12:45    16:32   16:45    18:18    18:23    19:36   20:15
+    Mon 22  -        -       04:44   05:30    06:04    12:15   12:45    16:32   16:45    18:19    18:24    19:37   20:15
+    Tue 23  -        -       04:43   05:30    06:03    12:15   12:45    16:33   16:45    18:19    18:24    19:38   20:15
+    Wed 24  -        -       04:41   05:30    06:02    12:14   12:45    16:33   16:45    18:20    18:25    19:38   20:15
+    Thu 25  -        -       04:40   05:30    06:00    12:14   12:45    16:33   16:45    18:21    18:26    19:39   20:15
+    Fri 26  -        -       04:39   05:00    05:59    12:14   12:30    16:34   17:00    18:21    18:26    19:40   20:15
+    Sat 27  -        -       04:37   05:00    05:58    12:14   12:30    16:34   17:00    18:22    18:27    19:41   20:15
+    Sun 28  -        -       04:36   05:00    05:56    12:13   12:30    16:35   17:00    18:23    18:28    19:41   20:15
+    Mon 29  -        -       04:34   05:00    05:55    12:13   12:30    16:35   17:00    18:23    18:28    19:42   20:15
+    Tue 30  -        -       04:33   05:00    05:54    12:13   12:30    16:35   17:00    18:24    18:29    19:43   20:15
+    Wed 31  -        -       04:32   05:00    05:53    12:12   12:30    16:36   17:00    18:25    18:30    19:44   20:15
+
+    Suhoor ends at the time shown. Iftar is when Maghrib begins.
+    Dawn is at 18°, Asr at a shadow ratio of 2, and nightfall at 18°.
+
+    """
+}
+
+test "Manchester's times can all change on Sundays, as its clocks do" {
+  expect of_month(timetable.build(sunday_manchester()), 9).plain_text() == """
+    Northgate Central Mosque
+    Prayer times for September 2027
+
+            Fajr                      Dhuhr            Asr              Maghrib           Isha
+    Date    Begins  Gathers  Sunrise  Begins  Gathers  Begins  Gathers  Begins   Gathers  Begins  Gathers
+    Wed 01  04:04   05:00    06:17    13:15   13:45    17:50   18:30    20:03    20:08    21:43*  22:30*
+    Thu 02  04:07   05:00    06:19    13:14   13:45    17:48   18:30    20:00    20:05    21:41*  22:30*
+    Fri 03  04:10   05:00    06:21    13:14   13:45    17:46   18:30    19:58    20:03    21:40*  22:30*
+    Sat 04  04:12   05:00    06:22    13:14   13:45    17:44   18:30    19:56    20:01    21:37   22:30
+    Sun 05  04:15   05:00    06:24    13:13   13:45    17:42   18:00    19:53    19:58    21:34   21:45
+    Mon 06  04:17   05:00    06:26    13:13   13:45    17:40   18:00    19:51    19:56    21:31   21:45
+    Tue 07  04:20   05:00    06:28    13:13   13:45    17:38   18:00    19:48    19:53    21:28   21:45
+    Wed 08  04:22   05:00    06:29    13:12   13:45    17:36   18:00    19:46    19:51    21:25   21:45
+    Thu 09  04:25   05:00    06:31    13:12   13:45    17:35   18:00    19:44    19:49    21:23   21:45
+    Fri 10  04:27   05:00    06:33    13:12   13:45    17:33   18:00    19:41    19:46    21:20   21:45
+    Sat 11  04:30   05:00    06:34    13:11   13:45    17:31   18:00    19:39    19:44    21:17   21:45
+    Sun 12  04:32   05:45    06:36    13:11   13:45    17:29   18:00    19:36    19:41    21:14   21:45
+    Mon 13  04:34   05:45    06:38    13:10   13:45    17:27   18:00    19:34    19:39    21:11   21:45
+    Tue 14  04:37   05:45    06:40    13:10   13:45    17:25   18:00    19:31    19:36    21:08   21:45
+    Wed 15  04:39   05:45    06:41    13:10   13:45    17:23   18:00    19:29    19:34    21:05   21:45
+    Thu 16  04:41   05:45    06:43    13:09   13:45    17:21   18:00    19:27    19:32    21:03   21:45
+    Fri 17  04:44   05:45    06:45    13:09   13:45    17:19   18:00    19:24    19:29    21:00   21:45
+    Sat 18  04:46   05:45    06:47    13:09   13:45    17:16   18:00    19:22    19:27    20:57   21:45
+    Sun 19  04:48   05:45    06:48    13:08   13:45    17:14   17:30    19:19    19:24    20:54   21:15
+    Mon 20  04:50   05:45    06:50    13:08   13:45    17:12   17:30    19:17    19:22    20:52   21:15
+    Tue 21  04:52   05:45    06:52    13:08   13:45    17:10   17:30    19:14    19:19    20:49   21:15
+    Wed 22  04:55   05:45    06:54    13:07   13:45    17:08   17:30    19:12    19:17    20:46   21:15
+    Thu 23  04:57   05:45    06:55    13:07   13:45    17:06   17:30    19:09    19:14    20:44   21:15
+    Fri 24  04:59   05:45    06:57    13:07   13:45    17:04   17:30    19:07    19:12    20:41   21:15
+    Sat 25  05:01   05:45    06:59    13:06   13:45    17:02   17:30    19:04    19:09    20:38   21:15
+    Sun 26  05:03   05:45    07:01    13:06   13:45    17:00   17:30    19:02    19:07    20:36   21:15
+    Mon 27  05:05   05:45    07:02    13:06   13:45    16:58   17:30    19:00    19:05    20:33   21:15
+    Tue 28  05:07   05:45    07:04    13:05   13:45    16:56   17:30    18:57    19:02    20:30   21:15
+    Wed 29  05:09   05:45    07:06    13:05   13:45    16:53   17:30    18:55    19:00    20:28   21:15
+    Thu 30  05:11   05:45    07:08    13:05   13:45    16:51   17:30    18:52    18:57    20:25   21:15
+
+    * Isha by the committee's fallback rule: 1/6 of the night after sunset.
+    Dawn is at 18°, Asr at a shadow ratio of 2, and nightfall at 15°.
+
+    """
 }
