@@ -4,8 +4,9 @@
 - **What if no time can wait for `change_day`?** A clock change moves every prayer by an hour, and
   Ramadan's own waits may share no time with the usual ones. For now the year is refused (rule 6):
   no time changes on another day, and no wait is stretched. So the Manchester example, whose clocks
-  change on Sundays, is refused with `friday` unless its waits are widened. Should a time be allowed
-  to change on the day that the clocks do?
+  change on Sundays, works with `"sunday"` and is refused with `"friday"`. Friday works there with an
+  hour more on each `max_wait` and an Asr margin of 15, and no waits are enough at its margin of 45.
+  Should a time also be allowed to change on the day that the clocks do?
 
 ## Rules that must always hold
 1. We never gather before the prayer has begun, and always have the committee's margin left before

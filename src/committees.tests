@@ -2,7 +2,7 @@
 import json
 import time
 import ./clocks { Offset }
-import ./conventions { ClockChange, Conventions, Fast, Gathering, Prayer, PrayerRules }
+import ./conventions { ClockChange, Conventions, Fast, Gathering, Prayer, PrayerRules, Weekday }
 import ./sun
 import ./twilight
 
@@ -262,4 +262,31 @@ fn GatheringChoice.rule(self) -> Gathering {
     })
     :fixed(wait) => :fixed_wait(conventions.FixedWait { wait })
   }
+}
+
+// The same conventions with a day for changes, and with each steady wait this much longer at most.
+// Few times can be kept across a clock change unless that's an hour or so.
+pub fn changing_on(usual: Conventions, change_day: Weekday, extra_wait: Int) -> Conventions {
+  conventions.parse(json.encode(Conventions {
+    ..usual,
+    fajr: widened(usual.fajr, extra_wait),
+    dhuhr: widened(usual.dhuhr, extra_wait),
+    asr: widened(usual.asr, extra_wait),
+    maghrib: widened(usual.maghrib, extra_wait),
+    isha: widened(usual.isha, extra_wait),
+    change_day,
+  }))
+}
+
+fn widened(rules: PrayerRules, extra_wait: Int) -> PrayerRules {
+  PrayerRules {
+    ..rules,
+    gathering: widened_rule(rules.gathering, extra_wait),
+    ramadan_gathering: rules.ramadan_gathering.map(rule => widened_rule(rule, extra_wait)),
+  }
+}
+
+fn widened_rule(rule: Gathering, extra_wait: Int) -> Gathering {
+  :steady(usual) = rule else return rule
+  :steady(conventions.Steady { ..usual, max_wait: usual.max_wait + extra_wait })
 }

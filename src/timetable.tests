@@ -1,9 +1,14 @@
-import ./committees { Committee, TwilightChoice, southern, southern_years }
+import ./committees {
+  Committee, FridayChoice, TwilightChoice, changing_on, southern, southern_years,
+}
 import ./conventions { Steady }
-import ./samples { bare_oslo, date, manchester, manchester_file, oslo }
+import ./samples {
+  bare_oslo, date, friday_lahore, lahore, manchester, manchester_file, oslo, sunday_manchester,
+}
 import ./sky { check_against_the_sky }
 import ./sun
 import ./twilight
+import ./wording
 
 fn edited(before: Str, after: Str) -> Conventions {
   conventions.parse(manchester_file.replace(before, after))
@@ -345,4 +350,163 @@ test "so they are in a southern year, whose Ramadan may leave a few days at eith
 
 test "a day with no room for its gathering refuses the whole year" {
   expect build(edited(`"margin": 45`, `"margin": 100`)) fails NoTime { event: "Asr", .. }
+}
+
+test "Ramadan's own steady waits don't move the day for changes" {
+  // Ramadan's nights start on a Sunday and end on a Monday.
+  var chosen = lahore(:friday)
+  chosen.isha.ramadan_gathering = :steady(Steady { min_wait: 60, max_wait: 90, round_to: 15 })
+  expect refusal_of(chosen).starts_with("Isha on 2027-02-07: no one time meets its rules")
+  chosen.change_day = :sunday
+  expect refusal_of(chosen).starts_with("Isha on 2027-03-09: no one time meets its rules")
+}
+
+test "allowing short runs doesn't allow a change on another day" {
+  chosen = Conventions {
+    ..manchester(),
+    change_day: :friday,
+    allow_short_runs: copy Prayer.all[..],
+  }
+
+  expect build(chosen) fails NoTime { event: "Fajr", .. }
+}
+
+test "a time that starts after a fixed wait, and can't outlast the next day for changes, is short" {
+  var chosen = lahore(:tuesday)
+  chosen.fajr.gathering = :steady(Steady { min_wait: 20, max_wait: 45, round_to: 15 })
+  expect build(Conventions { ..chosen, change_day: none }) succeeds
+  expect refusal_of(chosen).starts_with(
+    "Fajr can't keep every time for a week. At best it has 05:30 from 2027-03-10 to 2027-03-15. Widen"
+  )
+  expect build(Conventions { ..chosen, allow_short_runs: [:fajr] }).short_runs.size == 1
+}
+
+// The rest is a slow model of `change_day`, written from the rules in README.md.
+
+// How many runs are under a week, how many there are, and the total of the times.
+type Score = (Int, Int, Int)
+
+// A steady time, and how many days it has lasted, up to a week. It's none during a fixed wait.
+type Held = (Int, Int)?
+
+fn ended(held: Held, score: Score) -> Score {
+  (score.0 + Int(held is some((_, age)) and age < 7), score.1, score.2)
+}
+
+fn keep_best(edit best: Map<Held, Score>, held: Held, score: Score) {
+  if best.get(held) is some(rival) and rival <= score { return }
+  best[held] = score
+}
+
+// No plan gets as far as this date.
+data DeadEnd { date: time.Date }
+
+// The best score of any plan that keeps to the committee's day.
+fn best_score(chosen: Conventions, prayer: Prayer, dates: [time.Date], year: [Periods]) -> Score {
+  wall = chosen.clocks()
+  var best = Map<Held, Score>()
+  best[none] = (0, 0, 0)
+  for n, today in dates {
+    is_change_day = chosen.change_day?.name == wording.weekday(today).lower_ascii()
+    var next = Map<Held, Score>()
+    if rule_on(chosen, prayer, today) is :fixed_wait(_) {
+      for held, score in best { keep_best(edit next, none, ended(held, score)) }
+      best = next
+      continue
+    }
+
+    times = permitted_instants(chosen, prayer, today, year[n].of(prayer))
+      .map(instant => wall.reading(instant) - clocks.midnight(today))
+    for held, score in best {
+      for shown in times {
+        if held is some((was, age)) and was == shown {
+          keep_best(edit next, (shown, min(age + 1, 7)), (score.0, score.1, score.2 + shown))
+        } else if held is none or is_change_day {
+          keep_best(edit next, (shown, 1), (ended(held, score).0, score.1 + 1, score.2 + shown))
+        }
+      }
+    }
+
+    if next.is_empty() { fail DeadEnd { date: today } }
+    best = next
+  }
+
+  best.map((held, score) => ended(held, score)).min() else panic("some plan got this far")
+}
+
+// A row, with each steady gathering blanked out by its prayer's beginning.
+fn apart_from_steady_times(day: Day) -> Day {
+  entries = day.entries.map(entry => {
+    if entry.rule is :steady(_) { Entry { ..entry, gathering: entry.begins } } else { entry }
+  })
+
+  Day { ..day, entries }
+}
+
+fn check_change_day(chosen: Conventions) {
+  without = build(Conventions { ..chosen, change_day: none }) catch _ {
+    expect not refusal_of(chosen).starts_with("built")
+    return
+  }
+
+  dates = without.days.map(day => day.date)
+  year = dates.map(today => periods.on_date(chosen, today))
+  var scores = List<Score>()
+  for prayer in Prayer.all {
+    score = best_score(chosen, prayer, dates, year) catch DeadEnd(e) {
+      expect refusal_of(chosen).starts_with("{prayer.title} on {e.date}: no one time")
+      return
+    }
+
+    if score.0 > 0 and not chosen.allow_short_runs.has(prayer) {
+      expect refusal_of(chosen).starts_with("{prayer.title} can't keep every time for a week")
+      return
+    }
+
+    scores.push(score)
+  }
+
+  check_year(chosen)
+  timetable = build(chosen)
+  days = timetable.days
+  expect days.map(day => apart_from_steady_times(day))
+    == without.days.map(day => apart_from_steady_times(day))
+  for prayer in Prayer.all {
+    var total = 0
+    for n, day in days {
+      entry = day.entry(prayer)
+      if entry.rule is :fixed_wait(_) { continue }
+
+      total += entry.gathering.clock.minutes
+      was = (days.get(n - 1) else continue).entry(prayer)
+      if was.rule is :steady(_) and was.gathering.clock.minutes != entry.gathering.clock.minutes {
+        expect chosen.change_day?.name == wording.weekday(day.date).lower_ascii()
+      }
+    }
+
+    lengths = run_lengths(timetable, prayer)
+    expect (lengths.count(length => length < 7), lengths.size, total) == scores[Int(prayer)]
+  }
+}
+
+// Its times can be kept from a Friday across Sunday's clock change.
+fn loose_manchester() -> Conventions {
+  var chosen = changing_on(manchester(), :friday, extra_wait: 60)
+  chosen.asr.margin = 15
+  chosen
+}
+
+test "times change on the committee's day, as steadily as they can, and no other time moves" {
+  chosen =
+    each(Weekday.all.map(day => friday_lahore(day)) + [sunday_manchester(), loose_manchester()])
+  expect build(chosen) succeeds
+  check_change_day(chosen)
+}
+
+test "so do any committee's, unless one can't wait for that day" (
+  committee: Committee,
+  friday: FridayChoice,
+  change_day: Weekday,
+) {
+  check_change_day(changing_on(committee.with_friday(friday), change_day, extra_wait: each(0, 90)))
 }
