@@ -1,5 +1,5 @@
 import ./committees { Committee, FridayChoice, southern_fridays }
-import ./samples { date, friday_manchester, friday_setting, manchester_file_with }
+import ./samples { date, friday_lahore, friday_manchester, friday_setting, manchester_file_with }
 import ./timetable { Day, Unsteady }
 
 fn edited(before: Str, after: Str) -> Conventions {
@@ -178,4 +178,8 @@ test "so do any committee's Fridays, unless one has no room" (
   friday: FridayChoice,
 ) {
   check_year(committee.with_friday(friday))
+}
+
+test "so do Fridays whatever the day for changes is" {
+  check_year(friday_lahore(each(conventions.Weekday.all)))
 }

@@ -1,5 +1,5 @@
 import ./committees { Committee, FridayChoice, southern, southern_fridays, southern_years }
-import ./conventions { PrayerRules }
+import ./conventions { PrayerRules, Weekday }
 import ./periods { NoTime }
 import ./samples {
   bare_oslo, date, friday_lahore, friday_manchester, lahore, manchester, manchester_file,
@@ -439,4 +439,20 @@ test "the week's changes share one notice" {
       Isha gathers at 19:00 (it was at 19:15).
 
     """
+}
+
+test "a steady time's change is announced for the committee's day, or the Saturday after Jumu'ah" {
+  change_day = each(Weekday.all)
+  year = timetable.build(each(lahore(change_day), friday_lahore(change_day)))
+  check_gatherings(year)
+  check_other_news(year)
+  for prayer in [Prayer.fajr, :dhuhr, :asr, :isha] {
+    changes = all(year).filter(notice => notice.lines.any(line => {
+      line.starts_with("{prayer.title} gathers at ") and line.contains("(it was at ")
+    }))
+
+    is_put_off = prayer == :dhuhr and change_day == :friday and year.conventions.friday is not none
+    expect Set.of(changes.map(notice => wording.weekday(notice.date).lower_ascii())).keys()
+      == [if is_put_off { "saturday" } else { change_day.name }]
+  }
 }

@@ -6,7 +6,8 @@ import ./committees { Committee, FridayChoice, southern_fridays, southern_years 
 import ./conventions { Conventions, Prayer }
 import ./periods { NoTime }
 import ./samples {
-  bare_oslo, date, friday_manchester, manchester, midnight_fridays, oslo, unmoved_fridays,
+  bare_oslo, date, friday_lahore, friday_manchester, manchester, midnight_fridays, oslo,
+  sunday_manchester, unmoved_fridays,
 }
 import ./wording
 
@@ -245,4 +246,9 @@ test "so do any committee's, with Jumu'ah" (committee: Committee, friday: Friday
   // jumuah.tests checks that each refusal is called for.
   year = timetable.build(committee.with_friday(friday)) catch NoTime(_) { return }
   check_agreement(outputs(year))
+}
+
+test "the outputs agree when times change on one weekday" {
+  chosen = each(sunday_manchester(), friday_lahore(:friday), friday_lahore(:saturday))
+  check_agreement(outputs(timetable.build(chosen)))
 }

@@ -47,6 +47,11 @@ expect_exit 0 "$PROGRAM" publish fridays.json times
 expect_text times/2028/2028-03.txt "Jumu'ah on 3, 10, 17, 24, 31 March: "
 test "$(grep -c "Jumu'ah" times/2028/notices.txt)" -eq 1
 
+# And with a day for changes.
+sed 's/"notice_days"/"change_day": "friday", &/' fridays.json > weekly.json
+expect_exit 0 "$PROGRAM" publish weekly.json times
+expect_text times/2028/notices.txt 'The timetable for 2028 starts.'
+
 expect_exit 2 "$PROGRAM" month missing.json 1
 expect_text err 'no such file or folder'
 
