@@ -170,6 +170,15 @@ pub fn schedule(slots: [Slot], clocks: Clocks) -> Schedule {
   // No run crosses days that have a fixed wait, so each stretch is planned alone.
   end = slots.find_where(slot => (slot.rule is :steady(_)) != (slots[0].rule is :steady(_)))
     else return schedule_stretch(slots, clocks)
+  prove every instants: [Minute] {
+    if all_suit(slots, clocks, instants) {
+      all_suit(slots[..end], clocks, instants[..end])
+        and all_suit(slots[end..], clocks, instants[end..])
+    }
+  } by {
+    parts_add_up(slots, clocks, end, instants)
+  }
+
   first = schedule_stretch(slots[..end], clocks)
   rest = schedule(slots[end..], clocks)
   proof best_parts_join(slots, clocks, end, first, rest)

@@ -224,6 +224,7 @@ fn arrange(chosen: Conventions, clocks: Clocks, dates: [time.Date], year: [Perio
   claim if succeeds {
     every prayer: Prayer {
       are_steadiest(result.days, prayer, slots_of(chosen, prayer, dates, year), clocks)
+        and changes_on(result.days, prayer, chosen.change_day)
         and (chosen.allow_short_runs.has(prayer) or has_whole_weeks(result.days, prayer))
     }
   }
@@ -258,12 +259,15 @@ fn arrange(chosen: Conventions, clocks: Clocks, dates: [time.Date], year: [Perio
 
   prove every prayer: Prayer {
     are_steadiest(days, prayer, slots_of(chosen, prayer, dates, year), clocks)
+      and changes_on(days, prayer, chosen.change_day)
       and (chosen.allow_short_runs.has(prayer) or has_whole_weeks(days, prayer))
   } by {
     own = slots_of(chosen, prayer, dates, year)
     may_be_short = chosen.allow_short_runs.has(prayer)
     prove gatherings_in(days, prayer) == schedules[Int(prayer)].instants
-    prove rows_suit(days, prayer, own, clocks)
+    prove every n, row in days { row_suits(row, prayer, own[n], clocks) }
+    rows_keep_change_day(days, prayer, own, clocks, schedules[Int(prayer)].instants)
+    prove changes_on(days, prayer, chosen.change_day)
     rows_are_steady(days, prayer, own, clocks, schedules[Int(prayer)], may_be_short)
   }
 

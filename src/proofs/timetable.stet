@@ -45,13 +45,30 @@ spec fn row_suits(day: Day, prayer: Prayer, own: Slot, clocks: Clocks) -> Bool {
 }
 
 spec fn rows_suit(days: [Day], prayer: Prayer, slots: [Slot], clocks: Clocks) -> Bool {
-  days.size == slots.size and every n, day in days { row_suits(day, prayer, slots[n], clocks) }
+  days.size == slots.size
+    and (every n, day in days { row_suits(day, prayer, slots[n], clocks) })
+    and gatherings.keeps_change_day(slots, steady_column(days, prayer))
 }
 
 spec fn are_steadiest(days: [Day], prayer: Prayer, slots: [Slot], clocks: Clocks) -> Bool {
   every other: [Day] {
     if rows_suit(other, prayer, slots, clocks) { is_as_steady(days, other, prayer) }
   }
+}
+
+// Rows that show a schedule's gatherings change when it does.
+proof fn rows_keep_change_day(
+  days: [Day],
+  prayer: Prayer,
+  slots: [Slot],
+  clocks: Clocks,
+  instants: [Minute],
+) {
+  require days.size == slots.size, every n, day in days { row_suits(day, prayer, slots[n], clocks) }
+  require instants == gatherings_in(days, prayer), gatherings.all_suit(slots, clocks, instants)
+  claim rows_suit(days, prayer, slots, clocks)
+
+  prove gatherings.steady_times(slots, clocks, instants) == steady_column(days, prayer)
 }
 
 // Any rows that suit stand for a schedule that suits, so the best schedule gives the best rows.
