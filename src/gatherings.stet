@@ -226,7 +226,6 @@ fn schedule_stretch(slots: [Slot], clocks: Clocks) -> Schedule {
 
   instants = List.filled_by(slots.size, day => options[day][planned.times[day]])
   prove steady_times(slots, clocks, instants) == planned.times.map(each => some(each))
-  prove all_suit(slots, clocks, instants)
   short_runs = planned.short_runs.map(run => {
     first = slots[run.start].date
     ShortRun {

@@ -98,6 +98,7 @@ pub fn plan(choices: [Choice], week: Week) -> List<Run> {
   // best[n] is the best plan for the first n days.
   var best: List<Plan> = [Plan { runs: [], cost: Cost {} }]
   for day in 0..choices.size {
+    // The plan for no days costs nothing, and each turn adds the plan for one more.
     invariant best.size == day + 1, best[0].cost == Cost {}
     invariant every days, each in best {
       covers(each.runs, choices, days) and recorded_score(each) == score(each.runs, week)

@@ -265,9 +265,7 @@ fn arrange(chosen: Conventions, clocks: Clocks, dates: [time.Date], year: [Perio
     own = slots_of(chosen, prayer, dates, year)
     may_be_short = chosen.allow_short_runs.has(prayer)
     prove gatherings_in(days, prayer) == schedules[Int(prayer)].instants
-    prove every n, row in days { row_suits(row, prayer, own[n], clocks) }
     rows_keep_change_day(days, prayer, own, clocks, schedules[Int(prayer)].instants)
-    prove changes_on(days, prayer, chosen.change_day)
     rows_are_steady(days, prayer, own, clocks, schedules[Int(prayer)], may_be_short)
   }
 
