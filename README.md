@@ -30,8 +30,8 @@ command line, and with 3 if it can't write. The message names the setting, or th
 ## The conventions
 Start from [examples/manchester.json](examples/manchester.json) or
 [examples/oslo.json](examples/oslo.json), whose mosques are made up. There are no defaults. Only
-`fallback`, `ramadan_gathering` and `friday` may be left out. Angles are degrees below the horizon,
-and waits, delays and margins are minutes.
+`fallback`, `ramadan_gathering`, `friday` and `change_day` may be left out. Angles are degrees below
+the horizon, and waits, delays and margins are minutes.
 
 | Setting | Meaning |
 |-|-|
@@ -49,6 +49,7 @@ and waits, delays and margins are minutes.
 | `ramadan.suhoor_margin` | How long before dawn suhoor ends. |
 | `fajr` … `isha` | Each has a `delay` from the sun's event to its beginning, a `margin` to leave before its period ends, a `gathering`, and perhaps a `ramadan_gathering`. |
 | `friday` | The sittings of [Friday prayer](#friday-prayer). Without it, Fridays show Dhuhr like any other day. |
+| `change_day` | The [one weekday](#a-day-for-changes) on which steady times change, from `monday` to `sunday`. Without it, they change on any day. |
 | `allow_short_runs` | The prayers whose time may last less than a week, where the waits leave no other way. `publish` lists each such run. |
 | `notice_days` | How many days ahead a change is posted. With `friday`, it must be 7 or more. |
 
@@ -87,6 +88,21 @@ cell, and the sittings in its first footnotes. On the board, a Friday's `dhuhr` 
 and `jumuah`, beside `prayers`, lists each sitting's `sermon` and `prayer`. The notices give the
 year's first sittings, and each change in them.
 
+### A day for changes
+To have every prayer's steady time change on the same weekday, add:
+
+    "change_day": "friday"
+
+The year's first times still start on 1 January. A fixed wait still starts and stops on its own
+dates, and the steady time after it starts the next day. Jumu'ah's sittings aren't affected, and on
+a day with Jumu'ah, a new time for Dhuhr is first shown and announced on the Saturday.
+
+Each time then has to suit every day until the next such weekday, so there may be more changes, or
+later times. If no time does, the command exits with 1, and names the prayer and the days. That's
+likeliest where the clocks change on another weekday, since one time has to suit both sides of the
+hour's jump. The Manchester example works as it is with `"sunday"`. For `"friday"` it needs longer
+waits and a smaller margin for Asr, such as an hour more on each `max_wait` and a margin of 15.
+
 ## What's proved, and what's tested
 The proofs start from the sun's times as the program calculates them, and stop at the timetable and
 the list of notices in memory. They don't rule out a panic. For any timetable that's built:
@@ -97,10 +113,11 @@ the list of notices in memory. They don't rule out a panic. For any timetable th
   either. Its wait is one that's permitted on that date, in or out of Ramadan. A steady one is round
   on the clocks, and none is at a time that happens twice.
 - **Steadiness.** Every steady time lasts a week or more, unless its prayer is in
-  `allow_short_runs`. No other timetable that keeps a prayer's rules has fewer runs of under a week,
-  or as few and fewer changes. Given its periods, a prayer's schedule is refused only if no times
-  could meet its rules. All of this counts the Dhuhr that's planned for a Friday with Jumu'ah, though
-  it isn't shown.
+  `allow_short_runs`. With `change_day`, a steady time differs from the row before's only on that
+  weekday, or after a fixed wait. No other timetable that keeps a prayer's rules, including that
+  one, has fewer runs of under a week, or as few and fewer changes. Given its periods, a prayer's
+  schedule is refused only if no times could meet its rules. All of this counts the Dhuhr that's
+  planned for a Friday with Jumu'ah, though it isn't shown.
 - **Jumu'ah.** With `friday`, every Friday has its number of sittings, in or out of Ramadan, and no
   other day has any. Each sermon starts after Dhuhr begins and after the previous sitting's prayer,
   and each prayer leaves Dhuhr's margin. The times keep every part of the setting, and none happens
@@ -133,6 +150,8 @@ Only tested:
   when they'd help.
 - That adding `friday` moves no other time, and that its refusal comes after any other and names the
   first Friday with no room.
+- That each name in `change_day` stands for the right weekday, that adding it moves no beginning,
+  fixed wait's gathering or sitting, and that its refusal names the right days.
 - That the sheets, the board and the notices show the timetable's times, sittings and marks, and
   agree, and that none shows Dhuhr's gathering on a day with Jumu'ah.
 - The marks in a refusal and in `publish`'s list of short runs.
@@ -143,4 +162,6 @@ Only tested:
 The tests of the sky, the outputs and the notices run on the two examples, and on years that
 src/committees.tests draws from 64° south to 64° north. Those have northern and southern clock
 changes, every fallback rule, delays, fixed waits, one to six sittings or none, and Ramadans that
-come twice or cross the year's end. No test lays a page out, so none shows that it fits on A4.
+come twice or cross the year's end. Plans with `change_day` are compared with a slow model's on such
+years too, and their outputs are tested for Manchester and Lahore. No test lays a page out, so none
+shows that it fits on A4.
