@@ -4,8 +4,8 @@
 - **What if no time can wait for `change_day`?** A clock change moves every prayer by an hour, and
   Ramadan's own waits may share no time with the usual ones. For now the year is refused (rule 6):
   no time changes on another day, and no wait is stretched. So the Manchester example, whose clocks
-  change on Sundays, works with `"sunday"` and is refused with `"friday"`. Friday works there with an
-  hour more on each `max_wait` and an Asr margin of 15, and no waits are enough at its margin of 45.
+  change on Sundays, works with `"sunday"` and is refused with `"friday"`. Friday works there with
+  an hour more on each `max_wait` and an Asr margin of 15. At its margin of 45, no waits are enough.
   Should a time also be allowed to change on the day that the clocks do?
 
 ## Rules that must always hold
@@ -43,8 +43,8 @@
   and the message names the prayer and the first days that no one time suits.
 - A time that starts on 1 January or after a fixed wait needn't start on `change_day`. If it then
   has to change within a week, that's a short run like any other.
-- With `friday`, Dhuhr is planned as if it gathered every day. So a short run or a refusal counts its
-  Fridays, even for a run that's just one Friday and so is on no sheet.
+- With `friday`, Dhuhr is planned as if it gathered every day. So a short run or a refusal counts
+  its Fridays, even for a run that's just one Friday and so is on no sheet.
 - Each year is planned alone, so its first and last runs must last a week too, and the notice for
   1 January gives every gathering. If that day has Jumu'ah, Dhuhr's comes on 2 January.
 - A place that has a day with no sunrise or sunset is refused.
