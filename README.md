@@ -113,36 +113,35 @@ the list of notices in memory. They don't rule out a panic. For any timetable th
   either. Its wait is one that's permitted on that date, in or out of Ramadan. A steady one is round
   on the clocks, and none is at a time that happens twice.
 - **Steadiness.** Every steady time lasts a week or more, unless its prayer is in
-  `allow_short_runs`. With `change_day`, a steady time differs from the row before's only on that
-  weekday, or after a fixed wait. No other timetable that keeps a prayer's rules, including that
-  one, has fewer runs of under a week, or as few and fewer changes. Given its periods, a prayer's
-  schedule is refused only if no times could meet its rules. All of this counts the Dhuhr that's
-  planned for a Friday with Jumu'ah, though it isn't shown.
+  `allow_short_runs`. With `change_day`, one steady time gives way to another only on that weekday.
+  Within its rules, each prayer has as few runs of under a week as it can, and then as few changes.
+  Once its periods are known, a prayer is refused only if no times could meet its rules. All of this
+  counts a Dhuhr that's planned, but not shown, on each Friday with Jumu'ah.
 - **Jumu'ah.** With `friday`, every Friday has its number of sittings, in or out of Ramadan, and no
   other day has any. Each sermon starts after Dhuhr begins and after the previous sitting's prayer,
   and each prayer leaves Dhuhr's margin. The times keep every part of the setting, and none happens
-  twice. Given the Fridays and their periods, the planner changes the first sermon as seldom as any
-  plan could, and refuses only if some Friday has no room. That the timetable's times are that
-  plan's is only tested.
+  twice. The planner changes the first sermon as seldom as any plan could, and refuses only if some
+  Friday has no room. Giving it the right Fridays, and putting its plan in the timetable, are only
+  tested.
 - **Fasting.** Just the days of Ramadan have a fast, numbered from its first. Suhoor ends its margin
   before dawn, and it and sunrise have the committee's rounding. With `cautious`, suhoor never ends
   after dawn, and Maghrib never begins before sunset. `nearest` can be out by up to 30 seconds.
+  Where Fajr is marked, "dawn" is the fallback rule's, which may be later than the sun's own.
 - **Marks.** A dawn or nightfall that goes by an angle is either the sun's own time at that angle,
-  or is flagged as a fallback. A flagged time is what the committee's own rule gives, and is used
-  only when twilight never ends unless it's a limit. A limit never lengthens a twilight that ends,
-  and leaves none longer than its rule's. The flag reaches that prayer's beginning and gathering,
-  and for dawn the end of suhoor, and no other time in the timetable's rows.
-- **Notices.** Whenever a steady time starts, moves or stops, the list of notices has one for that
-  date, with a line for that prayer. Dhuhr is compared with the last day that it gathered, so a
-  change on a day with Jumu'ah is told on the Saturday. The first Friday with sittings has a line for
-  them, and so does each whose sittings differ from the last's. A line's wording, and printing it,
-  are only tested.
+  or comes from the committee's fallback rule and is marked. The rule is used only when twilight
+  never ends, unless it applies `as_a_limit`. Then twilight is no longer than either the sun's or
+  the rule's. The mark goes on that prayer's beginning and gathering, and for dawn on the end of
+  suhoor, and on no other time in the timetable's rows.
+- **Notices.** Whenever a steady time starts, moves or stops, there's a notice for that date, with a
+  line for that prayer. If Dhuhr changes on a day with Jumu'ah, its line is on the Saturday. The
+  first Friday with sittings has a line for them, and so does each whose sittings differ from the
+  Friday before's. What a line says, including the time that it gives, is only tested.
 
 Only tested:
 - The sun's position, against published examples and a second set of formulas, and which noon
   belongs to a date. On the nights when twilight only just ends, a tiny error in the angle is a
   minute or more on the clock.
-- Each fallback rule's arithmetic.
+- That each fallback rule gives the time that the table of rules above describes.
 - Reading the file, and refusing a setting that's missing, out of order or from another year, or
   a list of Ramadans that leaves one out.
 - That a whole year whose conventions can be met is accepted, that the earliest of equally steady
