@@ -167,3 +167,29 @@ test "whatever fails, the outputs are all old or all new" with scenarios {
     check_all_or_nothing("publish revised.json out")
   })
 }
+
+test "publishing again lists the gatherings that a corrected Ramadan moves" with scenarios {
+  with_tool(() => {
+    write_file("oslo.json", oslo_file)
+    write_file("sighted.json", oslo_file.replace("01-28", "01-27").replace("02-25", "02-24"))
+    usual = """
+      Published Fjord Street Mosque's timetable in out/2028
+      Under a week: Fajr at 03:15 from 2028-04-13 to 2028-04-18
+      Under a week: Fajr at 03:15 from 2028-08-24 to 2028-08-29
+
+      """
+    expect run_command("publish oslo.json out") == CommandResult { stdout: usual }
+
+    changes = """
+      Changed: Isha from 2028-01-01 to 2028-01-15: 17:30 (it was 17:15)
+      Changed: Isha from 2028-01-16 to 2028-01-22: 17:30 (it was 17:45)
+      Changed: Isha from 2028-01-23 to 2028-01-26: 18:15 (it was 17:45)
+      Changed: Isha from 2028-01-27 to 2028-02-01: 18:15 (it was 18:45)
+      Changed: Isha from 2028-02-02 to 2028-02-12: 19:00 (it was 18:45)
+      Changed: Isha from 2028-02-13 to 2028-02-18: 19:00 (it was 19:30)
+
+      """
+    expect run_command("publish sighted.json out") == CommandResult { stdout: usual + changes }
+    expect run_command("publish sighted.json out") == CommandResult { stdout: usual }
+  })
+}
