@@ -1,7 +1,10 @@
 // These tests run the real main on a simulated machine.
+import json
 import server/scenarios {
   CommandResult, check_all_or_nothing, read_file, run_command, start_command, write_file,
 }
+import ./committees { Committee, FridayChoice, southern }
+import ./conventions { Conventions, Prayer }
 import ./samples {
   friday_setting, manchester_file, manchester_file_with, oslo_file, with_change_day,
 }
@@ -191,5 +194,144 @@ test "publishing again lists the gatherings that a corrected Ramadan moves" with
       """
     expect run_command("publish sighted.json out") == CommandResult { stdout: usual + changes }
     expect run_command("publish sighted.json out") == CommandResult { stdout: usual }
+  })
+}
+
+// The next few work out what `publish` should list from the sheets alone, as a reader would.
+
+// A gathering on a sheet. For Jumu'ah, `shown` has the sittings in its footnote.
+data Cell { date: Text, title: Text, shown: Text }
+
+fn sittings_on(day: Int, lines: [Str]) -> Text {
+  for line in lines {
+    (dates, some(sittings)) = (line.strip_prefix("Jumu'ah on ") else continue).cut_text(": ")
+      else panic("a footnote has its sittings")
+    if dates.replace(",", "").words().has("{day}") { return sittings.trim_suffix(".") }
+  }
+
+  panic("each Jumu'ah has a footnote")
+}
+
+// Each day's five gatherings.
+fn cells_on_sheets(year: Int) -> List<List<Cell>> {
+  var days = List<List<Cell>>()
+  for number in 1..=12 {
+    month = "{year}-{number.zero_pad(2)}"
+    text = read_file("out/{year}/{month}.txt") else panic("each month has a sheet")
+    [_, table, footnotes] = text.split_text("\n\n").list() else panic("a sheet has three parts")
+    for n, row in table.lines()[2..] {
+      words = row.words().list()
+      date = "{month}-{(n + 1).zero_pad(2)}"
+      days.push(Prayer.all.map(prayer => {
+        shown = words[words.size - [10, 7, 5, 3, 1][Int(prayer)]]
+        if shown != "Jumu'ah" { return Cell { date, title: prayer.title, shown } }
+        Cell { date, title: shown, shown: sittings_on(n + 1, footnotes.lines()) }
+      }))
+    }
+  }
+
+  days
+}
+
+fn differences(before: [List<Cell>], after: [List<Cell>]) -> List<Text> {
+  var lines = List<Text>()
+  for first, cells in after {
+    for column, now in cells {
+      was = before[first][column]
+      pair = (was.shown, now.shown)
+      if was.shown == now.shown or pair_on(before, after, first - 1, column) == pair { continue }
+
+      var last = first
+      while pair_on(before, after, last + 1, column) == pair { last += 1 }
+      dates = if last == first {
+        "on {now.date}"
+      } else {
+        "from {now.date} to {after[last][0].date}"
+      }
+
+      lines.push("Changed: {now.title} {dates}: {now.shown} (it was {was.shown})")
+    }
+  }
+
+  lines
+}
+
+fn pair_on(before: [List<Cell>], after: [List<Cell>], day: Int, column: Int) -> (Text, Text)? {
+  ((try before.get(day))[column].shown, after[day][column].shown)
+}
+
+// The report has just the sheets' differences, and ends by explaining just the marks that it has.
+fn check_publishing_again(first: Conventions, second: Conventions) {
+  var editions = List<List<List<Cell>>>(), printed = ""
+  for chosen in [first, second] {
+    write_file("x", json.encode(chosen))
+    outcome = run_command("publish x out")
+    if outcome.exit_code == 1 { return }  // Other modules' tests check that it's called for.
+
+    expect outcome.exit_code == 0
+    editions.push(cells_on_sheets(chosen.year))
+    printed = outcome.stdout
+  }
+
+  lines = printed.lines()[1..]
+  listed = lines.filter(line => line.starts_with("Under a week: ")).map(line => "{line}")
+    + differences(editions[0], editions[1])
+  expect lines.first_items(listed.size).join("\n") == listed.join("\n")
+
+  var notes = List<Text>()
+  for title in ["Fajr", "Isha"] {
+    if listed.any(line => line.contains(title) and line.has('*')) { notes.push("* {title}") }
+  }
+
+  for mark in ["+1", "-1"] {
+    words = listed.flat_map(line => line.words().list())
+    if words.any(word => word.get(2) == ':' and word.contains(mark)) { notes.push("{mark} is") }
+  }
+
+  expect lines[listed.size..].map(line => line.words().list()[..2].join(" ")) == notes
+}
+
+type Revision =
+  | ramadan(committees.DayOfLunarYear)
+  | dawn(committees.TwilightChoice)
+  | nightfall(committees.NightfallChoice)
+  | summer_time(committees.SummerTime)
+  | prayer(Prayer, committees.PrayerChoice)
+
+fn revised(take committee: Committee, revision: Revision) -> Committee {
+  match revision {
+    :ramadan(last) => committee.ramadan_ends = last
+    :dawn(choice) => committee.dawn = choice
+    :nightfall(choice) => committee.nightfall = choice
+    :summer_time(choice) => committee.summer_time = choice
+    :prayer(prayer, choice) => committee.prayers[Int(prayer)] = choice
+  }
+
+  committee
+}
+
+fn conventions_of(committee: Committee, friday: FridayChoice?) -> Conventions {
+  if friday is some(choice) { committee.with_friday(choice) } else { committee.conventions() }
+}
+
+test "whatever is revised, publishing again lists just what differs on the sheets" (
+  committee: Committee,
+  revision: Revision,
+  old_friday: FridayChoice?,
+  new_friday: FridayChoice?,
+) with scenarios {
+  first = conventions_of(committee, old_friday)
+  second = conventions_of(revised(committee, revision), new_friday)
+  with_tool(() => check_publishing_again(first, second))
+}
+
+test "publishing again lists a southern year's differences, with marks that come and go"
+    with scenarios {
+  revision = each(Revision.ramadan(32), :nightfall(:after_sunset(90, 120)), :summer_time(:not_kept))
+  (usual, other) = (southern().conventions(), revised(southern(), revision).conventions())
+  expect timetable.build(other) succeeds
+  with_tool(() => {
+    check_publishing_again(usual, other)
+    check_publishing_again(other, usual)
   })
 }
