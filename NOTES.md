@@ -7,6 +7,10 @@
   change on Sundays, works with `"sunday"` and is refused with `"friday"`. Friday works there with
   an hour more on each `max_wait` and an Asr margin of 15. At its margin of 45, no waits are enough.
   Should a time also be allowed to change on the day that the clocks do?
+- **What if `publish` is cut off just after it replaces the folder?** A kill, a power cut or a
+  failing disk then leaves the new edition with its changes unlisted (rule 12), and publishing again
+  finds none. The only sign is that it never printed `Published`. Should it keep the earlier board
+  somewhere until the list has been printed?
 
 ## Rules that must always hold
 1. We never gather before the prayer has begun, and always have the committee's margin left before
@@ -26,6 +30,7 @@
 10. With `change_day`, one steady time gives way to another only on that weekday, going by the row's
     date. If that day has Jumu'ah, Dhuhr's new time is first shown on the Saturday.
 11. Adding `change_day` moves no prayer's beginning, no fixed wait's gathering and no sitting.
+12. Publishing again never changes a gathering or sitting without telling us.
 
 ## Other rules
 - Fajr's period ends at sunrise, Dhuhr's at Asr's shadow, Asr's at sunset and Maghrib's at
@@ -71,3 +76,8 @@
 - `round_to` has to divide an hour.
 - `month` and `upcoming` work the whole year out again from the conventions, so after editing those,
   publish again. `upcoming` refuses a date whose notice period is wholly outside the year.
+- The earlier edition's times are those in its board.json. They can't be read if that's missing from
+  a folder with other files, lacks a day or a gathering, or contradicts itself. An empty folder is
+  no edition.
+- `publish` explains each prayer's `*` once: by the new edition's rule, or by the earlier one's if
+  only old times have the mark.

@@ -27,6 +27,21 @@ lost.
 It exits with 1 if the conventions can't be met on some day, with 2 for a mistake in the file or the
 command line, and with 3 if it can't write. The message names the setting, or the prayer and date.
 
+### Publishing again
+Each `publish` plans the whole year afresh, so a small edit, such as moving Ramadan by a day, can
+move times that you've already announced. It lists every gathering that differs from the edition
+that it replaces, as the sheets show them:
+
+    Changed: Isha from 2028-01-27 to 2028-02-01: 18:15 (it was 18:45)
+
+**The notices know only one edition, so you must announce these changes yourselves.** Keep the list,
+since it's given only once. If it can't be written to standard output, it goes to standard error.
+Friday's sittings stand for Dhuhr's time, and the line says `Jumu'ah` if the new edition holds it.
+
+If the earlier times can't be read, the year is still published, with `Couldn't compare with the
+earlier edition.` in place of the list. Then compare the new sheets with those that you've put up.
+Do the same if `publish` is cut off, since it may already have replaced the folder.
+
 ## The conventions
 Start from [examples/manchester.json](examples/manchester.json) or
 [examples/oslo.json](examples/oslo.json), whose mosques are made up. There are no defaults. Only
@@ -105,7 +120,7 @@ waits and a smaller margin for Asr, such as an hour more on each `max_wait` and 
 
 ## What's proved, and what's tested
 The proofs start from the sun's times as the program calculates them, and stop at the timetable and
-the list of notices in memory. They don't rule out a panic. For any timetable that's built:
+the lists of notices and changes in memory. They don't rule out a panic. For any timetable that's built:
 - **Periods.** Each prayer begins at its own event, with the committee's rounding and its own delay,
   and ends when NOTES.md and `isha_ends` say. Isha ends by the next dawn.
 - **Gatherings.** On every day of the year, each gathering is after its prayer's beginning, and
@@ -136,6 +151,8 @@ the list of notices in memory. They don't rule out a panic. For any timetable th
   line for that prayer. If Dhuhr changes on a day with Jumu'ah, its line is on the Saturday. The
   first Friday with sittings has a line for them, and so does each whose sittings differ from the
   Friday before's. What a line says, including the time that it gives, is only tested.
+- **Publishing again.** Given two editions' gatherings and sittings, each one that's worded
+  differently is in the list of changes, with its date and its old and new times.
 
 Only tested:
 - The sun's position, against published examples and a second set of formulas, and which noon
@@ -156,6 +173,8 @@ Only tested:
 - The marks in a refusal and in `publish`'s list of short runs.
 - The notices of fixed waits, clock changes, Ramadan, its interval to Isha and fallbacks, and when
   each notice is up.
+- Reading the earlier edition, and that `publish` prints just what differs on the sheets, in order,
+  with consecutive dates on one line and each mark explained.
 - That a crash, a failing disk or a second `publish` never leaves a mix of old and new files.
 
 The tests of the sky, the outputs and the notices run on the two examples, and on years that

@@ -1,8 +1,10 @@
-// The file that a display board reads.
+// The file that a display board reads. The next `publish` reads it too, to see what it changes.
 import json { Json }
 import time
 import ./clocks
 import ./conventions { Prayer }
+import ./editions { Edition, Meeting, Row }
+import ./jumuah
 import ./timetable { Timetable }
 import ./wording
 
@@ -23,15 +25,14 @@ data Sitting { sermon: Time, prayer: Time }
 // A board shows `text`, which is just what the sheet has, and counts down to `at`.
 data Time { text: Text, at: Text, is_fallback: Bool }
 
-Board is Json
+Board is Json { is_saved = true }
+
+pub const file_name = "board.json"
 
 pub fn file(year: Timetable) -> Text {
   chosen = year.conventions
-  var fallback_notes = Map<Text, Text>()
-  for prayer in Prayer.all {
-    if wording.fallback_note(chosen, prayer) is some(note) { fallback_notes[prayer.name] = note }
-  }
-
+  fallback_notes =
+    Map.of_pairs(wording.fallback_notes(chosen).map((prayer, note) => ("{prayer.name}", note)))
   days = year.days.map(day => board_day(day))
   json.encode(Board { mosque: chosen.mosque, year: chosen.year, fallback_notes, days }) + "\n"
 }
@@ -62,4 +63,54 @@ fn board_day(day: timetable.Day) -> Day {
 
 fn board_time(date: time.Date, shown: clocks.Time) -> Time {
   Time { text: "{shown}", at: shown.clock.timestamp(date), is_fallback: shown.is_fallback }
+}
+
+// It's none unless the text is a board that gives every gathering of this year.
+pub fn read_edition(text: Str, year: conventions.Year) -> Edition? {
+  saved = json.decode<Board>(text) catch _ { return none }
+  dates = time.Date { year, month: 1, day: 1 }.through(time.Date { year, month: 12, day: 31 })
+  if saved.days.map(day => day.date) != dates { return none }
+
+  var edition = Edition { rows: [], fallback_notes: Map() }
+  for name, note in saved.fallback_notes {
+    edition.fallback_notes[try Prayer.from_name(name)] = note
+  }
+
+  for day in saved.days {
+    var meetings = List<Meeting>()
+    for prayer in Prayer.all {
+      meetings.push(try read_meeting(day, prayer, edition.fallback_notes.has(prayer)))
+    }
+
+    edition.rows.push(Row { date: day.date, meetings })
+  }
+
+  edition
+}
+
+fn read_meeting(day: Day, prayer: Prayer, has_fallback: Bool) -> Meeting? {
+  if (try day.prayers.get(prayer.name)).gathering is some(given) {
+    return :gathering(try read_time(day.date, given, has_fallback))
+  }
+
+  var sittings = List<jumuah.Sitting>()
+  for each in try day.jumuah {
+    sittings.push(jumuah.Sitting {
+      sermon: try read_time(day.date, each.sermon, has_fallback),
+      prayer: try read_time(day.date, each.prayer, has_fallback),
+    })
+  }
+
+  if prayer != :dhuhr or sittings.is_empty() { return none }
+  :jumuah(sittings)
+}
+
+// It's none if its parts disagree, or it has a mark that the board doesn't explain.
+fn read_time(date: time.Date, given: Time, has_fallback: Bool) -> clocks.Time? {
+  offset = try clocks.Offset.read(given.at.last_bytes("+00:00".size))
+  instant = (try time.parse(given.at)).seconds().floor_div(60)
+  clock = clocks.Clocks { first_offset: offset, changes: [] }.time_on(date, instant)
+  shown = clocks.Time { clock, is_fallback: given.is_fallback }
+  if "{shown}" != given.text or (shown.is_fallback and not has_fallback) { return none }
+  shown
 }

@@ -1,4 +1,4 @@
-import ./samples { friday_manchester, manchester, oslo }
+import ./samples { friday_manchester, manchester, midnight_fridays, oslo }
 
 test "the board has a time's text, its instant and its mark" {
   board = json.parse(file(timetable.build(oslo())))
@@ -39,4 +39,28 @@ test "a Friday has its sittings, and no gathering for Dhuhr" {
 test "without the setting, every day has five gatherings and no Jumu'ah" {
   text = file(timetable.build(manchester()))
   expect not text.contains("jumuah") and text.count(`"gathering"`) == 365 * 5
+}
+
+test "a board reads back as its timetable's gatherings" {
+  chosen = each(oslo(), friday_manchester(), midnight_fridays())
+  year = timetable.build(chosen)
+  expect read_edition(file(year), chosen.year)
+    == Edition { rows: editions.rows(year), fallback_notes: wording.fallback_notes(chosen) }
+  expect read_edition(file(year), chosen.year + 1) is none
+}
+
+test "a board that leaves a gathering in doubt can't be read" {
+  text = file(timetable.build(friday_manchester()))
+  (before, after) = each(
+    (`"date":"2027-06-02"`, `"date":"2027-06-01"`),
+    (`"gathering"`, `"meeting"`),
+    (`"jumuah"`, `"friday"`),
+    (`"jumuah":[`, `"jumuah":[],"other":[`),
+    (`"asr"`, `"third"`),
+    (`"text":"12:45"`, `"text":"12:50"`),
+    ("T12:45:00+00:00", ""),
+    (`"fajr":"* Fajr`, `"asr":"* Fajr`),
+  )
+  expect read_edition(text.replace(before, after), 2027) is none
+  expect read_edition(text[..text.size / 2], 2027) is none
 }

@@ -7,6 +7,7 @@ import ./conventions { Gathering, Steady, Weekday }
 import ./periods { Period }
 import ./steady { Choice, NoPlan, unsteadiness }
 import ./twilight { Minutes }
+import ./wording
 
 // One prayer on one day, with the rules that are in force for it.
 pub data Slot {
@@ -280,7 +281,5 @@ pub fn repeat_caveat(period: Period, clocks: Clocks) -> Str {
 }
 
 pub ShortRun is Shown {
-  fn text(self) -> Text {
-    if @first == @last { "{@time} on {@first}" } else { "{@time} from {@first} to {@last}" }
-  }
+  fn text(self) -> Text { "{@time} {wording.span(@first, @last)}" }
 }

@@ -5,9 +5,9 @@ import time
 import ./conventions
 import ./notices
 import ./publishing
+import ./report
 import ./sheet
 import ./timetable { Timetable }
-import ./wording
 
 // Makes a mosque's prayer timetable for a year, from its committee's conventions.
 data Options { command: Command }
@@ -58,16 +58,17 @@ fn run(command: Command) {
 
 fn publish(year: Timetable, folder: cli.File) {
   number = year.conventions.year
-  publishing.publish(year, folder.path()) catch e {
+  earlier = publishing.publish(year, folder.path()) catch e {
     fail Failure { code: :not_written, message: "couldn't publish {number}: {e}" }
   }
 
-  var report = "Published {year.conventions.mosque}'s timetable in {folder.text()}/{number}\n"
-  for (prayer, run) in year.short_runs { report += "Under a week: {prayer.title} at {run}\n" }
-
-  quoted = year.short_runs.map(((prayer, run)) => (prayer, run.time))
-  for note in wording.mark_notes(year.conventions, quoted) { report += "{note}\n" }
-  print(report)
+  var text = "Published {year.conventions.mosque}'s timetable in {folder.text()}/{number}\n"
+  for line in report.lines(year, earlier) { text += "{line}\n" }
+  print(text) catch e {
+    // The earlier edition is gone, so publishing again wouldn't list its changes.
+    io.print_error(text.trim_end())
+    fail e
+  }
 }
 
 fn upcoming(year: Timetable, on: time.Date?) {

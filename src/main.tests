@@ -6,7 +6,7 @@ import server/scenarios {
 import ./committees { Committee, FridayChoice, southern }
 import ./conventions { Conventions, Prayer }
 import ./samples {
-  friday_setting, manchester_file, manchester_file_with, oslo_file, with_change_day,
+  friday_setting, manchester, manchester_file, manchester_file_with, oslo_file, with_change_day,
 }
 
 fn with_tool(scene: fn()) {
@@ -194,6 +194,45 @@ test "publishing again lists the gatherings that a corrected Ramadan moves" with
       """
     expect run_command("publish sighted.json out") == CommandResult { stdout: usual + changes }
     expect run_command("publish sighted.json out") == CommandResult { stdout: usual }
+  })
+}
+
+test "a folder whose board is damaged or gone is replaced, and publish says so" with scenarios {
+  (name, contents) = each(("board.json", "[]"), ("board.json", ""), ("notices.txt", "None."))
+  with_tool(() => {
+    write_file("out/2027/{name}", contents)
+    expect run_command("publish mosque.json out") == CommandResult {
+      stdout: "Published Northgate Central Mosque's timetable in out/2027\n"
+        + "Couldn't compare with the earlier edition.\n",
+    }
+
+    expect read_file("out/2027/2027-12.txt") == run_command("month mosque.json 12").stdout
+  })
+}
+
+test "a Friday's change is named for what the new edition holds" with scenarios {
+  with_tool(() => {
+    sittings = "sermon 12:30, prayer 12:45; sermon 13:15, prayer 13:30"
+    write_file("friday.json", manchester_file_with(friday_setting))
+    expect run_command("publish mosque.json out").exit_code == 0
+    added = run_command("publish friday.json out").stdout
+    expect added.lines()[1] == "Changed: Jumu'ah on 2027-01-01: {sittings} (it was 12:45)"
+    expect added.count("Changed: ") == 53
+    expect run_command("publish mosque.json out").stdout.lines()[1]
+      == "Changed: Dhuhr on 2027-01-01: 12:45 (it was {sittings})"
+  })
+}
+
+test "a mark is explained by the new rule, unless only old times have it" with scenarios {
+  with_tool(() => {
+    note = "\n* Isha by the committee's fallback rule: 1/7 of the night after sunset.\n"
+    expect run_command("publish mosque.json out").exit_code == 0
+    write_file("x", manchester_file.replace(`"parts": 6`, `"parts": 7`))
+    expect run_command("publish x out").stdout.ends_with(")" + note)
+
+    interval = conventions.AfterSunset { minutes: 80, ramadan_minutes: 80 }
+    write_file("x", json.encode(Conventions { ..manchester(), nightfall: :after_sunset(interval) }))
+    expect run_command("publish x out").stdout.ends_with(")" + note)
   })
 }
 

@@ -3,6 +3,8 @@ import file_trees
 import io
 import system
 import ./board
+import ./conventions { Year }
+import ./editions { Earlier }
 import ./notices
 import ./page
 import ./sheet
@@ -27,18 +29,18 @@ fn outputs(year: Timetable) -> Map<Text, Text> {
     files["{name}.txt"] = month_sheet.plain_text()
   }
 
-  files["board.json"] = board.file(year)
+  files[board.file_name] = board.file(year)
   files["notices.txt"] = notices.file(year)
   files
 }
 
 // Writes a folder that's named for the year inside `parent`, so that next year's timetable can be
 // published while this year's is still in use.
-pub fn publish(year: Timetable, parent: Path) {
+pub fn publish(year: Timetable, parent: Path) -> Earlier {
   replace_folder(parent, year.conventions.year, outputs(year))
 }
 
-fn replace_folder(parent: Path, year: Int, files: Map<Text, Text>) {
+fn replace_folder(parent: Path, year: Year, files: Map<Text, Text>) -> Earlier {
   folder: Path = "{parent}/{year}"
   io.make_folders(parent)
   _lock = io.lock("{parent}/")
@@ -50,6 +52,8 @@ fn replace_folder(parent: Path, year: Int, files: Map<Text, Text>) {
     }
   }
 
+  // This is read under the lock, so that it's the very edition that's replaced.
+  earlier: Earlier = if present.is_empty() { :nothing } else { read_earlier(folder, year) }
   options = system.TreeOptions {
     max_total_bytes: files.values().sum(contents => contents.size),
     mode: 0o666,
@@ -59,4 +63,11 @@ fn replace_folder(parent: Path, year: Int, files: Map<Text, Text>) {
   file_trees.save_tree_with(folder, options, tree => {
     for name, contents in files { tree.add_file(name, fill: add => add(contents)) }
   })
+
+  earlier
+}
+
+fn read_earlier(folder: Path, year: Year) -> Earlier {
+  text = io.read_text("{folder}/{board.file_name}") catch _ { return :unreadable }
+  :edition(board.read_edition(text, year) else return :unreadable)
 }

@@ -16,7 +16,8 @@ import ./wording
 fn publish_edition() -> u8 {
   [edition, parent] = Env.args() else return 2
   files: Map<Text, Text> = Map.of_pairs([("board.json", "{edition}"), ("notices.txt", "{edition}")])
-  replace_folder("{parent}", 2027, files) catch _ { return 3 }
+  earlier = replace_folder("{parent}", 2027, files) catch _ { return 3 }
+  if earlier is :nothing { Console.print("This is the first edition.") }
   0
 }
 
@@ -27,7 +28,7 @@ test "whatever fails, a folder is all old or all new" with scenarios {
   })
 }
 
-test "two people who publish at once don't mix their files" with scenarios {
+test "two people who publish at once don't mix their files, and only one is first" with scenarios {
   scenarios.run(publish_edition, autostart: false, () => {
     if each(true, false) { expect run_command("old out").exit_code == 0 }
     check_concurrent("first out", "second out")

@@ -15,11 +15,16 @@ pub fn long_date(date: time.Date) -> Text {
   "{weekday(date)} {date.day} {month_name(date.month)} {date.year}"
 }
 
+// Such as "on 2027-03-28", or "from 2027-03-28 to 2027-04-01".
+pub fn span(first: time.Date, last: time.Date) -> Text {
+  if first == last { "on {first}" } else { "from {first} to {last}" }
+}
+
 pub fn time_of_day(at: time.TimeOfDay) -> Text { "{at.hour.zero_pad(2)}:{at.minute.zero_pad(2)}" }
 pub fn minutes(count: Int) -> Text { count.with_noun("minute", "minutes") }
 
 // Explains the mark on a prayer's times. It's none if the prayer has no fallback rule.
-pub fn fallback_note(chosen: Conventions, prayer: Prayer) -> Text? {
+fn fallback_note(chosen: Conventions, prayer: Prayer) -> Text? {
   rule = match prayer {
     :fajr => (try chosen.dawn.fallback).use.description(:morning)
     :isha if chosen.nightfall is :angle(dusk) => (try dusk.fallback).use.description(:evening)
@@ -29,12 +34,25 @@ pub fn fallback_note(chosen: Conventions, prayer: Prayer) -> Text? {
   "* {prayer.title} by the committee's fallback rule: {rule}."
 }
 
+pub fn fallback_notes(chosen: Conventions) -> Map<Prayer, Text> {
+  Map.of_pairs(Prayer.all.filter_map(prayer => (prayer, try fallback_note(chosen, prayer))))
+}
+
+pub fn has_mark(times: [(Prayer, Time)], prayer: Prayer) -> Bool {
+  times.any(((whose, shown)) => whose == prayer and shown.is_fallback)
+}
+
 // Explains each mark that any of these times has.
 pub fn mark_notes(chosen: Conventions, times: [(Prayer, Time)]) -> List<Text> {
+  explain_marks(fallback_notes(chosen), times)
+}
+
+// The same, for times that may not all be from one edition.
+pub fn explain_marks(meanings: Map<Prayer, Text>, times: [(Prayer, Time)]) -> List<Text> {
   var notes = List<Text>()
   for prayer in Prayer.all {
-    if times.any(((whose, shown)) => whose == prayer and shown.is_fallback) {
-      notes.push(fallback_note(chosen, prayer) else panic("a marked time has a rule"))
+    if has_mark(times, prayer) {
+      notes.push(meanings.get(prayer) else panic("a marked time has a rule"))
     }
   }
 

@@ -33,6 +33,13 @@ expect_text out 'Under a week: Fajr'
 test "$(ls -A times)" = 2028
 test "$(ls -A times/2028 | wc -l)" -eq 26
 
+# The changes can't be listed a second time, so they aren't lost to an output that's full.
+sed -e 's/01-28/01-27/' -e 's/02-25/02-24/' "$examples/oslo.json" > sighted.json
+if [ -w /dev/full ]; then
+  expect_exit 3 sh -c '"$0" publish sighted.json times > /dev/full' "$PROGRAM"
+  expect_text err 'Changed: Isha from 2028-01-27 to 2028-02-01: 18:15 (it was 18:45)'
+fi
+
 # The most work that a file can ask for: a leap year, with any minute of each period permitted.
 sed -e 's/"gathering": {[^}]*}/"gathering": { "rule": "steady", "min_wait": 1, "max_wait": 1440, "round_to": 1 }/' \
   -e 's/"margin": [0-9]*/"margin": 1/' -e 's/59.9139/0/' "$examples/oslo.json" > widest.json
