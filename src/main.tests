@@ -99,6 +99,34 @@ test "a change_day that can't be kept exits with 1, and one that's no weekday wi
   })
 }
 
+test "Manchester publishes with Friday for its changes, and lists the others" with scenarios {
+  with_tool(() => {
+    write_file("x", with_change_day(manchester_file, `"friday"`))
+    stdout = """
+      Published Northgate Central Mosque's timetable in out/2027
+      Not on Friday: Fajr changes on 2027-03-28
+      Not on Friday: Dhuhr changes on 2027-03-28
+      Not on Friday: Asr changes on 2027-03-28
+      Not on Friday: Isha changes on 2027-03-28
+      Not on Friday: Fajr changes on 2027-10-31
+      Not on Friday: Dhuhr changes on 2027-10-31
+      Not on Friday: Asr changes on 2027-10-31
+      Not on Friday: Isha changes on 2027-10-31
+
+      """
+    expect run_command("publish x out") == CommandResult { stdout }
+  })
+}
+
+test "Oslo publishes whichever day it chooses" with scenarios {
+  change_day = each(conventions.Weekday.all)
+  with_tool(() => {
+    write_file("x", with_change_day(oslo_file, "\"{change_day.name}\""))
+    outcome = run_command("publish x out")
+    expect outcome.stderr == "" and outcome.exit_code == 0
+  })
+}
+
 test "a reader that goes away ends the tool with 141" with scenarios {
   with_tool(() => {
     process = start_command("month mosque.json 1")

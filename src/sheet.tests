@@ -194,3 +194,97 @@ test "Manchester's times can all change on Sundays, as its clocks do" {
 
     """
 }
+
+test "times change on Fridays, except in the week when the clocks do" {
+  chosen = Conventions { ..manchester(), change_day: :friday }
+  expect of_month(timetable.build(chosen), 3).plain_text() == """
+    Northgate Central Mosque
+    Prayer times for March 2027
+
+            Ramadan          Fajr                      Dhuhr            Asr              Maghrib           Isha
+    Date    Day      Suhoor  Begins  Gathers  Sunrise  Begins  Gathers  Begins  Gathers  Begins   Gathers  Begins  Gathers
+    Mon 01  22       04:56   05:02   05:17    06:57    12:27   12:45    15:52   16:30    17:50    18:00    19:23   20:00
+    Tue 02  23       04:54   05:00   05:15    06:55    12:27   12:45    15:54   16:30    17:52    18:02    19:24   20:00
+    Wed 03  24       04:51   04:57   05:12    06:52    12:26   12:45    15:55   16:30    17:54    18:04    19:26   20:00
+    Thu 04  25       04:49   04:55   05:10    06:50    12:26   12:45    15:57   16:30    17:55    18:05    19:28   20:00
+    Fri 05  26       04:47   04:52   05:07    06:48    12:26   12:45    15:59   16:30    17:57    18:07    19:30   20:00
+    Sat 06  27       04:44   04:50   05:05    06:45    12:26   12:45    16:00   16:30    17:59    18:09    19:32   20:00
+    Sun 07  28       04:42   04:48   05:03    06:43    12:26   12:45    16:02   16:30    18:01    18:11    19:34   20:00
+    Mon 08  29       04:39   04:45   05:00    06:41    12:25   12:45    16:03   16:30    18:03    18:13    19:36   20:00
+    Tue 09  30       04:37   04:43   04:58    06:38    12:25   12:45    16:05   16:30    18:05    18:15    19:38   20:00
+    Wed 10  -        -       04:40   05:00    06:36    12:25   12:45    16:07   16:30    18:07    18:12    19:40   20:00
+    Thu 11  -        -       04:38   05:00    06:33    12:25   12:45    16:08   16:30    18:09    18:14    19:42   20:00
+    Fri 12  -        -       04:35   05:00    06:31    12:24   12:45    16:10   16:30    18:11    18:16    19:44   20:30
+    Sat 13  -        -       04:32   05:00    06:29    12:24   12:45    16:11   16:30    18:12    18:17    19:46   20:30
+    Sun 14  -        -       04:30   05:00    06:26    12:24   12:45    16:13   16:30    18:14    18:19    19:48   20:30
+    Mon 15  -        -       04:27   05:00    06:24    12:23   12:45    16:14   16:30    18:16    18:21    19:50   20:30
+    Tue 16  -        -       04:25   05:00    06:21    12:23   12:45    16:16   16:30    18:18    18:23    19:52   20:30
+    Wed 17  -        -       04:22   05:00    06:19    12:23   12:45    16:17   16:30    18:20    18:25    19:54   20:30
+    Thu 18  -        -       04:19   05:00    06:17    12:23   12:45    16:19   16:30    18:22    18:27    19:56   20:30
+    Fri 19  -        -       04:16   05:00    06:14    12:22   12:45    16:20   16:45    18:23    18:28    19:58   20:30
+    Sat 20  -        -       04:14   05:00    06:12    12:22   12:45    16:22   16:45    18:25    18:30    20:00   20:30
+    Sun 21  -        -       04:11   05:00    06:09    12:22   12:45    16:23   16:45    18:27    18:32    20:02   20:30
+    Mon 22  -        -       04:08   05:00    06:07    12:21   12:45    16:25   16:45    18:29    18:34    20:04   20:30
+    Tue 23  -        -       04:05   05:00    06:04    12:21   12:45    16:26   16:45    18:31    18:36    20:06   20:30
+    Wed 24  -        -       04:02   05:00    06:02    12:21   12:45    16:28   16:45    18:33    18:38    20:08   20:30
+    Thu 25  -        -       03:59   05:00    06:00    12:20   12:45    16:29   16:45    18:35    18:40    20:11   20:30
+    Fri 26  -        -       03:57   05:00    05:57    12:20   12:45    16:30   16:45    18:36    18:41    20:13   20:30
+    Sat 27  -        -       03:54   05:00    05:55    12:20   12:45    16:32   16:45    18:38    18:43    20:15   20:30
+    Sun 28  -        -       04:51   05:15    06:52    13:20   13:45    17:33   18:15    19:40    19:45    21:17   22:00
+    Mon 29  -        -       04:48   05:15    06:50    13:19   13:45    17:35   18:15    19:42    19:47    21:19   22:00
+    Tue 30  -        -       04:45   05:15    06:47    13:19   13:45    17:36   18:15    19:44    19:49    21:22   22:00
+    Wed 31  -        -       04:42   05:15    06:45    13:19   13:45    17:37   18:15    19:45    19:50    21:24   22:00
+
+    Suhoor ends at the time shown. Iftar is when Maghrib begins.
+    Sunday 28 March 2027: At 01:00 the clocks go forward 60 minutes. The times allow for it.
+    Dawn is at 18°, Asr at a shadow ratio of 2, and nightfall at 15°.
+
+    """
+}
+
+test "a dawn that outruns its waits within a week has a change in the middle of it" {
+  var chosen = Conventions { ..oslo(), change_day: :sunday }
+  chosen.asr.gathering = :fixed_wait(conventions.FixedWait { wait: 10 })
+  chosen.isha.gathering = chosen.asr.gathering
+  expect of_month(timetable.build(chosen), 4).plain_text() == """
+    Fjord Street Mosque
+    Prayer times for April 2028
+
+            Fajr                      Dhuhr            Asr              Maghrib           Isha
+    Date    Begins  Gathers  Sunrise  Begins  Gathers  Begins  Gathers  Begins   Gathers  Begins  Gathers
+    Sat 01  04:03   04:45    06:41    13:23   13:35    16:49   16:59    20:03    20:08    21:22   21:32
+    Sun 02  03:58   04:15    06:38    13:22   13:35    16:51   17:01    20:05    20:10    21:24   21:34
+    Mon 03  03:54   04:15    06:35    13:22   13:35    16:52   17:02    20:08    20:13    21:27   21:37
+    Tue 04  03:49   04:15    06:32    13:22   13:35    16:53   17:03    20:10    20:15    21:29   21:39
+    Wed 05  03:44   04:15    06:29    13:22   13:35    16:55   17:05    20:13    20:18    21:32   21:42
+    Thu 06  03:39   04:15    06:26    13:21   13:35    16:56   17:06    20:15    20:20    21:34   21:44
+    Fri 07  03:34   04:15    06:23    13:21   13:35    16:57   17:07    20:17    20:22    21:36   21:46
+    Sat 08  03:29   04:15    06:20    13:21   13:35    16:59   17:09    20:20    20:25    21:39   21:49
+    Sun 09  03:23   03:45    06:17    13:20   13:35    17:00   17:10    20:22    20:27    21:41   21:51
+    Mon 10  03:17   03:45    06:14    13:20   13:35    17:01   17:11    20:25    20:30    21:44   21:54
+    Tue 11  03:12   03:45    06:11    13:20   13:35    17:02   17:12    20:27    20:32    21:46   21:56
+    Wed 12  03:06   03:45    06:08    13:20   13:35    17:04   17:14    20:30    20:35    21:49   21:59
+    Thu 13  02:59   03:45    06:05    13:19   13:35    17:05   17:15    20:32    20:37    21:51   22:01
+    Fri 14  02:52   03:45    06:02    13:19   13:35    17:06   17:16    20:35    20:40    21:54   22:04
+    Sat 15  02:45   03:45    05:59    13:19   13:35    17:07   17:17    20:37    20:42    21:56   22:06
+    Sun 16  02:38   03:00    05:57    13:19   13:35    17:09   17:19    20:39    20:44    21:58   22:08
+    Mon 17  02:29   03:00    05:54    13:18   13:35    17:10   17:20    20:42    20:47    22:01   22:11
+    Tue 18  02:20   03:00    05:51    13:18   13:35    17:11   17:21    20:44    20:49    22:03   22:13
+    Wed 19  02:09   03:00    05:48    13:18   13:35    17:12   17:22    20:47    20:52    22:06   22:16
+    Thu 20  01:56   02:15    05:45    13:18   13:35    17:13   17:23    20:49    20:54    22:08   22:18
+    Fri 21  01:37   02:15    05:42    13:18   13:35    17:15   17:25    20:52    20:57    22:11   22:21
+    Sat 22  01:37*  02:15*   05:39    13:17   13:35    17:16   17:26    20:54    20:59    22:13   22:23
+    Sun 23  01:37*  02:15*   05:36    13:17   13:35    17:17   17:27    20:57    21:02    22:16   22:26
+    Mon 24  01:37*  02:15*   05:34    13:17   13:35    17:18   17:28    20:59    21:04    22:18   22:28
+    Tue 25  01:37*  02:15*   05:31    13:17   13:35    17:19   17:29    21:02    21:07    22:21   22:31
+    Wed 26  01:37*  02:15*   05:28    13:17   13:35    17:20   17:30    21:04    21:09    22:23   22:33
+    Thu 27  01:37*  02:15*   05:25    13:17   13:35    17:21   17:31    21:07    21:12    22:26   22:36
+    Fri 28  01:37*  02:15*   05:22    13:16   13:35    17:22   17:32    21:09    21:14    22:28   22:38
+    Sat 29  01:37*  02:15*   05:20    13:16   13:35    17:23   17:33    21:12    21:17    22:31   22:41
+    Sun 30  01:37*  02:15*   05:17    13:16   13:35    17:24   17:34    21:14    21:19    22:33   22:43
+
+    * Fajr by the committee's fallback rule: its time on the last night when twilight ended.
+    Dawn is at 18°, Asr at a shadow ratio of 1, and nightfall 80 minutes after sunset (100 in Ramadan).
+
+    """
+}
