@@ -160,7 +160,7 @@ pub fn schedule(slots: [Slot], clocks: Clocks) -> Schedule {
     is_best(slots, clocks, result.instants, result.short_runs.size)
   }
 
-  claim if fails NoRoom(_) {
+  claim if fails {
     any slot in slots { has_no_room(slot, clocks) }
   }
 
@@ -196,7 +196,7 @@ fn schedule_stretch(slots: [Slot], clocks: Clocks) -> Schedule {
     is_best(slots, clocks, result.instants, result.short_runs.size)
   }
 
-  claim if fails NoRoom(_) {
+  claim if fails {
     any slot in slots { has_no_room(slot, clocks) }
   }
 

@@ -2,6 +2,7 @@ import ./committees {
   Committee, FridayChoice, TwilightChoice, changing_on, southern, southern_years,
 }
 import ./conventions { Steady }
+import ./report
 import ./samples {
   bare_oslo, date, friday_lahore, lahore, manchester, manchester_file, oslo, sunday_manchester,
 }
@@ -398,36 +399,57 @@ fn keep_best(edit best: Map<Held, Score>, held: Held, score: Score) {
   best[held] = score
 }
 
-// No plan gets as far as this date.
-data DeadEnd { date: time.Date }
-
-// The best score of any plan that keeps to the committee's day.
-fn best_score(chosen: Conventions, prayer: Prayer, dates: [time.Date], year: [Periods]) -> Score {
+// Each day's permitted times on the clocks, or none if it has a fixed wait.
+fn steady_options(
+  chosen: Conventions,
+  prayer: Prayer,
+  dates: [time.Date],
+  year: [Periods],
+) -> List<List<Int>?> {
   wall = chosen.clocks()
+  List.filled_by(dates.size, n => {
+    if rule_on(chosen, prayer, dates[n]) is :fixed_wait(_) { return none }
+    instants = permitted_instants(chosen, prayer, dates[n], year[n].of(prayer))
+    some(instants.map(instant => wall.reading(instant) - clocks.midnight(dates[n])))
+  })
+}
+
+fn days_into_week(chosen: Conventions, today: time.Date) -> Int {
+  change_day = chosen.change_day else panic("the committee has chosen a day")
+  (today.weekday() - change_day.number).floor_mod(7)
+}
+
+// Whether one time suits all the steady days in a week, which may be partly outside the year.
+fn has_common_time(options: [List<Int>?], week_start: Int) -> Bool {
+  days = options[max(week_start, 0)..min(week_start + 7, options.size)].filter_map(times => times)
+  days.any(times => times.any(shown => days.all(other => other.has(shown))))
+}
+
+// The best score of any plan that keeps to the committee's day, in each week that one time suits.
+fn best_score(chosen: Conventions, prayer: Prayer, dates: [time.Date], year: [Periods]) -> Score {
+  options = steady_options(chosen, prayer, dates, year)
   var best = Map<Held, Score>()
   best[none] = (0, 0, 0)
   for n, today in dates {
-    is_change_day = chosen.change_day?.name == wording.weekday(today).lower_ascii()
     var next = Map<Held, Score>()
-    if rule_on(chosen, prayer, today) is :fixed_wait(_) {
+    times = options[n] else {
       for held, score in best { keep_best(edit next, none, ended(held, score)) }
       best = next
       continue
     }
 
-    times = permitted_instants(chosen, prayer, today, year[n].of(prayer))
-      .map(instant => wall.reading(instant) - clocks.midnight(today))
+    week_start = n - days_into_week(chosen, today)
+    may_change = n == week_start or not has_common_time(options, week_start)
     for held, score in best {
       for shown in times {
         if held is some((was, age)) and was == shown {
           keep_best(edit next, (shown, min(age + 1, 7)), (score.0, score.1, score.2 + shown))
-        } else if held is none or is_change_day {
+        } else if held is none or may_change {
           keep_best(edit next, (shown, 1), (ended(held, score).0, score.1 + 1, score.2 + shown))
         }
       }
     }
 
-    if next.is_empty() { fail DeadEnd { date: today } }
     best = next
   }
 
@@ -443,6 +465,29 @@ fn apart_from_steady_times(day: Day) -> Day {
   Day { ..day, entries }
 }
 
+// A time changes on another day only in a week that no one time suits, and each such is listed.
+fn check_other_days(timetable: Timetable, dates: [time.Date], year: [Periods]) {
+  chosen = timetable.conventions
+  options = Prayer.all.map(prayer => steady_options(chosen, prayer, dates, year))
+  var expected = List<Text>()
+  for n in 1..dates.size {
+    days_in = days_into_week(chosen, dates[n])
+    for prayer in Prayer.all {
+      (was, now) = (timetable.days[n - 1].entry(prayer), timetable.days[n].entry(prayer))
+      if was.rule is :fixed_wait(_) or now.rule is :fixed_wait(_) { continue }
+      if was.gathering.clock.minutes == now.gathering.clock.minutes or days_in == 0 { continue }
+
+      expect not has_common_time(options[Int(prayer)], week_start: n - days_in)
+      start = dates[n].plus_days(-days_in) else panic("not a date")
+      expected.push("Not on {wording.weekday(start)}: {prayer.title} changes on {dates[n]}")
+    }
+  }
+
+  lines = report.lines(timetable, :unreadable)
+  expect lines[timetable.short_runs.size..].first_items(expected.size + 1)
+    == expected + ["Couldn't compare with the earlier edition."]
+}
+
 fn check_change_day(chosen: Conventions) {
   without = build(Conventions { ..chosen, change_day: none }) catch _ {
     expect not refusal_of(chosen).starts_with("built")
@@ -453,11 +498,7 @@ fn check_change_day(chosen: Conventions) {
   year = dates.map(today => periods.on_date(chosen, today))
   var scores = List<Score>()
   for prayer in Prayer.all {
-    score = best_score(chosen, prayer, dates, year) catch DeadEnd(e) {
-      expect refusal_of(chosen).starts_with("{prayer.title} on {e.date}: no one time")
-      return
-    }
-
+    score = best_score(chosen, prayer, dates, year)
     if score.0 > 0 and not chosen.allow_short_runs.has(prayer) {
       expect refusal_of(chosen).starts_with("{prayer.title} can't keep every time for a week")
       return
@@ -471,19 +512,12 @@ fn check_change_day(chosen: Conventions) {
   days = timetable.days
   expect days.map(day => apart_from_steady_times(day))
     == without.days.map(day => apart_from_steady_times(day))
+  check_other_days(timetable, dates, year)
   for prayer in Prayer.all {
-    var total = 0
-    for n, day in days {
-      entry = day.entry(prayer)
-      if entry.rule is :fixed_wait(_) { continue }
-
-      total += entry.gathering.clock.minutes
-      was = (days.get(n - 1) else continue).entry(prayer)
-      if was.rule is :steady(_) and was.gathering.clock.minutes != entry.gathering.clock.minutes {
-        expect chosen.change_day?.name == wording.weekday(day.date).lower_ascii()
-      }
-    }
-
+    total = days
+      .map(day => day.entry(prayer))
+      .filter(entry => entry.rule is :steady(_))
+      .sum(entry => entry.gathering.clock.minutes)
     lengths = run_lengths(timetable, prayer)
     expect (lengths.count(length => length < 7), lengths.size, total) == scores[Int(prayer)]
   }
@@ -503,10 +537,18 @@ test "times change on the committee's day, as steadily as they can, and no other
   check_change_day(chosen)
 }
 
-test "so do any committee's, unless one can't wait for that day" (
+test "so do any committee's, except in a week that no one time suits" (
   committee: Committee,
   friday: FridayChoice,
   change_day: Weekday,
 ) {
   check_change_day(changing_on(committee.with_friday(friday), change_day, extra_wait: each(0, 90)))
+}
+
+test "so do the examples', whichever day is chosen" {
+  change_day = each(Weekday.all)
+  check_change_day(Conventions {
+    ..each(manchester(), oslo(), southern().conventions()),
+    change_day,
+  })
 }
