@@ -1,12 +1,6 @@
 # Notes
 
 ## Open questions
-- **What if no time can wait for `change_day`?** A clock change moves every prayer by an hour, and
-  Ramadan's own waits may share no time with the usual ones. For now the year is refused (rule 6):
-  no time changes on another day, and no wait is stretched. So the Manchester example, whose clocks
-  change on Sundays, works with `"sunday"` and is refused with `"friday"`. Friday works there with
-  an hour more on each `max_wait` and an Asr margin of 15. At its margin of 45, no waits are enough.
-  Should a time also be allowed to change on the day that the clocks do?
 - **What if `publish` is cut off just after it replaces the folder?** A kill, a power cut or a
   failing disk then leaves the new edition with its changes unlisted (rule 12), and publishing again
   finds none. The only sign is that it never printed `Published`. Should it keep the earlier board
@@ -27,8 +21,9 @@
    starts after Dhuhr begins and after the previous sitting's prayer, and each prayer leaves Dhuhr's
    margin.
 9. Adding `friday` moves no other time.
-10. With `change_day`, one steady time gives way to another only on that weekday, going by the row's
-    date. If that day has Jumu'ah, Dhuhr's new time is first shown on the Saturday.
+10. With `change_day`, one steady time gives way to another off that weekday only in a week that no
+    one time suits, and we're told. That goes by the row's date. If the day has Jumu'ah, Dhuhr's new
+    time is first shown on the Saturday.
 11. Adding `change_day` moves no prayer's beginning, no fixed wait's gathering and no sitting.
 12. Publishing again never changes a gathering or sitting without telling us.
 
@@ -43,13 +38,15 @@
 - Of schedules that are equally steady, the one with the earliest gatherings is chosen.
 - Without `change_day`, a time may change on any day of the week. Each prayer's changes are planned
   separately.
-- `change_day` also holds when the clocks change, when Ramadan has steady waits of its own, and for
-  a prayer in `allow_short_runs`. If a time can't be kept until that weekday, the year is refused,
-  and the message names the prayer and the first days that no one time suits.
+- In a week that one time suits, `change_day` holds even when the clocks change, when Ramadan has
+  steady waits of its own, and for a prayer in `allow_short_runs`. If a fixed wait starts and stops
+  within one week, the steady days on each side of it are judged separately.
+- A refusal for short runs advises wider waits just if the widest would prevent them.
 - A time that starts on 1 January or after a fixed wait needn't start on `change_day`. If it then
   has to change within a week, that's a short run like any other.
 - With `friday`, Dhuhr is planned as if it gathered every day. So a short run or a refusal counts
-  its Fridays, even for a run that's just one Friday and so is on no sheet.
+  its Fridays, even for a run that's just one Friday and so is on no sheet. A change off
+  `change_day` is listed for the date that it's planned, even if that has Jumu'ah.
 - Each year is planned alone, so its first and last runs must last a week too, and the notice for
   1 January gives every gathering. If that day has Jumu'ah, Dhuhr's comes on 2 January.
 - A place that has a day with no sunrise or sunset is refused.

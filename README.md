@@ -113,10 +113,12 @@ dates, and the steady time after it starts the next day. Jumu'ah's sittings aren
 a day with Jumu'ah, a new time for Dhuhr is first shown and announced on the Saturday.
 
 Each time then has to suit every day until the next such weekday, so there may be more changes, or
-later times. If no time does, the command exits with 1, and names the prayer and the days. That's
-likeliest where the clocks change on another weekday, since one time has to suit both sides of the
-hour's jump. The Manchester example works as it is with `"sunday"`. For `"friday"` it needs longer
-waits and a smaller margin for Asr, such as an hour more on each `max_wait` and a margin of 15.
+later times. A week runs from one `change_day` to the day before the next. If no one time suits all
+of a prayer's steady days in a week, its time may change on any day of that week. That's likeliest
+when the clocks change on another weekday. The waits, the margins and the rule on short runs still
+hold, and `publish` lists each such change, after any short runs:
+
+    Not on Friday: Fajr changes on 2027-03-28
 
 ## What's proved, and what's tested
 The proofs start from the sun's times as the program calculates them, and stop at the timetable and
@@ -128,10 +130,12 @@ the lists of notices and changes in memory. They don't rule out a panic. For any
   either. Its wait is one that's permitted on that date, in or out of Ramadan. A steady one is round
   on the clocks, and none is at a time that happens twice.
 - **Steadiness.** Every steady time lasts a week or more, unless its prayer is in
-  `allow_short_runs`. With `change_day`, one steady time gives way to another only on that weekday.
-  Within its rules, each prayer has as few runs of under a week as it can, and then as few changes.
-  Once its periods are known, a prayer is refused only if no times could meet its rules. All of this
-  counts a Dhuhr that's planned, but not shown, on each Friday with Jumu'ah.
+  `allow_short_runs`. With `change_day`, one steady time gives way to another only on that weekday,
+  or in a week that no one time suits, and then it's in the list of changes on other days. Within
+  its rules, each prayer has as few runs of under a week as it can, and then as few changes. Once
+  its periods are known, a prayer is refused only if some day has no room, or every plan has a short
+  run that isn't allowed. All of this counts a Dhuhr that's planned, but not shown, on each Friday
+  with Jumu'ah.
 - **Jumu'ah.** With `friday`, every Friday has its number of sittings, in or out of Ramadan, and no
   other day has any. Each sermon starts after Dhuhr begins and after the previous sitting's prayer,
   and each prayer leaves Dhuhr's margin. The times keep every part of the setting, and none happens
@@ -167,7 +171,7 @@ Only tested:
 - That adding `friday` moves no other time, and that its refusal comes after any other and names the
   first Friday with no room.
 - That each name in `change_day` stands for the right weekday, that adding it moves no beginning,
-  fixed wait's gathering or sitting, and that its refusal names the right days.
+  fixed wait's gathering or sitting, and that `publish` prints just the changes on other days.
 - That the sheets, the board and the notices show the timetable's times, sittings and marks, and
   agree, and that none shows Dhuhr's gathering on a day with Jumu'ah.
 - The marks in a refusal and in `publish`'s list of short runs.
@@ -181,5 +185,5 @@ The tests of the sky, the outputs and the notices run on the two examples, and o
 src/committees.tests draws from 64° south to 64° north. Those have northern and southern clock
 changes, every fallback rule, delays, fixed waits, one to six sittings or none, and Ramadans that
 come twice or cross the year's end. Plans with `change_day` are compared with a slow model's on such
-years too, and their outputs are tested for Manchester and Lahore. No test lays a page out, so none
-shows that it fits on A4.
+years too, and their outputs are tested for the two examples and Lahore. No test lays a page out, so
+none shows that it fits on A4.

@@ -26,10 +26,6 @@ pub data Schedule { instants: List<Minute>, short_runs: List<ShortRun> }
 // No time on this day meets the committee's rule.
 pub data NoRoom { slot: Slot }
 
-// The time would have to change after `since` and by the slot's date, and none of those days is the
-// committee's day for changes.
-pub data CannotWait { since: time.Date, slot: Slot }
-
 // What must never fail, whatever the rule is.
 pub spec fn is_safe(period: Period, margin: Int, instant: Minute) -> Bool {
   period.begins < instant and instant + margin <= period.ends
@@ -58,23 +54,42 @@ pub spec fn has_no_room(slot: Slot, clocks: Clocks) -> Bool {
   every instant: Minute { not suits(slot, clocks, instant) }
 }
 
-// Whether a day may have the steady time `now` when the day before had `was`. Each is none if its
-// day has a fixed wait.
-pub spec fn may_follow(was: Int?, now: Int?, date: time.Date, change_day: Weekday?) -> Bool {
-  chosen = change_day else return true
-  was is none or now is none or was == now or date.weekday() == chosen.number
+// Whether the congregation may gather when the clocks show this time.
+pub spec fn suits_time(slot: Slot, clocks: Clocks, shown: Int) -> Bool {
+  any instant: Minute {
+    suits(slot, clocks, instant) and clock_time(slot, clocks, instant) == shown
+  }
 }
 
-pub spec fn keeps_change_day(slots: [Slot], times: [Int?]) -> Bool {
+// Whether these are steady days in one week, and no one time suits them all.
+pub spec fn forces_change(days: [Slot], clocks: Clocks) -> Bool {
+  (every n, slot in days {
+    slot.rule is :steady(_) and (n == 0 or not slot.is_change_day())
+  })
+    and every shown: Int {
+      any slot in days { not suits_time(slot, clocks, shown) }
+    }
+}
+
+pub spec fn week_forces_change(slots: [Slot], clocks: Clocks, day: Int) -> Bool {
+  any first in 0..=day {
+    any end in day + 1..=slots.size { forces_change(slots[first..end], clocks) }
+  }
+}
+
+// `times` has none for a day with a fixed wait.
+pub spec fn keeps_change_day(slots: [Slot], clocks: Clocks, times: [Int?]) -> Bool {
   times.size == slots.size and every day in 1..slots.size {
-    may_follow(times[day - 1], times[day], slots[day].date, slots[day].change_day)
+    if times[day - 1] is some(was) and times[day] is some(now) and was != now {
+      slots[day].is_change_day() or week_forces_change(slots, clocks, day)
+    }
   }
 }
 
 pub spec fn all_suit(slots: [Slot], clocks: Clocks, instants: [Minute]) -> Bool {
   instants.size == slots.size
     and (every day, slot in slots { suits(slot, clocks, instants[day]) })
-    and keeps_change_day(slots, steady_times(slots, clocks, instants))
+    and keeps_change_day(slots, clocks, steady_times(slots, clocks, instants))
 }
 
 // What the clocks show at `instant`, counted from the midnight that starts the slot's date.
@@ -126,7 +141,8 @@ fn Slot.permits(self, clocks: Clocks, instant: Minute) -> Bool {
   fits_rule and instant + @margin <= @period.ends and not clocks.is_ambiguous(instant)
 }
 
-fn Slot.may_change(self) -> Bool {
+// Every day is, unless the committee has chosen one.
+fn Slot.is_change_day(self) -> Bool {
   chosen = @change_day else return true
   @date.weekday() == chosen.number
 }
@@ -143,7 +159,8 @@ spec fn are_options(options: Map<Int, Minute>, slot: Slot, clocks: Clocks) -> Bo
 
 // The permitted instants, by the time that the clocks show for each.
 fn Slot.options(self, clocks: Clocks) -> Map<Int, Minute> {
-  claim if succeeds { are_options(result, self, clocks) } else { has_no_room(self, clocks) }
+  claim fails == has_no_room(self, clocks)
+  claim if succeeds { are_options(result, self, clocks) }
 
   var options = Map<Int, Minute>()
   for instant in @period.begins..@period.ends {
@@ -216,16 +233,23 @@ fn schedule_stretch(slots: [Slot], clocks: Clocks) -> Schedule {
 
   choices = List.filled_by(slots.size, day => Choice {
     times: Set.of(options[day].keys()),
-    may_change: slots[day].may_change(),
+    may_change: may_change(slots, options, day),
   })
 
   prove every day, slot in slots { offers_all(choices[day].times, slot, clocks) }
   proof every_schedule_is_offered(slots, clocks, choices)
   planned = steady.steadiest(choices, week: 7) catch NoPlan(e) {
-    fail CannotWait { since: slots[e.first].date, slot: slots[e.last] }
+    // These steps show that this can't happen, so no panic stands in for a refusal.
+    proof is_never_stuck(slots, clocks, choices, e)
+    prove false
+    panic("each week either has one time that suits it, or may change on any day")
   }
 
   instants = List.filled_by(slots.size, day => options[day][planned.times[day]])
+  prove every day, slot in slots {
+    clock_time(slot, clocks, instants[day]) == planned.times[day]
+  }
+
   prove steady_times(slots, clocks, instants) == planned.times.map(each => some(each))
   short_runs = planned.short_runs.map(run => {
     first = slots[run.start].date
@@ -240,6 +264,45 @@ fn schedule_stretch(slots: [Slot], clocks: Clocks) -> Schedule {
   })
 
   Schedule { instants, short_runs }
+}
+
+// Where the week that has this day starts and ends, as far as the slots go.
+fn week_of(slots: [Slot], day: Size) -> (Size, Size) {
+  require day < slots.size
+  claim result.0 <= day < result.1 and is_whole_week(slots, result.0, result.1)
+
+  first = slots[..day + 1].find_last_where(slot => slot.is_change_day()) else 0
+  later = slots[day + 1..]
+  (first, day + 1 + (later.find_where(slot => slot.is_change_day()) else later.size))
+}
+
+fn share_a_time(days: [Map<Int, Minute>]) -> Bool {
+  require days.size > 0
+  claim result == have_common_time(days)
+
+  days[0].keys().any(shown => days.all(day => day.has(shown)))
+}
+
+// `options` has each slot's.
+fn may_change(slots: [Slot], options: [Map<Int, Minute>], day: Size) -> Bool {
+  require day < slots.size, options.size == slots.size
+  claim every clocks: Clocks {
+    if are_steady_options(options, slots, clocks) {
+      result == (slots[day].is_change_day() or week_forces_change(slots, clocks, day))
+    }
+  }
+
+  (first, end) = week_of(slots, day)
+  prove every clocks: Clocks {
+    if are_steady_options(options, slots, clocks) {
+      week_forces_change(slots, clocks, day) == not have_common_time(options[first..end])
+    }
+  } by {
+    whole_week_decides(slots, clocks, first, end, day)
+    options_decide(slots[first..end], clocks, options[first..end])
+  }
+
+  slots[day].is_change_day() or not share_a_time(options[first..end])
 }
 
 // Whether the widest waits would let every time last a week. None can if, say, only a few days come
@@ -265,12 +328,6 @@ pub fn NoRoom.reason(self, clocks: Clocks) -> Text {
   ends = Time { clock: clocks.time_on(date, period.ends), is_fallback: period.is_end_fallback }
   "its period, from {begins} to {ends}, has no room for {wanted} with a margin of {margin}"
     + repeat_caveat(period, clocks)
-}
-
-pub fn CannotWait.reason(self) -> Text {
-  chosen = @slot.change_day else panic("without a change day, a time never has to wait")
-  "no one time meets its rules on every day from {@since} to {@slot.date}, "
-    + "and it can't change in between, since change_day is \"{chosen.name}\""
 }
 
 // What a refusal adds if the clocks show some of the period's times twice.

@@ -28,13 +28,7 @@ fn slots_from(first: Str, count: Int, begins: fn(Int) -> Int, rule: Gathering) -
 // The times that a schedule takes in turn, and then its short runs, or else why there isn't one.
 fn described(slots: [Slot]) -> Text {
   wall = british()
-  found = schedule(slots, wall) catch e {
-    return match e {
-      NoRoom(no_room) => no_room.reason(wall)
-      CannotWait(stuck) => stuck.reason()
-    }
-  }
-
+  found = schedule(slots, wall) catch NoRoom(e) { return e.reason(wall) }
   var times = List<Text>()
   for index, slot in slots {
     clock = wall.time_on(slot.date, found.instants[index])
@@ -74,12 +68,23 @@ test "a time changes on the committee's day, even if that takes an extra change"
   expect described(changing_on(:monday, slots)) == "06:30 06:45 07:00"
 }
 
-test "a time that can't wait for that day is refused, even when the clocks change" {
+test "a time that can't wait for that day changes when it must" {
   slots = slots_from("2027-03-21", 14, _ => 12 * 60 + 15, quarter_hours)
-  expect described(changing_on(:sunday, slots)) == "12:30 13:30"
-  expect described(changing_on(:friday, slots))
-    == "no one time meets its rules on every day from 2027-03-26 to 2027-03-28, "
-      + `and it can't change in between, since change_day is "friday"`
+  expect described(changing_on(each(Weekday.all), slots)) == "12:30 13:30"
+}
+
+test "in a week that no one time suits, it may change on any day, and more than once" {
+  slots = slots_from("2027-01-01", 16, n => 360 + 60 * (Int(n >= 8) + Int(n >= 9)), quarter_hours)
+  expect described(changing_on(:friday, slots)) == "06:15 07:15 08:15; 07:15 on 2027-01-09"
+}
+
+test "days with a fixed wait don't free the rest of their week" {
+  // 06:15 could last until Thursday the 7th, but 06:30 suits all of that week's steady days.
+  begins = [345, 345, 345, 360, 360, 360, 360, 375]
+  slots = slots_from("2027-01-01", 8, n => begins[n], quarter_hours)
+    + slots_from("2027-01-09", 2, _ => 600, after_five)
+  expect described(slots) == "06:15 06:30 10:05; 06:30 on 2027-01-08"
+  expect described(changing_on(:monday, slots)).ends_with("06:30 from 2027-01-04 to 2027-01-08")
 }
 
 test "a fixed wait starts and stops on its own dates, whatever the day for changes" {

@@ -76,23 +76,14 @@ test "a Friday with no room exits with 1, and a mistake in its setting with 2" w
   })
 }
 
-test "a change_day that can't be kept exits with 1, and one that's no weekday with 2"
-    with scenarios {
-  (value, exit_code, named) = each(
-    (
-      `"friday"`,
-      1,
-      "timetable: Fajr on 2027-03-28: no one time meets its rules on every day from 2027-03-26",
-    ),
-    (`"fri"`, 2, "change_day"),
-    ("5", 2, "change_day"),
-  )
+test "a change_day that's no weekday exits with 2" with scenarios {
+  value = each(`"fri"`, "5")
   with_tool(() => {
     write_file("x", with_change_day(manchester_file, value))
     for command in ["publish x out", "month x 1"] {
       refused = run_command(command)
-      expect refused.exit_code == exit_code and refused.stdout == ""
-      expect refused.stderr.contains(named) and refused.stderr.contains("change_day")
+      expect refused.exit_code == 2 and refused.stdout == ""
+      expect refused.stderr.contains("change_day")
     }
 
     expect read_file("out/2027/board.json") is none

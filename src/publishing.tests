@@ -253,3 +253,8 @@ test "the outputs agree when times change on one weekday" {
   chosen = each(sunday_manchester(), friday_lahore(:friday), friday_lahore(:saturday))
   check_agreement(outputs(timetable.build(chosen)))
 }
+
+test "and when some can't wait for it" {
+  chosen = Conventions { ..each(friday_manchester(), oslo()), change_day: :friday }
+  check_agreement(outputs(timetable.build(chosen)))
+}

@@ -1,14 +1,21 @@
 // What `publish` tells the committee about the year that it has written.
+import time
 import ./clocks { Time }
-import ./conventions { Prayer }
+import ./conventions { Prayer, Weekday }
 import ./editions { Earlier, Meeting }
-import ./timetable { Timetable }
+import ./timetable { Day, Timetable }
 import ./wording
 
 pub fn lines(year: Timetable, earlier: Earlier) -> List<Text> {
   var listed = year.short_runs.map(((prayer, run)) => "Under a week: {prayer.title} at {run}")
   var quoted = year.short_runs.map(((prayer, run)) => (prayer, run.time))
   var fallback_notes = wording.fallback_notes(year.conventions)
+  if year.conventions.change_day is some(change_day) {
+    for (date, prayer) in off_day_changes(year.days, change_day) {
+      listed.push("Not on {wording.weekday_name(change_day)}: {prayer.title} changes on {date}")
+    }
+  }
+
   match earlier {
     :nothing => {}
     :unreadable => listed.push("Couldn't compare with the earlier edition.")
@@ -34,4 +41,39 @@ fn quotes(prayer: Prayer, meeting: Meeting) -> List<(Prayer, Time)> {
     :gathering(shown) => [(prayer, shown)]
     :jumuah(sittings) => sittings.flat_map(each => [(prayer, each.sermon), (prayer, each.prayer)])
   }
+}
+
+// Whether one steady time gives way to another on the day numbered `n`, and that's another weekday.
+// Dhuhr counts as it's planned, even on a day with Jumu'ah.
+spec fn changes_off_day(days: [Day], n: Int, prayer: Prayer, change_day: Weekday) -> Bool {
+  column = timetable.steady_column(days, prayer)
+  0 < n < days.size
+    and days[n].date.weekday() != change_day.number
+    and column[n - 1] is some(was)
+    and column[n] is some(now)
+    and was != now
+}
+
+fn off_day_changes(days: [Day], change_day: Weekday) -> List<(time.Date, Prayer)> {
+  claim every n, day in days {
+    every prayer: Prayer {
+      if changes_off_day(days, n, prayer, change_day) { result.has((day.date, prayer)) }
+    }
+  }
+
+  var found = List<(time.Date, Prayer)>()
+  for n in 1..days.size {
+    if days[n].date.weekday() == change_day.number { continue }
+
+    for prayer in Prayer.all {
+      (was, now) = (days[n - 1].entry(prayer), days[n].entry(prayer))
+      if was.rule is :steady(_)
+          and now.rule is :steady(_)
+          and was.gathering.clock.minutes != now.gathering.clock.minutes {
+        found.push((days[n].date, prayer))
+      }
+    }
+  }
+
+  found
 }

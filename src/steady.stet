@@ -79,10 +79,19 @@ pub spec fn is_chosen_from(times: [Int?], choices: [Choice]) -> Bool {
     and every day in 1..times.size { choices[day].may_change or times[day - 1] == times[day] }
 }
 
+pub spec fn NoPlan.is_true_of(self, choices: [Choice]) -> Bool {
+  @first <= @last < choices.size
+    and (every day in @first + 1..=@last { not choices[day].may_change })
+    and every time: Int {
+      any day in @first..=@last { not choices[day].times.has(time) }
+    }
+}
+
 // `choices` has what each day permits. The runs cover the days in order, and as few of them as
 // possible are under a week. Of such plans, this has the fewest runs, and then the earliest times.
 pub fn plan(choices: [Choice], week: Week) -> List<Run> {
   claim if succeeds { covers(result, choices, choices.size) }
+  claim if fails NoPlan(e) { e.is_true_of(choices) }
   claim every other: [Run] {
     if succeeds and covers(other, choices, choices.size) {
       score(result, week) <= score(other, week)
@@ -115,6 +124,7 @@ pub fn plan(choices: [Choice], week: Week) -> List<Run> {
       }
 
       first = choices[..day + 1].find_last_where(choice => choice.may_change) else 0
+      prove every time: Int { not fits(Run { start: first, end: day + 1, time }, choices) }
       fail NoPlan { first, last: day }
     }
 
@@ -159,6 +169,8 @@ pub fn steadiest(choices: [Choice], week: Week) -> Steadiest {
         and unsteadiness(result.times.map(time => some(time)), week) <= unsteadiness(other, week)
     }
   }
+
+  claim if fails NoPlan(e) { e.is_true_of(choices) }
 
   runs = plan(choices, week)
   var times = List<Int>()

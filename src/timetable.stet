@@ -3,8 +3,8 @@ part proofs/timetable
 
 import time
 import ./clocks { Clocks, Minute, Time }
-import ./conventions { Conventions, Gathering, Prayer, Weekday }
-import ./gatherings { CannotWait, NoRoom, Schedule, ShortRun, Slot }
+import ./conventions { Conventions, Gathering, Prayer }
+import ./gatherings { NoRoom, Schedule, ShortRun, Slot }
 import ./jumuah { Sitting }
 import ./periods { NoTime, Period, Periods }
 import ./steady { unsteadiness }
@@ -112,20 +112,32 @@ pub spec fn has_right_sittings(
     and jumuah.keeps_rules(day.sittings, day.date, dhuhr, chosen, clocks)
 }
 
+// The prayer's period and rules on each of these days. A day that has no periods is left out.
+pub spec fn slots_on(days: [Day], prayer: Prayer, chosen: Conventions) -> [Slot] {
+  days.filter_map(day => {
+    if periods.on_date(chosen, day.date) returns found {
+      some(slot(chosen, prayer, day.date, found))
+    } else {
+      none
+    }
+  })
+}
+
 // Rule 10 of NOTES.md: if two rows in a row have steady times that differ, the second is on the
-// committee's weekday.
-pub spec fn changes_on(days: [Day], prayer: Prayer, change_day: Weekday?) -> Bool {
-  chosen = change_day else return true
+// committee's weekday, or in a week that no one time suits.
+pub spec fn changes_on(days: [Day], prayer: Prayer, chosen: Conventions, clocks: Clocks) -> Bool {
+  change_day = chosen.change_day else return true
   column = steady_column(days, prayer)
   every n in 1..days.size {
     if column[n - 1] is some(was) and column[n] is some(now) and was != now {
-      days[n].date.weekday() == chosen.number
+      days[n].date.weekday() == change_day.number
+        or gatherings.week_forces_change(slots_on(days, prayer, chosen), clocks, n)
     }
   }
 }
 
 pub spec fn keeps_rules(days: [Day], prayer: Prayer, chosen: Conventions, clocks: Clocks) -> Bool {
-  changes_on(days, prayer, chosen.change_day) and every day in days {
+  changes_on(days, prayer, chosen, clocks) and every day in days {
     periods.on_date(chosen, day.date) returns found
       and is_right(day, prayer, found.of(prayer), chosen, clocks)
   }
@@ -175,7 +187,8 @@ pub fn build(chosen: Conventions) -> Timetable {
   }
 
   claim if succeeds {
-    every prayer: Prayer { changes_on(result.days, prayer, chosen.change_day) }
+    clocks = chosen.clocks()
+    every prayer: Prayer { changes_on(result.days, prayer, chosen, clocks) }
   }
 
   // Of all the timetables that keep a prayer's rules, this is one of the steadiest.
@@ -202,7 +215,7 @@ pub fn build(chosen: Conventions) -> Timetable {
   dates = chosen.first_day().through(chosen.last_day())
   year = dates.map(date => periods.on_date(chosen, date))
   clocks = chosen.clocks()
-  prove every prayer: Prayer { right_rows_suit(prayer, chosen, clocks, dates, year) } by {
+  prove every prayer: Prayer { slots_match_rules(prayer, chosen, clocks, dates, year) } by {
     slots_have_the_rules(prayer, chosen, clocks, dates, year)
   }
 
@@ -224,7 +237,7 @@ fn arrange(chosen: Conventions, clocks: Clocks, dates: [time.Date], year: [Perio
   claim if succeeds {
     every prayer: Prayer {
       are_steadiest(result.days, prayer, slots_of(chosen, prayer, dates, year), clocks)
-        and changes_on(result.days, prayer, chosen.change_day)
+        and rows_suit(result.days, prayer, slots_of(chosen, prayer, dates, year), clocks)
         and (chosen.allow_short_runs.has(prayer) or has_whole_weeks(result.days, prayer))
     }
   }
@@ -259,11 +272,16 @@ fn arrange(chosen: Conventions, clocks: Clocks, dates: [time.Date], year: [Perio
 
   prove every prayer: Prayer {
     are_steadiest(days, prayer, slots_of(chosen, prayer, dates, year), clocks)
-      and changes_on(days, prayer, chosen.change_day)
+      and rows_suit(days, prayer, slots_of(chosen, prayer, dates, year), clocks)
       and (chosen.allow_short_runs.has(prayer) or has_whole_weeks(days, prayer))
   } by {
     own = slots_of(chosen, prayer, dates, year)
     may_be_short = chosen.allow_short_runs.has(prayer)
+    prove every n, row in days {
+      row_suits(row, prayer, own[n], clocks)
+        and gathering_in(row, prayer) == schedules[Int(prayer)].instants[n]
+    }
+
     prove gatherings_in(days, prayer) == schedules[Int(prayer)].instants
     rows_keep_change_day(days, prayer, own, clocks, schedules[Int(prayer)].instants)
     rows_are_steady(days, prayer, own, clocks, schedules[Int(prayer)], may_be_short)
@@ -296,13 +314,8 @@ fn steady_schedule(chosen: Conventions, prayer: Prayer, slots: [Slot], clocks: C
     }
   }
 
-  schedule = gatherings.schedule(slots, clocks) catch e {
-    (date, reason) = match e {
-      NoRoom(no_room) => (no_room.slot.date, no_room.reason(clocks))
-      CannotWait(stuck) => (stuck.slot.date, stuck.reason())
-    }
-
-    fail NoTime { date, event: prayer.title, reason }
+  schedule = gatherings.schedule(slots, clocks) catch NoRoom(e) {
+    fail NoTime { date: e.slot.date, event: prayer.title, reason: e.reason(clocks) }
   }
 
   if not schedule.short_runs.is_empty() and not chosen.allow_short_runs.has(prayer) {

@@ -1,7 +1,7 @@
 import ./committees {
   Committee, FridayChoice, TwilightChoice, changing_on, southern, southern_years,
 }
-import ./conventions { Steady }
+import ./conventions { Steady, Weekday }
 import ./report
 import ./samples {
   bare_oslo, date, friday_lahore, lahore, manchester, manchester_file, oslo, sunday_manchester,
@@ -353,23 +353,20 @@ test "a day with no room for its gathering refuses the whole year" {
   expect build(edited(`"margin": 45`, `"margin": 100`)) fails NoTime { event: "Asr", .. }
 }
 
-test "Ramadan's own steady waits don't move the day for changes" {
+test "Ramadan's own steady waits start and end on another day, if they share no time with the usual" {
   // Ramadan's nights start on a Sunday and end on a Monday.
   var chosen = lahore(:friday)
   chosen.isha.ramadan_gathering = :steady(Steady { min_wait: 60, max_wait: 90, round_to: 15 })
-  expect refusal_of(chosen).starts_with("Isha on 2027-02-07: no one time meets its rules")
+  expect report.lines(build(chosen), :nothing)
+    == ["Not on Friday: Isha changes on 2027-02-07", "Not on Friday: Isha changes on 2027-03-09"]
   chosen.change_day = :sunday
-  expect refusal_of(chosen).starts_with("Isha on 2027-03-09: no one time meets its rules")
+  expect report.lines(build(chosen), :nothing) == ["Not on Sunday: Isha changes on 2027-03-09"]
 }
 
-test "allowing short runs doesn't allow a change on another day" {
-  chosen = Conventions {
-    ..manchester(),
-    change_day: :friday,
-    allow_short_runs: copy Prayer.all[..],
-  }
-
-  expect build(chosen) fails NoTime { event: "Fajr", .. }
+test "allowing short runs allows no more changes on another day" {
+  chosen = Conventions { ..manchester(), change_day: :friday }
+  expect build(Conventions { ..chosen, allow_short_runs: copy Prayer.all[..] }).days
+    == build(chosen).days
 }
 
 test "a time that starts after a fixed wait, and can't outlast the next day for changes, is short" {
@@ -546,9 +543,6 @@ test "so do any committee's, except in a week that no one time suits" (
 }
 
 test "so do the examples', whichever day is chosen" {
-  change_day = each(Weekday.all)
-  check_change_day(Conventions {
-    ..each(manchester(), oslo(), southern().conventions()),
-    change_day,
-  })
+  usual = each(manchester(), oslo(), southern().conventions())
+  check_change_day(Conventions { ..usual, change_day: each(Weekday.all) })
 }

@@ -1,13 +1,14 @@
 // Phrases that more than one output uses.
 import time
 import ./clocks { Time }
-import ./conventions { Conventions, Prayer }
+import ./conventions { Conventions, Prayer, Weekday }
 
 const weekdays: [Str; 7] = [
   "Monday", "Tuesday", "Wednesday", "Thursday", "Friday", "Saturday", "Sunday",
 ]
 
 pub fn weekday(date: time.Date) -> Str { weekdays[date.weekday() - 1] }
+pub fn weekday_name(day: Weekday) -> Str { weekdays[day.number - 1] }
 pub fn month_name(month: time.Month) -> Str { time.month_names[month - 1] }
 
 // Such as "Sunday 28 March 2027".

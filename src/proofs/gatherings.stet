@@ -18,6 +18,10 @@ proof fn best_parts_join(slots: [Slot], clocks: Clocks, at: Int, first: Schedule
   spec joined = first.instants + rest.instants
   claim is_best(slots, clocks, joined, first.short_runs.size + rest.short_runs.size)
 
+  spec times = steady_times(slots, clocks, joined)
+  prove times[..at] == steady_times(slots[..at], clocks, first.instants)
+  prove times[at..] == steady_times(slots[at..], clocks, rest.instants)
+  parts_keep_change_day(slots, clocks, at, times)
   parts_add_up(slots, clocks, at, joined)
   prove every other: [Minute] {
     if all_suit(slots, clocks, other) {
@@ -43,7 +47,72 @@ proof fn parts_add_up(slots: [Slot], clocks: Clocks, at: Int, instants: [Minute]
     == unsteadiness(first, week: 7).1 + unsteadiness(rest, week: 7).1
 
   prove whole[..at] == first and whole[at..] == rest
+  parts_keep_change_day(slots, clocks, at, whole)
   steady.unsteadiness_of_parts(whole, at, week: 7)
+}
+
+proof fn parts_keep_change_day(slots: [Slot], clocks: Clocks, at: Int, times: [Int?]) {
+  require starts_stretch(slots, at), times.size == slots.size
+  require times[at - 1] is none or times[at] is none
+  claim keeps_change_day(slots, clocks, times)
+    == (keeps_change_day(slots[..at], clocks, times[..at])
+      and keeps_change_day(slots[at..], clocks, times[at..]))
+
+  prove every day in 0..at {
+    week_forces_change(slots, clocks, day) == week_forces_change(slots[..at], clocks, day)
+  } by {
+    forced_before(slots, clocks, at, day)
+  }
+
+  prove every day in at..slots.size {
+    week_forces_change(slots, clocks, day) == week_forces_change(slots[at..], clocks, day - at)
+  } by {
+    forced_after(slots, clocks, at, day)
+  }
+}
+
+// The days that force a change are all steady, so they're on one side of a stretch's start.
+proof fn forced_before(slots: [Slot], clocks: Clocks, at: Int, day: Int) {
+  require starts_stretch(slots, at), 0 <= day < at
+  claim week_forces_change(slots, clocks, day) == week_forces_change(slots[..at], clocks, day)
+}
+
+proof fn forced_after(slots: [Slot], clocks: Clocks, at: Int, day: Int) {
+  require starts_stretch(slots, at), at <= day < slots.size
+  claim week_forces_change(slots, clocks, day) == week_forces_change(slots[at..], clocks, day - at)
+}
+
+// Whether the days from `first` until `end` are in one week, and the slots have no more of it.
+spec fn is_whole_week(slots: [Slot], first: Int, end: Int) -> Bool {
+  0 <= first < end <= slots.size
+    and (first == 0 or slots[first].is_change_day())
+    and (end == slots.size or slots[end].is_change_day())
+    and every day in first + 1..end { not slots[day].is_change_day() }
+}
+
+// A time that suits a whole week suits any part of it.
+proof fn whole_week_decides(slots: [Slot], clocks: Clocks, first: Int, end: Int, day: Int) {
+  require is_whole_week(slots, first, end), first <= day < end
+  require every slot in slots { slot.rule is :steady(_) }
+  claim week_forces_change(slots, clocks, day) == forces_change(slots[first..end], clocks)
+}
+
+spec fn are_steady_options(options: [Map<Int, Minute>], slots: [Slot], clocks: Clocks) -> Bool {
+  options.size == slots.size and every day, slot in slots {
+    slot.rule is :steady(_) and are_options(options[day], slot, clocks)
+  }
+}
+
+spec fn have_common_time(days: [Map<Int, Minute>]) -> Bool {
+  any shown: Int {
+    every day in days { day.has(shown) }
+  }
+}
+
+proof fn options_decide(week: [Slot], clocks: Clocks, options: [Map<Int, Minute>]) {
+  require are_steady_options(options, week, clocks)
+  require every day in 1..week.size { not week[day].is_change_day() }
+  claim forces_change(week, clocks) == not have_common_time(options)
 }
 
 spec fn offers_all(times: Set<Int>, slot: Slot, clocks: Clocks) -> Bool {
@@ -52,14 +121,29 @@ spec fn offers_all(times: Set<Int>, slot: Slot, clocks: Clocks) -> Bool {
   }
 }
 
-proof fn every_schedule_is_offered(slots: [Slot], clocks: Clocks, choices: [Choice]) {
-  require choices.size == slots.size
-  require every day, slot in slots {
+spec fn are_choices(choices: [Choice], slots: [Slot], clocks: Clocks) -> Bool {
+  choices.size == slots.size and every day, slot in slots {
     slot.rule is :steady(_)
-      and choices[day].may_change == slot.may_change()
+      and choices[day].may_change
+        == (slot.is_change_day() or week_forces_change(slots, clocks, day))
       and offers_all(choices[day].times, slot, clocks)
   }
+}
 
+// Days that no one time suits would force a change, so the last of them would permit one.
+proof fn is_never_stuck(slots: [Slot], clocks: Clocks, choices: [Choice], stuck: NoPlan) {
+  require are_choices(choices, slots, clocks), every slot in slots { not has_no_room(slot, clocks) }
+  claim not stuck.is_true_of(choices)
+
+  if stuck.is_true_of(choices) {
+    prove stuck.first < stuck.last
+    prove forces_change(slots[stuck.first..stuck.last + 1], clocks)
+    prove week_forces_change(slots, clocks, stuck.last)
+  }
+}
+
+proof fn every_schedule_is_offered(slots: [Slot], clocks: Clocks, choices: [Choice]) {
+  require are_choices(choices, slots, clocks)
   claim every instants: [Minute] {
     if all_suit(slots, clocks, instants) {
       steady.is_chosen_from(steady_times(slots, clocks, instants), choices)

@@ -47,7 +47,7 @@ spec fn row_suits(day: Day, prayer: Prayer, own: Slot, clocks: Clocks) -> Bool {
 spec fn rows_suit(days: [Day], prayer: Prayer, slots: [Slot], clocks: Clocks) -> Bool {
   days.size == slots.size
     and (every n, day in days { row_suits(day, prayer, slots[n], clocks) })
-    and gatherings.keeps_change_day(slots, steady_column(days, prayer))
+    and gatherings.keeps_change_day(slots, clocks, steady_column(days, prayer))
 }
 
 spec fn are_steadiest(days: [Day], prayer: Prayer, slots: [Slot], clocks: Clocks) -> Bool {
@@ -106,7 +106,7 @@ proof fn rows_are_a_schedule(
   claim gatherings.steady_times(slots, clocks, instants) == steady_column(days, prayer)
 }
 
-spec fn right_rows_suit(
+spec fn slots_match_rules(
   prayer: Prayer,
   chosen: Conventions,
   clocks: Clocks,
@@ -114,8 +114,10 @@ spec fn right_rows_suit(
   year: [Periods],
 ) -> Bool {
   dates.size == year.size and every days: [Day] {
-    if days.map(day => day.date) == dates and keeps_rules(days, prayer, chosen, clocks) {
-      rows_suit(days, prayer, slots_of(chosen, prayer, dates, year), clocks)
+    suit = rows_suit(days, prayer, slots_of(chosen, prayer, dates, year), clocks)
+    if days.map(day => day.date) == dates {
+      (if keeps_rules(days, prayer, chosen, clocks) { suit })
+        and if suit { changes_on(days, prayer, chosen, clocks) }
     }
   }
 }
@@ -132,5 +134,11 @@ proof fn slots_have_the_rules(
     periods.on_date(chosen, date) returns found and found == year[n]
   }
 
-  claim right_rows_suit(prayer, chosen, clocks, dates, year)
+  claim slots_match_rules(prayer, chosen, clocks, dates, year)
+
+  prove every days: [Day] {
+    if days.map(day => day.date) == dates {
+      slots_on(days, prayer, chosen) == slots_of(chosen, prayer, dates, year)
+    }
+  }
 }
