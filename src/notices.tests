@@ -71,6 +71,24 @@ test "Ramadan's interval from sunset to Isha is announced, and so is its end" {
     """)
 }
 
+test "a fixed wait's gathering is given when a fallback's end makes it jump" {
+  seventh = manchester_file.replace(
+    `"as_a_limit", "use": { "rule": "angle_fraction" }`,
+    `"when_twilight_never_ends", "use": { "rule": "night_fraction", "parts": 7 }`,
+  )
+  var chosen = conventions.parse(seventh)
+  chosen.fajr.gathering = :fixed_wait(conventions.FixedWait { wait: 15 })
+  expect upcoming(timetable.build(chosen), date("2027-07-27")) == """
+    Northgate Central Mosque
+    Changes from Tuesday 27 July 2027 to Tuesday 3 August 2027
+
+    From Saturday 31 July 2027
+      Fajr begins by its angle again, at 01:38 on this day.
+      Fajr gathers 15 minutes after it begins, which is at 01:53 on this day.
+
+    """
+}
+
 fn minutes_in_utc(shown: Time) -> Int { shown.clock.minutes - shown.clock.offset.minutes }
 
 fn maghrib_to_isha(day: Day) -> Int {
