@@ -99,7 +99,8 @@ fn has_jumuah(year: Timetable, day: Day) -> Bool {
   year.conventions.friday is not none and wording.weekday(day.date) == "Friday"
 }
 
-// Someone who reads only the notices is never wrong, and is told nothing twice.
+// Someone who reads only the notices is never wrong. They're told nothing twice, except that a
+// fixed wait's gathering comes with any news of its prayer's beginning.
 fn check_gatherings(year: Timetable) {
   posted = file(year).split_text("\n\n").list()
   for prayer in Prayer.all {
@@ -111,14 +112,23 @@ fn check_gatherings(year: Timetable) {
         continue
       }
 
+      entry = day.entry(prayer)
+      moves_with_beginning =
+        entry.rule is :fixed_wait(_) and (notice else "").contains("{prayer.title} begins ")
+      if moves_with_beginning {
+        given = (notice else "").lines().filter(line => line.contains("{prayer.title} gathers "))
+        expect given.size == 1
+        expect given[0].contains(", which is at {entry.gathering} on this day")
+      }
+
       if notice is some(text) and text.cut_text("{prayer.title} gathers ").1 is some(rest) {
         // Such as "at 05:00", or "15 minutes".
         told = rest.words().list()[..2].join(" ").trim_chars(ascii_set(".*"))
-        expect told != remembered
+        expect told != remembered or moves_with_beginning
+        expect rest.lines()[0].contains("(it was ") == (remembered != "" and told != remembered)
         remembered = "{told}"
       }
 
-      entry = day.entry(prayer)
       wait = minutes_in_utc(entry.gathering) - minutes_in_utc(entry.begins)
       expect remembered == match entry.rule {
         :steady(_) => "at {entry.gathering}".replace("*", "")
