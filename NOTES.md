@@ -66,7 +66,8 @@
   In a message, a short run is marked if any of its days is, and a period's end if it's worked out
   from a fallback.
 - A fixed wait's daily drift gets no notice. Clock changes, Ramadan's first fast, a change in the
-  minutes from sunset to Isha, and the start and end of a fallback do.
+  minutes from sunset to Isha, and the start and end of a fallback do. Where a notice gives a
+  prayer's beginning and that prayer has a fixed wait, it gives the gathering too, once.
 - Ramadan has 29 or 30 fasts. A file with no Ramadan, or with dates from another year, is refused.
   So is one with more than 328 days in a row without a fast, since it has left a Ramadan out. One
   that leaves out just a few fasts at the year's start or end can't be told from a late sighting.

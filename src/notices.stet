@@ -103,7 +103,8 @@ fn notice_for(chosen: Conventions, earlier: [Day], day: Day) -> Notice {
     quoted.push((:fajr, fast.suhoor_ends))
   }
 
-  if yesterday is some(row) and nightfall_line(chosen, row, day) is some(line) {
+  nightfall = if yesterday is some(row) { nightfall_line(chosen, row, day) } else { none }
+  if nightfall is some(line) {
     lines.push(line)
     quoted.push((:isha, day.entry(:isha).begins))
   }
@@ -116,7 +117,9 @@ fn notice_for(chosen: Conventions, earlier: [Day], day: Day) -> Notice {
     invariant if Int(Prayer.dhuhr) < index { tells_of_sittings(lines, earlier, day) }
 
     now = day.entry(prayer)
-    if now.begins.is_fallback != (yesterday?.entries[Int(prayer)].begins.is_fallback else false) {
+    has_new_source =
+      now.begins.is_fallback != (yesterday?.entries[Int(prayer)].begins.is_fallback else false)
+    if has_new_source {
       source = if now.begins.is_fallback { "by the fallback rule" } else { "by its angle again" }
       lines.push("{prayer.title} begins {source}, at {now.begins} on this day.")
       quoted.push((prayer, now.begins))
@@ -135,7 +138,17 @@ fn notice_for(chosen: Conventions, earlier: [Day], day: Day) -> Notice {
     }
 
     before = earlier.last_where(row => row.gathers_for(prayer))?.entries[Int(prayer)]
-    if before is some(was) and not is_change(was, now) { continue }
+    if before is some(was) and not is_change(was, now) {
+      // A fixed wait's gathering jumps when its prayer's beginning does.
+      gives_beginning = has_new_source or (prayer == :isha and nightfall is not none)
+      if gives_beginning and now.rule is :fixed_wait(_) {
+        lines.push(gathering_line(prayer, none, now))
+        quoted.push((prayer, now.gathering))
+      }
+
+      continue
+    }
+
     lines.push(gathering_line(prayer, before, now))
     quoted.push((prayer, now.gathering))
     if before is some(was) and was.rule is :steady(_) { quoted.push((prayer, was.gathering)) }

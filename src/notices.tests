@@ -62,11 +62,13 @@ test "Ramadan's interval from sunset to Isha is announced, and so is its end" {
   expect text.contains("""
     From Thursday 27 January 2028 (post on Monday 17 January 2028)
       Isha begins at 17:57 on this day, as nightfall moves from 80 to 100 minutes after sunset.
+      Isha gathers 10 minutes after it begins, which is at 18:07 on this day.
 
     """)
   expect text.contains("""
     From Friday 25 February 2028 (post on Tuesday 15 February 2028)
       Isha begins at 18:53 on this day, as nightfall moves from 100 to 80 minutes after sunset.
+      Isha gathers 10 minutes after it begins, which is at 19:03 on this day.
 
     """)
 }
@@ -376,17 +378,21 @@ test "a year's notices have each change of time or of number, even for one last 
 
     From Thursday 8 April 2027
       Isha begins by the fallback rule, at 21:42* on this day.
+      Isha gathers 10 minutes after it begins, which is at 21:52* on this day.
       * Isha by the committee's fallback rule: 1/6 of the night after sunset.
 
     From Saturday 1 May 2027
       Fajr begins by the fallback rule, at 02:54* on this day.
+      Fajr gathers 10 minutes after it begins, which is at 03:04* on this day.
       * Fajr by the committee's fallback rule: 1/60 of the night before sunrise for each degree of its angle.
 
     From Saturday 14 August 2027
       Fajr begins by its angle again, at 03:05 on this day.
+      Fajr gathers 10 minutes after it begins, which is at 03:15 on this day.
 
     From Saturday 4 September 2027
       Isha begins by its angle again, at 21:37 on this day.
+      Isha gathers 10 minutes after it begins, which is at 21:47 on this day.
 
     From Sunday 31 October 2027
       At 02:00 the clocks go back 60 minutes.
