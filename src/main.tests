@@ -49,6 +49,26 @@ test "a file that's missing or wrong exits with 2" with scenarios {
   })
 }
 
+test "Toronto exits with 2 if its longitude has lost its minus sign" with scenarios {
+  var toronto = Conventions { ..manchester(), clock_changes: [] }
+  toronto.place.latitude = 43.65
+  toronto.place.longitude = -79.38
+  toronto.utc_offset.minutes = -5 * 60
+  with_tool(() => {
+    write_file("x", json.encode(toronto))
+    expect run_command("month x 1").exit_code == 0
+
+    write_file("x", json.encode(toronto).replace("-79.38", "79.38"))
+    for command in ["month x 1", "upcoming x", "publish x out"] {
+      refused = run_command(command)
+      expect refused.exit_code == 2 and refused.stdout == ""
+      expect refused.stderr.contains("longitude") and refused.stderr.contains("utc_offset")
+    }
+
+    expect read_file("out/2027/board.json") is none
+  })
+}
+
 test "conventions that can't be met in June exit with 1, even for January's sheet" with scenarios {
   with_tool(() => {
     write_file("x", manchester_file.replace(`"margin": 25`, `"margin": 100`))
