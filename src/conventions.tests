@@ -117,6 +117,47 @@ test "clock changes are whole minutes, in order, and in the year" {
     == `"clock_changes[1]": must come after the change before it`
 }
 
+// Why the example is refused at this longitude, if its year has these offsets in turn, in minutes.
+fn clocks_complaint(longitude: sun.Longitude, offsets: [time.Offset; 3]) -> Text {
+  var chosen = manchester()
+  chosen.place.longitude = longitude
+  chosen.utc_offset.minutes = offsets[0]
+  for n, edit change in chosen.clock_changes { change.utc_offset.minutes = offsets[n + 1] }
+  _ = parse(json.encode(chosen)) catch e { return e.message }
+  "accepted"
+}
+
+// The sun crosses one of these in a minute.
+type QuarterDegrees = Int where -720 <= it <= 720
+
+test "clocks are accepted just if they put the average noon from 08:00 to 16:00 all year" (
+  east: QuarterDegrees,
+  offset: time.Offset,
+) {
+  var offsets: [time.Offset; 3] = [east; 3]
+  offsets[each(0..3)] = offset
+  message = clocks_complaint(F64(east) / 4.0, offsets)
+
+  noon = (12 * 60 - east + offset).floor_mod(24 * 60)
+  if 8 * 60 <= noon <= 16 * 60 {
+    expect message == "accepted"
+  } else {
+    expect message.contains("longitude") and message.contains("utc_offset")
+  }
+}
+
+test "clocks may be exactly four hours from the sun, either way round" {
+  (longitude, offset, further) =
+    each((15.0, 300, 14.999), (15.0, -180, 15.001), (-165.0, 540, -164.999))
+  expect clocks_complaint(longitude, [offset; 3]) == "accepted"
+  expect clocks_complaint(further, [offset; 3]).contains("longitude")
+}
+
+test "Kashgar's clocks and Apia's are accepted" {
+  expect clocks_complaint(75.99, [8 * 60; 3]) == "accepted"
+  expect clocks_complaint(-171.77, [13 * 60; 3]) == "accepted"
+}
+
 test "Ramadan is a month of this year" {
   expect complaint("2027-03-09", "2027-03-08") == "accepted"
   expect complaint("2027-03-09", each("2027-03-07", "2027-03-10"))
