@@ -83,6 +83,12 @@ to sunrise.
 | `last_true_night` | Until its time on the last night when it really ended, moved by any clock change. |
 | `reference_latitude` | The same share of the night as at the given `latitude`. |
 
+### What to check yourselves
+- **The place and the clocks.** A file is refused if any `utc_offset` is more than four hours from
+  `longitude` ÷ 15, the shorter way round a 24-hour clock. Smaller slips aren't caught, such as a
+  lost minus sign in Manchester's longitude, and nor is a wrong latitude. Compare a day's sunrise
+  and sunset with times that you trust.
+
 ### Friday prayer
 To hold Jumu'ah in place of Friday's Dhuhr, add this setting, with all its parts:
 

@@ -227,6 +227,11 @@ pub fn parse(text: Str) -> Conventions {
   if conventions.nightfall is :angle(dusk) { conventions.check_twilight("nightfall", dusk) }
   conventions.check_notice_days()
   conventions.check_change_day(text)
+  conventions.check_offset("utc_offset", conventions.utc_offset)
+  for index, change in conventions.clock_changes {
+    conventions.check_offset("clock_changes[{index}].utc_offset", change.utc_offset)
+  }
+
   conventions
 }
 
@@ -246,6 +251,20 @@ fn Conventions.check_clock_changes(self) {
     if index > 0 and changes[index].at <= changes[index - 1].at {
       fail invalid(path, "must come after the change before it")
     }
+  }
+}
+
+const most_hours_from_sun = 4
+
+// Clocks that are a whole day out, as they are beside the date line, still agree with the sun.
+fn Conventions.check_offset(self, path: Str, offset: Offset) {
+  day = F64(clocks.minutes_per_day)
+  minutes_per_degree = day / 360.0
+  ahead = (F64(offset.minutes) - @place.longitude * minutes_per_degree).floor_mod(day)
+  if min(ahead, day - ahead) > F64(most_hours_from_sun * 60) {
+    reason = "{offset} is more than {most_hours_from_sun} hours from the sun's time at longitude "
+      + "{@place.longitude}. Check the sign of each: west is negative"
+    fail invalid(path, reason)
   }
 }
 
