@@ -201,6 +201,16 @@ test "publish never removes someone else's file" with scenarios {
   })
 }
 
+test "publish doesn't overwrite conventions that are saved as its board" with scenarios {
+  with_tool(() => {
+    write_file("out/2027/board.json", manchester_file)
+    refused = run_command("publish out/2027/board.json out")
+    expect refused.exit_code == 3 and refused.stdout == ""
+    expect refused.stderr.contains("out/2027/board.json")
+    expect read_file("out/2027/board.json") == manchester_file
+  })
+}
+
 test "whatever fails, the outputs are all old or all new" with scenarios {
   set_time_limit(120s)
   with_tool(() => {
