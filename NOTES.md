@@ -26,6 +26,7 @@
     time is first shown on the Saturday.
 11. Adding `change_day` moves no prayer's beginning, no fixed wait's gathering and no sitting.
 12. Publishing again never changes a gathering or sitting without telling us.
+13. Publishing never removes or overwrites the conventions that it's reading.
 
 ## Other rules
 - Fajr's period ends at sunrise, Dhuhr's at Asr's shadow, Asr's at sunset and Maghrib's at
@@ -79,3 +80,4 @@
   no edition.
 - `publish` explains each prayer's `*` once: by the new edition's rule, or by the earlier one's if
   only old times have the mark.
+- A hard link to the conventions in the year's folder counts as the conventions. A copy doesn't.

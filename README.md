@@ -22,7 +22,8 @@ you give. `publish` writes these into a folder that's named for the year, such a
 A `*` marks a time that comes from the fallback rule. `00:15+1` is after midnight, and `23:50-1` is
 on the evening before. Publishing again replaces the year's folder in one step, and is refused if
 you've put other files in it. That goes by their names, so an edit to one of the files above is
-lost.
+lost. It's also refused if the conventions that it's reading are in that folder, under any name or
+through a link.
 
 It exits with 1 if the conventions can't be met on some day, with 2 for a mistake in the file or the
 command line, and with 3 if it can't write. The message names the setting, or the prayer and date.
@@ -169,8 +170,8 @@ Only tested:
   belongs to a date. On the nights when twilight only just ends, a tiny error in the angle is a
   minute or more on the clock.
 - That each fallback rule gives the time that the table of rules above describes.
-- Reading the file, and refusing a setting that's missing, out of order or from another year, or
-  a list of Ramadans that leaves one out.
+- Reading the file, and refusing a setting that's missing, out of order or from another year, a
+  list of Ramadans that leaves one out, or clocks that are far from the longitude.
 - That a whole year whose conventions can be met is accepted, that the earliest of equally steady
   times is chosen, that `publish` lists the right short runs, and that wider waits are advised just
   when they'd help.
@@ -185,6 +186,7 @@ Only tested:
   each notice is up.
 - Reading the earlier edition, and that `publish` prints just what differs on the sheets, in order,
   with consecutive dates on one line and each mark explained.
+- That `publish` refuses to replace a folder that holds its conventions.
 - That a crash, a failing disk or a second `publish` never leaves a mix of old and new files.
 
 The tests of the sky, the outputs and the notices run on the two examples, and on years that

@@ -50,16 +50,22 @@ fn print(text: Str) {
 
 fn run(command: Command) {
   match command {
-    :publish(file, folder) => publish(load(file), folder)
+    :publish(file, folder) => publish(load(file), file, folder)
     :month(file, month) => print(sheet.of_month(load(file), month).plain_text())
     :upcoming(file, options) => upcoming(load(file), options.on)
   }
 }
 
-fn publish(year: Timetable, folder: cli.File) {
+fn publish(year: Timetable, file: cli.File, folder: cli.File) {
   number = year.conventions.year
-  earlier = publishing.publish(year, folder.path()) catch e {
-    fail Failure { code: :not_written, message: "couldn't publish {number}: {e}" }
+  earlier = publishing.publish(year, file.path(), folder.path()) catch e {
+    reason = match e {
+      publishing.HoldsConventions(_) =>
+        "its folder would be replaced, and it holds the conventions, {file.text()}. Move them first"
+      else => "{e}"
+    }
+
+    fail Failure { code: :not_written, message: "couldn't publish {number}: {reason}" }
   }
 
   var text = "Published {year.conventions.mosque}'s timetable in {folder.text()}/{number}\n"

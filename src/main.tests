@@ -1,4 +1,5 @@
 // These tests run the real main on a simulated machine.
+import file_details
 import json
 import server/scenarios {
   CommandResult, check_all_or_nothing, read_file, run_command, start_command, write_file,
@@ -256,6 +257,15 @@ test "a folder whose board is damaged or gone is replaced, and publish says so" 
     }
 
     expect read_file("out/2027/2027-12.txt") == run_command("month mosque.json 12").stdout
+  })
+}
+
+test "so is one whose board we aren't allowed to read" with scenarios {
+  with_tool(() => {
+    first = run_command("publish mosque.json out").stdout
+    file_details.chmod("out/2027/board.json", 0)
+    expect run_command("publish mosque.json out")
+      == CommandResult { stdout: first + "Couldn't compare with the earlier edition.\n" }
   })
 }
 

@@ -19,6 +19,9 @@ pub ForeignFile is Shown {
   }
 }
 
+// The year's folder holds the conventions, which replacing it would remove.
+pub data HoldsConventions {}
+
 // Each file's name and contents.
 fn outputs(year: Timetable) -> Map<Text, Text> {
   var files = Map<Text, Text>()
@@ -35,17 +38,18 @@ fn outputs(year: Timetable) -> Map<Text, Text> {
 }
 
 // Writes a folder that's named for the year inside `parent`, so that next year's timetable can be
-// published while this year's is still in use.
-pub fn publish(year: Timetable, parent: Path) -> Earlier {
-  replace_folder(parent, year.conventions.year, outputs(year))
+// published while this year's is still in use. `source` is the file that has its conventions.
+pub fn publish(year: Timetable, source: Path, parent: Path) -> Earlier {
+  replace_folder(parent, year.conventions.year, outputs(year), source)
 }
 
-fn replace_folder(parent: Path, year: Year, files: Map<Text, Text>) -> Earlier {
+fn replace_folder(parent: Path, year: Year, files: Map<Text, Text>, source: Path) -> Earlier {
   folder: Path = "{parent}/{year}"
   io.make_folders(parent)
   _lock = io.lock("{parent}/")
 
   present = io.list(folder) catch io.Error { reason: :missing, .. } { [] }
+  if not present.is_empty() and holds(folder, source) { fail HoldsConventions {} }
   for entry in present {
     if not files.has(entry.name) or entry.stat.kind != :file {
       fail ForeignFile { name: entry.name }
@@ -65,6 +69,15 @@ fn replace_folder(parent: Path, year: Year, files: Map<Text, Text>) -> Earlier {
   })
 
   earlier
+}
+
+// This compares the files themselves, so no name or link can hide one.
+fn holds(folder: Path, file: Path) -> Bool {
+  io.list(folder).any(entry => {
+    path: Path = "{folder}/{entry.name}"
+    if entry.stat.kind == :folder { return holds(path, file) }
+    entry.stat.kind == :file and io.is_same_file(file, path)
+  })
 }
 
 fn read_earlier(folder: Path, year: Year) -> Earlier {

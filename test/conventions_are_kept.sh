@@ -48,3 +48,6 @@ done
 for name in mosque.json 2026/board.json 2027-drafts/board.json; do
   check "out/$name" 0
 done
+
+# Conventions that come from a pipe are in no folder.
+cat "$example" | "$PROGRAM" publish /dev/fd/3 site/out 3<&0 < /dev/null > printed
