@@ -89,6 +89,12 @@ to sunrise.
   `longitude` ÷ 15, the shorter way round a 24-hour clock. Smaller slips aren't caught, such as a
   lost minus sign in Manchester's longitude, and nor is a wrong latitude. Compare a day's sunrise
   and sunset with times that you trust.
+- **Fasts at the year's start or end.** If you leave out a Ramadan that has only a few fasts in the
+  year, the file is accepted. Those days then have no suhoor, and their usual gatherings. Check
+  whether one Ramadan runs into January, or another starts in late December.
+- **`last_true_night` is delicate.** It repeats the time from a night when twilight only just ended.
+  A tiny difference in the sun's formulas, or 100 metres in your latitude, can make that another
+  night, and move Fajr by over 20 minutes for the whole summer. Isha is as delicate under this rule.
 
 ### Friday prayer
 To hold Jumu'ah in place of Friday's Dhuhr, add this setting, with all its parts:
