@@ -73,20 +73,12 @@ fn changes_to(prayer: Prayer, before: [Row], after: [Row]) -> List<Change> {
     (was, now) = (before[n].meetings[Int(prayer)], row.meetings[Int(prayer)])
     if was.text() == now.text() { continue }
 
-    spec so_far = found
     if found.last() is some(latest)
         and latest.dates.last() == after[n - 1].date
         and latest.is_between(was, now) {
       found[found.size - 1].dates.push(row.date)
     } else {
       found.push(Change { prayer, dates: [row.date], was, now })
-    }
-
-    prove found[found.size - 1].dates.has(row.date) and found[found.size - 1].is_between(was, now)
-    prove every at, change in so_far {
-      found[at].was == change.was
-        and found[at].now == change.now
-        and every date in change.dates { found[at].dates.has(date) }
     }
   }
 

@@ -188,6 +188,8 @@ pub fn schedule(slots: [Slot], clocks: Clocks) -> Schedule {
   // No run crosses days that have a fixed wait, so each stretch is planned alone.
   end = slots.find_where(slot => (slot.rule is :steady(_)) != (slots[0].rule is :steady(_)))
     else return schedule_stretch(slots, clocks)
+
+  // If the whole has a schedule, so has each part.
   prove every instants: [Minute] {
     if all_suit(slots, clocks, instants) {
       all_suit(slots[..end], clocks, instants[..end])
@@ -239,8 +241,9 @@ fn schedule_stretch(slots: [Slot], clocks: Clocks) -> Schedule {
   prove every day, slot in slots { offers_all(choices[day].times, slot, clocks) }
   proof every_schedule_is_offered(slots, clocks, choices)
   planned = steady.steadiest(choices, week: 7) catch NoPlan(e) {
-    // These steps show that this can't happen, so no panic stands in for a refusal.
     proof is_never_stuck(slots, clocks, choices, e)
+
+    // The claims would hold without this step, but a panic could then stand in for a refusal.
     prove false
     panic("each week either has one time that suits it, or may change on any day")
   }
@@ -293,12 +296,13 @@ fn may_change(slots: [Slot], options: [Map<Int, Minute>], day: Size) -> Bool {
   }
 
   (first, end) = week_of(slots, day)
+
+  // A time that suits the whole week suits any part of it.
   prove every clocks: Clocks {
     if are_steady_options(options, slots, clocks) {
       week_forces_change(slots, clocks, day) == not have_common_time(options[first..end])
     }
   } by {
-    whole_week_decides(slots, clocks, first, end, day)
     options_decide(slots[first..end], clocks, options[first..end])
   }
 

@@ -117,12 +117,6 @@ pub fn plan(choices: [Choice], week: Week) -> List<Run> {
     invariant no_run_improves(best, choices, week)
 
     last = best_last_run(choices, best, week) else {
-      prove every times: [Int?] {
-        if times.size == choices.size and is_chosen_from(times, choices) { false }
-      } by {
-        some_run_ends(choices, times, day)
-      }
-
       first = choices[..day + 1].find_last_where(choice => choice.may_change) else 0
       prove every time: Int { not fits(Run { start: first, end: day + 1, time }, choices) }
       fail NoPlan { first, last: day }

@@ -282,7 +282,6 @@ fn arrange(chosen: Conventions, clocks: Clocks, dates: [time.Date], year: [Perio
         and gathering_in(row, prayer) == schedules[Int(prayer)].instants[n]
     }
 
-    prove gatherings_in(days, prayer) == schedules[Int(prayer)].instants
     rows_keep_change_day(days, prayer, own, clocks, schedules[Int(prayer)].instants)
     rows_are_steady(days, prayer, own, clocks, schedules[Int(prayer)], may_be_short)
   }

@@ -58,28 +58,10 @@ proof fn parts_keep_change_day(slots: [Slot], clocks: Clocks, at: Int, times: [I
     == (keeps_change_day(slots[..at], clocks, times[..at])
       and keeps_change_day(slots[at..], clocks, times[at..]))
 
-  prove every day in 0..at {
-    week_forces_change(slots, clocks, day) == week_forces_change(slots[..at], clocks, day)
-  } by {
-    forced_before(slots, clocks, at, day)
-  }
-
+  // The days that force a change are all steady, so they're on one side of a stretch's start.
   prove every day in at..slots.size {
     week_forces_change(slots, clocks, day) == week_forces_change(slots[at..], clocks, day - at)
-  } by {
-    forced_after(slots, clocks, at, day)
   }
-}
-
-// The days that force a change are all steady, so they're on one side of a stretch's start.
-proof fn forced_before(slots: [Slot], clocks: Clocks, at: Int, day: Int) {
-  require starts_stretch(slots, at), 0 <= day < at
-  claim week_forces_change(slots, clocks, day) == week_forces_change(slots[..at], clocks, day)
-}
-
-proof fn forced_after(slots: [Slot], clocks: Clocks, at: Int, day: Int) {
-  require starts_stretch(slots, at), at <= day < slots.size
-  claim week_forces_change(slots, clocks, day) == week_forces_change(slots[at..], clocks, day - at)
 }
 
 // Whether the days from `first` until `end` are in one week, and the slots have no more of it.
@@ -88,13 +70,6 @@ spec fn is_whole_week(slots: [Slot], first: Int, end: Int) -> Bool {
     and (first == 0 or slots[first].is_change_day())
     and (end == slots.size or slots[end].is_change_day())
     and every day in first + 1..end { not slots[day].is_change_day() }
-}
-
-// A time that suits a whole week suits any part of it.
-proof fn whole_week_decides(slots: [Slot], clocks: Clocks, first: Int, end: Int, day: Int) {
-  require is_whole_week(slots, first, end), first <= day < end
-  require every slot in slots { slot.rule is :steady(_) }
-  claim week_forces_change(slots, clocks, day) == forces_change(slots[first..end], clocks)
 }
 
 spec fn are_steady_options(options: [Map<Int, Minute>], slots: [Slot], clocks: Clocks) -> Bool {
@@ -136,7 +111,6 @@ proof fn is_never_stuck(slots: [Slot], clocks: Clocks, choices: [Choice], stuck:
   claim not stuck.is_true_of(choices)
 
   if stuck.is_true_of(choices) {
-    prove stuck.first < stuck.last
     prove forces_change(slots[stuck.first..stuck.last + 1], clocks)
     prove week_forces_change(slots, clocks, stuck.last)
   }

@@ -48,16 +48,6 @@ proof fn no_times_improve(best: [Plan], choices: [Choice], times: [Int?], week: 
   }
 }
 
-// Any choice of a time for each day has a run that fits as far as this day.
-proof fn some_run_ends(choices: [Choice], times: [Int?], day: Int) {
-  require 0 <= day < times.size <= 1 << 48, is_chosen_from(times, choices)
-  claim any run: Run { run.end == day + 1 and fits(run, choices) }
-
-  if times[day] is some(time) {
-    prove fits(Run { start: start_of_run(times, day), end: day + 1, time }, choices)
-  }
-}
-
 spec fn start_of_run(times: [Int?], day: Int) -> Int {
   require 0 <= day < times.size
   claim 0 <= result <= day and (result == 0 or times[result - 1] != times[result])
