@@ -21,9 +21,9 @@
    starts after Dhuhr begins and after the previous sitting's prayer, and each prayer leaves Dhuhr's
    margin.
 9. Adding `friday` moves no other time.
-10. With `change_day`, one steady time gives way to another off that weekday only in a week that no
-    one time suits, and we're told. That goes by the row's date. If the day has Jumu'ah, Dhuhr's new
-    time is first shown on the Saturday.
+10. With `change_day`, one steady time gives way to another only on that weekday, going by the row's
+    date, or else in a week that no one time suits, and then we're told. If the day has Jumu'ah,
+    Dhuhr's new time is first shown on the Saturday.
 11. Adding `change_day` moves no prayer's beginning, no fixed wait's gathering and no sitting.
 12. Publishing again never changes a gathering or sitting without telling us.
 13. Publishing never removes or overwrites the conventions that it's reading.

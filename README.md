@@ -135,7 +135,8 @@ hold, and `publish` lists each such change, after any short runs:
 
 ## What's proved, and what's tested
 The proofs start from the sun's times as the program calculates them, and stop at the timetable and
-the lists of notices and changes in memory. They don't rule out a panic. For any timetable that's built:
+the lists of notices and changes in memory. They don't rule out a panic. For any timetable that's
+built:
 - **Periods.** Each prayer begins at its own event, with the committee's rounding and its own delay,
   and ends when NOTES.md and `isha_ends` say. Isha ends by the next dawn.
 - **Gatherings.** On every day of the year, each gathering is after its prayer's beginning, and
