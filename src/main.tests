@@ -7,7 +7,8 @@ import server/scenarios {
 import ./committees { Committee, FridayChoice, southern }
 import ./conventions { Conventions, Prayer }
 import ./samples {
-  friday_setting, manchester, manchester_file, manchester_file_with, oslo_file, with_change_day,
+  fasts, friday_setting, manchester, manchester_file, manchester_file_with, manchester_in,
+  oslo_file, with_change_day,
 }
 
 fn with_tool(scene: fn()) {
@@ -137,6 +138,70 @@ test "Oslo publishes whichever day it chooses" with scenarios {
     outcome = run_command("publish x out")
     expect outcome.stderr == "" and outcome.exit_code == 0
   })
+}
+
+fn check_refused(chosen: Conventions, message: Str) {
+  with_tool(() => {
+    write_file("x", json.encode(chosen))
+    for command in ["publish x out", "month x 1", "upcoming x --on {chosen.year}-06-01"] {
+      expect run_command(command)
+        == CommandResult { exit_code: 1, stderr: "timetable: {message}\n" }
+    }
+
+    expect read_file("out/{chosen.year}/board.json") is none
+  })
+}
+
+test "other waits are advised if the widest would work only without change_day" with scenarios {
+  (year, change_day, run) = each(
+    (2026, conventions.Weekday.friday, "15:15 from 2026-10-25 to 2026-10-29"),
+    (2058, conventions.Weekday.monday, "17:00 from 2058-03-27 to 2058-03-30"),
+  )
+  check_refused(
+    Conventions { ..manchester_in(year, asr_max_wait: 35), change_day },
+    "Asr can't keep every time for a week. At best it has {run}. "
+      + `Try other waits, with or without change_day, or add "asr" to allow_short_runs`,
+  )
+}
+
+test "slightly wider waits can publish a year that the widest can't" with scenarios {
+  var widest = manchester_in(2026, asr_max_wait: 1440)
+  if edit widest.asr.gathering is :steady(rule) { rule.min_wait = 1 }
+  with_tool(() => {
+    write_file("x", json.encode(widest))
+    expect run_command("publish x out").exit_code == 1
+
+    var stdout = "Published Northgate Central Mosque's timetable in out/2026\n"
+    for date in ["2026-03-29", "2026-10-25"] {
+      for title in ["Fajr", "Dhuhr", "Asr", "Isha"] {
+        stdout += "Not on Friday: {title} changes on {date}\n"
+      }
+    }
+
+    write_file("x", json.encode(manchester_in(2026, asr_max_wait: 45)))
+    expect run_command("publish x out") == CommandResult { stdout }
+  })
+}
+
+test "wider waits are advised if the widest would work with change_day" with scenarios {
+  check_refused(
+    manchester_in(2027, asr_max_wait: 25),
+    "Asr can't keep every time for a week. At best it has 15:30 from 2027-02-04 to 2027-02-07, "
+      + `17:45 from 2027-03-28 to 2027-03-29. Widen its waits, or add "asr" to allow_short_runs`,
+  )
+}
+
+test "no waits are advised for a year's first five days, with or without change_day"
+    with scenarios {
+  var chosen = Conventions { ..manchester(), year: 2030, change_day: each(none, :friday) }
+  chosen.clock_changes[0].date = samples.date("2030-03-31")
+  chosen.clock_changes[1].date = samples.date("2030-10-27")
+  chosen.ramadan.dates = [fasts("2030-01-06", "2030-02-04"), fasts("2030-12-26", "2031-01-24")]
+  check_refused(
+    chosen,
+    "Fajr can't keep every time for a week. At best it has 06:45 from 2030-01-01 to 2030-01-05. "
+      + `Wider waits wouldn't prevent that. To accept it, add "fajr" to allow_short_runs`,
+  )
 }
 
 test "a reader that goes away ends the tool with 141" with scenarios {

@@ -88,4 +88,26 @@ pub fn sunday_manchester() -> Conventions {
   conventions.parse(with_change_day(manchester_file, `"sunday"`))
 }
 
+// Manchester with Friday for its changes. Asr has a fixed wait in Ramadan.
+pub fn manchester_in(year: Int, asr_max_wait: Int) -> Conventions {
+  (forward, back, first_fast, last_fast) = match year {
+    2026 => ("03-29", "10-25", "02-19", "03-20")
+    2027 => ("03-28", "10-31", "02-08", "03-09")
+    2058 => ("03-31", "10-27", "02-25", "03-26")
+    else => panic("no dates are known for that year")
+  }
+
+  var chosen = Conventions { ..manchester(), year, change_day: :friday }
+  chosen.clock_changes[0].date = date("{year}-{forward}")
+  chosen.clock_changes[1].date = date("{year}-{back}")
+  chosen.ramadan.dates = [fasts("{year}-{first_fast}", "{year}-{last_fast}")]
+  chosen.asr.gathering = :steady(Steady { min_wait: 10, max_wait: asr_max_wait, round_to: 15 })
+  chosen.asr.ramadan_gathering = :fixed_wait(conventions.FixedWait { wait: 10 })
+  chosen
+}
+
+pub fn fasts(first: Str, last: Str) -> conventions.Fast {
+  conventions.Fast { first_fast: date(first), last_fast: date(last) }
+}
+
 pub fn date(text: Str) -> time.Date { time.Date.parse(text) else panic("not a date") }
