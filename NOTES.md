@@ -27,6 +27,7 @@
 11. Adding `change_day` moves no prayer's beginning, no fixed wait's gathering and no sitting.
 12. Publishing again never changes a gathering or sitting without telling us.
 13. Publishing never removes or overwrites the conventions that it's reading.
+14. We're told that wider waits wouldn't prevent a short run only if no wider waits would.
 
 ## Other rules
 - Fajr's period ends at sunrise, Dhuhr's at Asr's shadow, Asr's at sunset and Maghrib's at

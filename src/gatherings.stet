@@ -128,6 +128,32 @@ pub spec fn is_best(slots: [Slot], clocks: Clocks, instants: [Minute], short_run
     and short_runs == unsteadiness(steady_times(slots, clocks, instants), week: 7).0
 }
 
+// Whether these are the same days under the same rules, except perhaps for the steady waits.
+pub spec fn differ_only_in_waits(slots: [Slot], others: [Slot]) -> Bool {
+  others.size == slots.size and every day, slot in slots {
+    other = others[day]
+    other == Slot { ..slot, rule: other.rule } and match slot.rule {
+      :steady(rule) => other.rule is :steady(changed) and changed.round_to == rule.round_to
+      :fixed_wait(_) => other.rule == slot.rule
+    }
+  }
+}
+
+// Whether every schedule that suits has a time that lasts under a week.
+pub spec fn forces_short_run(slots: [Slot], clocks: Clocks) -> Bool {
+  every instants: [Minute] {
+    if all_suit(slots, clocks, instants) {
+      unsteadiness(steady_times(slots, clocks, instants), week: 7).0 > 0
+    }
+  }
+}
+
+pub spec fn no_waits_would_help(slots: [Slot], clocks: Clocks) -> Bool {
+  every others: [Slot] {
+    if differ_only_in_waits(slots, others) { forces_short_run(others, clocks) }
+  }
+}
+
 fn Slot.permits(self, clocks: Clocks, instant: Minute) -> Bool {
   claim result == suits(self, clocks, instant)
 

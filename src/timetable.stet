@@ -313,6 +313,11 @@ fn steady_schedule(chosen: Conventions, prayer: Prayer, slots: [Slot], clocks: C
     }
   }
 
+  // Rule 14 of NOTES.md.
+  claim if fails Unsteady(e) {
+    if not e.are_waits_the_cause { gatherings.no_waits_would_help(slots, clocks) }
+  }
+
   schedule = gatherings.schedule(slots, clocks) catch NoRoom(e) {
     fail NoTime { date: e.slot.date, event: prayer.title, reason: e.reason(clocks) }
   }

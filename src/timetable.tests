@@ -301,33 +301,19 @@ test "wider waits aren't advised for five days between the year's start and a fi
       + `Wider waits wouldn't prevent that. To accept it, add "fajr" to allow_short_runs`
 }
 
-fn widest(choice: committees.GatheringChoice) -> Gathering {
-  match choice {
-    :steady(_, _, step) => :steady(Steady { min_wait: 1, max_wait: 1440, round_to: step.minutes })
-    :fixed(wait) => :fixed_wait(conventions.FixedWait { wait })
-  }
+fn rule_with_waits(rule: Gathering, waits: fn(Steady) -> (Int, Int)) -> Gathering {
+  :steady(usual) = rule else return rule
+  (min_wait, max_wait) = waits(usual)
+  :steady(Steady { ..usual, min_wait, max_wait })
 }
 
-// Refuses short runs for one prayer, and follows any advice that the refusal gives.
-fn check_advice(committee: Committee, prayer: Prayer) {
-  lenient = committee.conventions()
-  year = build(lenient) catch NoTime(_) { return }  // check_year checks that these are called for.
-
-  var chosen = Conventions {
-    ..lenient,
-    allow_short_runs: Prayer.all.filter(each => each != prayer),
-  }
-
-  refusal = refusal_of(chosen)
-  has_short_runs = year.short_runs.any(((whose, _)) => whose == prayer)
-  expect refusal.starts_with("built") == not has_short_runs
-  if not has_short_runs { return }
-
-  choice = committee.prayers[Int(prayer)]
+// Whether the year is accepted once the prayer's steady rules have these waits.
+fn builds_with(take chosen: Conventions, prayer: Prayer, waits: fn(Steady) -> (Int, Int)) -> Bool {
+  usual = chosen.rules(prayer)
   rules = conventions.PrayerRules {
-    ..chosen.rules(prayer),
-    gathering: widest(choice.usual),
-    ramadan_gathering: choice.in_ramadan.map(each => widest(each)),
+    ..usual,
+    gathering: rule_with_waits(usual.gathering, waits),
+    ramadan_gathering: usual.ramadan_gathering.map(rule => rule_with_waits(rule, waits)),
   }
 
   match prayer {
@@ -338,15 +324,54 @@ fn check_advice(committee: Committee, prayer: Prayer) {
     :isha => chosen.isha = rules
   }
 
-  expect refusal.contains("Widen its waits") == refusal_of(chosen).starts_with("built")
+  refusal_of(chosen).starts_with("built")
 }
 
-test "wider waits are advised just when they'd help" (committee: Committee, prayer: Prayer) {
-  check_advice(committee, prayer)
+// Refuses short runs for one prayer, and tries out the advice that the refusal gives.
+fn check_advice(usual: Conventions, prayer: Prayer, change_day: Weekday?) {
+  lenient = Conventions { ..usual, change_day, allow_short_runs: copy Prayer.all[..] }
+  year = build(lenient) catch NoTime(_) { return }  // check_year checks that these are called for.
+
+  chosen = Conventions { ..lenient, allow_short_runs: Prayer.all.filter(each => each != prayer) }
+  refusal = refusal_of(chosen)
+  has_short_runs = year.short_runs.any(((whose, _)) => whose == prayer)
+  expect refusal.starts_with("built") == not has_short_runs
+  if not has_short_runs { return }
+
+  if refusal.contains("wouldn't") {
+    for extra in [5, 10, 20, 40, 80] {
+      expect not builds_with(chosen, prayer, rule => (rule.min_wait, rule.max_wait + extra))
+    }
+  }
+
+  advice = if builds_with(chosen, prayer, _ => (1, 1440)) {
+    "Widen its waits, or"
+  } else if builds_with(Conventions { ..chosen, change_day: none }, prayer, _ => (1, 1440)) {
+    "Try other waits, with or without change_day, or"
+  } else {
+    "Wider waits wouldn't prevent that. To accept it,"
+  }
+
+  expect refusal.ends_with(". {advice} add \"{prayer.name}\" to allow_short_runs")
 }
 
-test "so they are in a southern year, whose Ramadan may leave a few days at either end" {
-  check_advice(Committee { ..southern(), ramadan_ends: each(22, 33, 39) }, each(Prayer.all))
+test "the advice on waits is true, and goes by the widest" (
+  committee: Committee,
+  prayer: Prayer,
+  change_day: Weekday,
+) {
+  check_advice(committee.conventions(), prayer, none)
+  check_advice(committee.conventions(), prayer, change_day)
+}
+
+test "so it is in a southern year, whose Ramadan may leave a few days at either end" {
+  committee = Committee { ..southern(), ramadan_ends: each(22, 33, 39) }
+  check_advice(committee.conventions(), each(Prayer.all), each(none, :friday))
+}
+
+test "so it is in Manchester, whose clocks change, whichever day is chosen" {
+  usual = samples.manchester_in(each(2026, 2027, 2058), asr_max_wait: each(25, 35))
+  check_advice(usual, :asr, each(Weekday.all))
 }
 
 test "a day with no room for its gathering refuses the whole year" {
