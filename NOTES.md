@@ -43,7 +43,8 @@
 - In a week that one time suits, `change_day` holds even when the clocks change, when Ramadan has
   steady waits of its own, and for a prayer in `allow_short_runs`. If a fixed wait starts and stops
   within one week, the steady days on each side of it are judged separately.
-- A refusal for short runs advises wider waits just if the widest would prevent them.
+- A refusal's advice is about all of that prayer's short runs together. If it says that wider waits
+  wouldn't prevent that, they may still prevent some of those that it lists.
 - A time that starts on 1 January or after a fixed wait needn't start on `change_day`. If it then
   has to change within a week, that's a short run like any other.
 - With `friday`, Dhuhr is planned as if it gathered every day. So a short run or a refusal counts

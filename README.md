@@ -28,6 +28,21 @@ through a link.
 It exits with 1 if the conventions can't be met on some day, with 2 for a mistake in the file or the
 command line, and with 3 if it can't write. The message names the setting, or the prayer and date.
 
+### If a time can't last a week
+The refusal lists that prayer's short runs. Its advice goes by the widest waits, which are 1 to 1440
+minutes on each of the prayer's steady days, with every other setting as it is.
+
+| The advice | What it means |
+|-|-|
+| `Widen its waits` | The widest waits would prevent all its short runs. |
+| `Try other waits, with or without change_day` | The widest would do that only without `change_day`. |
+| `Wider waits wouldn't prevent that` | The widest would leave a short run even without `change_day`, and so would any others. |
+
+**`Try other waits` doesn't promise that any waits will work with your chosen day.** Some may, even
+though the widest don't, since narrower waits can leave a week [free to change on any
+day](#a-day-for-changes). Whatever the advice, you can accept the short runs by adding the prayer to
+`allow_short_runs`.
+
 ### Publishing again
 Each `publish` plans the whole year afresh, so a small edit, such as moving Ramadan by a day, can
 move times that you've already announced. It lists every gathering that differs from the edition
@@ -150,6 +165,9 @@ built:
   its periods are known, a prayer is refused only if some day has no room, or every plan has a short
   run that isn't allowed. All of this counts a Dhuhr that's planned, but not shown, on each Friday
   with Jumu'ah.
+- **Advice.** Once its periods are known, a prayer's refusal rules out wider waits only if every
+  choice of each steady day's waits would leave a short run, and advises widening only if some such
+  choice would leave none. The wording, and that it goes by the widest waits, are only tested.
 - **Jumu'ah.** With `friday`, every Friday has its number of sittings, in or out of Ramadan, and no
   other day has any. Each sermon starts after Dhuhr begins and after the previous sitting's prayer,
   and each prayer leaves Dhuhr's margin. The times keep every part of the setting, and none happens
@@ -180,8 +198,7 @@ Only tested:
 - Reading the file, and refusing a setting that's missing, out of order or from another year, a
   list of Ramadans that leaves one out, or clocks that are far from the longitude.
 - That a whole year whose conventions can be met is accepted, that the earliest of equally steady
-  times is chosen, that `publish` lists the right short runs, and that wider waits are advised just
-  when they'd help.
+  times is chosen, and that `publish` lists the right short runs.
 - That adding `friday` moves no other time, and that its refusal comes after any other and names the
   first Friday with no room.
 - That each name in `change_day` stands for the right weekday, that adding it moves no beginning,

@@ -23,6 +23,12 @@ pub data ShortRun { first: time.Date, last: time.Date, time: Time }
 
 pub data Schedule { instants: List<Minute>, short_runs: List<ShortRun> }
 
+// What a committee can do about a prayer's short runs.
+pub type Advice =
+  | widen       // The widest waits would prevent them all.
+  | try_others  // They would without a day for changes. With it, some other waits may or may not.
+  | accept      // No waits would, as when a fixed wait starts a few days into the year.
+
 // No time on this day meets the committee's rule.
 pub data NoRoom { slot: Slot }
 
@@ -335,15 +341,30 @@ fn may_change(slots: [Slot], options: [Map<Int, Minute>], day: Size) -> Bool {
   slots[day].is_change_day() or not share_a_time(options[first..end])
 }
 
-// Whether the widest waits would let every time last a week. None can if, say, only a few days come
-// between the year's start and a fixed wait. The slots have a schedule as they are.
-pub fn could_last_a_week(slots: [Slot], clocks: Clocks) -> Bool {
-  widest = slots.map(slot => {
-    :steady(rule) = slot.rule else return slot
-    Slot { ..slot, rule: :steady(Steady { ..rule, min_wait: 1, max_wait: minutes_per_day }) }
-  })
+// What to tell a committee whose schedule for these slots has short runs.
+pub fn advice(slots: [Slot], clocks: Clocks) -> Advice {
+  claim if result == :accept { no_waits_would_help(slots, clocks) }
+  claim if result == :widen { not no_waits_would_help(slots, clocks) }
 
-  found = schedule(widest, clocks) catch _ { panic("wider waits rule out no time") }
+  widest = slots.map(slot => slot.with_widest_waits())
+  if could_last_a_week(widest, clocks) { return :widen }
+
+  // With a day for changes, the widest waits needn't be the best. They may let one time suit a week
+  // that narrower ones would leave free to change on any day.
+  loosest = widest.map(slot => Slot { ..slot, change_day: none })
+  if loosest != widest and could_last_a_week(loosest, clocks) { :try_others } else { :accept }
+}
+
+fn Slot.with_widest_waits(self) -> Slot {
+  :steady(rule) = @rule else return self
+  Slot { ..self, rule: :steady(Steady { ..rule, min_wait: 1, max_wait: minutes_per_day }) }
+}
+
+// Every day has room for a gathering, since it had before its waits were widened.
+fn could_last_a_week(widened: [Slot], clocks: Clocks) -> Bool {
+  claim result == not forces_short_run(widened, clocks)
+
+  found = schedule(widened, clocks) catch _ { panic("wider waits rule out no time") }
   found.short_runs.is_empty()
 }
 

@@ -94,7 +94,7 @@ test "a fixed wait starts and stops on its own dates, whatever the day for chang
   expect described(changing_on(each(Weekday.all), slots)) == "06:15 06:05 06:06 06:07 07:15"
 }
 
-test "wider waits can't save a short run that the day for changes causes" {
+test "the widest waits can't save a short run that the day for changes causes" {
   // Whatever the waits, the time has to change on a day from Monday the 4th to Friday the 8th.
   var slots = slots_from("2027-01-01", 14, n => if n < 7 { 360 } else { 480 }, quarter_hours)
   for edit slot in slots[3..7] {
@@ -102,10 +102,10 @@ test "wider waits can't save a short run that the day for changes causes" {
     slot.rule = :steady(Steady { min_wait: 10, max_wait: 160, round_to: 15 })
   }
 
-  expect could_last_a_week(slots, british())
+  expect advice(slots, british()) == :widen
   expect described(changing_on(:monday, slots))
     == "06:15 08:15; 06:15 from 2027-01-01 to 2027-01-03"
-  expect not could_last_a_week(changing_on(:monday, slots), british())
+  expect advice(changing_on(:monday, slots), british()) == :try_others
 }
 
 test "a short run is marked if any of its days is" {

@@ -153,12 +153,18 @@ fn check_refused(chosen: Conventions, message: Str) {
 }
 
 test "other waits are advised if the widest would work only without change_day" with scenarios {
-  (year, change_day, run) = each(
-    (2026, conventions.Weekday.friday, "15:15 from 2026-10-25 to 2026-10-29"),
-    (2058, conventions.Weekday.monday, "17:00 from 2058-03-27 to 2058-03-30"),
+  mondays = Conventions {
+    ..manchester_in(2058, asr_max_wait: 35),
+    change_day: :monday,
+    allow_short_runs: [:fajr, :dhuhr, :maghrib, :isha],
+  }
+
+  (chosen, run) = each(
+    (manchester_in(2026, asr_max_wait: 35), "15:15 from 2026-10-25 to 2026-10-29"),
+    (mondays, "17:00 from 2058-03-27 to 2058-03-30"),
   )
   check_refused(
-    Conventions { ..manchester_in(year, asr_max_wait: 35), change_day },
+    chosen,
     "Asr can't keep every time for a week. At best it has {run}. "
       + `Try other waits, with or without change_day, or add "asr" to allow_short_runs`,
   )

@@ -4,7 +4,7 @@ part proofs/timetable
 import time
 import ./clocks { Clocks, Minute, Time }
 import ./conventions { Conventions, Gathering, Prayer }
-import ./gatherings { NoRoom, Schedule, ShortRun, Slot }
+import ./gatherings { Advice, NoRoom, Schedule, ShortRun, Slot }
 import ./jumuah { Sitting }
 import ./periods { NoTime, Period, Periods }
 import ./steady { unsteadiness }
@@ -37,15 +37,15 @@ pub type Timetable {
 }
 
 // The rules can't keep every time for a week, and the committee hasn't allowed less.
-pub data Unsteady { prayer: Prayer, short_runs: List<ShortRun>, are_waits_the_cause: Bool }
+pub data Unsteady { prayer: Prayer, short_runs: List<ShortRun>, advice: Advice }
 
 pub Unsteady is Shown {
   fn text(self) -> Text {
     runs = @short_runs.map(run => "{run}").join(", ")
-    advice = if @are_waits_the_cause {
-      "Widen its waits, or"
-    } else {
-      "Wider waits wouldn't prevent that. To accept it,"
+    advice = match @advice {
+      :widen => "Widen its waits, or"
+      :try_others => "Try other waits, with or without change_day, or"
+      :accept => "Wider waits wouldn't prevent that. To accept it,"
     }
 
     "{@prayer.title} can't keep every time for a week. At best it has {runs}. "
@@ -315,7 +315,11 @@ fn steady_schedule(chosen: Conventions, prayer: Prayer, slots: [Slot], clocks: C
 
   // Rule 14 of NOTES.md.
   claim if fails Unsteady(e) {
-    if not e.are_waits_the_cause { gatherings.no_waits_would_help(slots, clocks) }
+    if e.advice == :accept { gatherings.no_waits_would_help(slots, clocks) }
+  }
+
+  claim if fails Unsteady(e) {
+    if e.advice == :widen { not gatherings.no_waits_would_help(slots, clocks) }
   }
 
   schedule = gatherings.schedule(slots, clocks) catch NoRoom(e) {
@@ -323,8 +327,8 @@ fn steady_schedule(chosen: Conventions, prayer: Prayer, slots: [Slot], clocks: C
   }
 
   if not schedule.short_runs.is_empty() and not chosen.allow_short_runs.has(prayer) {
-    are_waits_the_cause = gatherings.could_last_a_week(slots, clocks)
-    fail Unsteady { prayer, short_runs: schedule.short_runs, are_waits_the_cause }
+    advice = gatherings.advice(slots, clocks)
+    fail Unsteady { prayer, short_runs: schedule.short_runs, advice }
   }
 
   schedule

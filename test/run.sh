@@ -59,6 +59,15 @@ sed 's/"notice_days"/"change_day": "friday", &/' fridays.json > weekly.json
 expect_exit 0 "$PROGRAM" publish weekly.json times
 expect_text times/2028/notices.txt 'The timetable for 2028 starts.'
 
+# A refusal may plan its prayer twice more, for the advice. Here Fajr's fixed wait starts on
+# 6 January, and its steady waits are just short of the widest.
+fasts='01-06", "last_fast": "2028-02-03" }, { "first_fast": "2028-12-25", "last_fast": "2029-01-22'
+fixed='"ramadan_gathering": { "rule": "fixed_wait", "wait": 5 },'
+sed -e "s/01-28.*02-25/$fasts/" -e "s/\"fajr\": {/& $fixed/" -e 's/\["fajr"\]/[]/' \
+  -e 's/"min_wait": 1,/"min_wait": 2,/' weekly.json > refused.json
+expect_exit 1 "$PROGRAM" publish refused.json times
+expect_text err "Wider waits wouldn't prevent that."
+
 expect_exit 2 "$PROGRAM" month missing.json 1
 expect_text err 'no such file or folder'
 
