@@ -1,10 +1,7 @@
 # Notes
 
 ## Open questions
-- **What if `publish` is cut off just after it replaces the folder?** A kill, a power cut or a
-  failing disk then leaves the new edition with its changes unlisted (rule 12), and publishing again
-  finds none. The only sign is that it never printed `Published`. Should it keep the earlier board
-  somewhere until the list has been printed?
+None.
 
 ## Rules that must always hold
 1. We never gather before the prayer has begun, and always have the committee's margin left before
@@ -25,7 +22,9 @@
     date, or else in a week that no one time suits, and then we're told. If the day has Jumu'ah,
     Dhuhr's new time is first shown on the Saturday.
 11. Adding `change_day` moves no prayer's beginning, no fixed wait's gathering and no sitting.
-12. Publishing again never changes a gathering or sitting without telling us.
+12. Publishing again never changes a gathering or sitting without telling us. This has one limit: if
+    a kill, a power cut or a failing disk cuts `publish` off just after it replaces the folder, the
+    changes go unlisted, and publishing again finds none. README.md warns us to compare the sheets.
 13. Publishing never removes or overwrites the conventions that it's reading.
 14. We're told that wider waits wouldn't prevent a short run only if no wider waits would.
 
