@@ -80,6 +80,15 @@ test "conventions that can't be met in June exit with 1, even for January's shee
   })
 }
 
+test "a summer with no dawn and no fallback exits with 1, and names its date" with scenarios {
+  var chosen = manchester()
+  chosen.dawn.fallback = none
+  check_refused(
+    chosen,
+    "dawn on 2027-05-14: twilight never ends, and the file gives no fallback for it",
+  )
+}
+
 test "a Friday with no room exits with 1, and a mistake in its setting with 2" with scenarios {
   (before, after, exit_code, named) = each(
     (`"sermon": 15`, `"sermon": 22`, 1, "Jumu'ah on 2027-12-03"),
@@ -273,12 +282,29 @@ test "publish never removes someone else's file" with scenarios {
   })
 }
 
+test "publish adds nothing to a folder that has only someone else's file" with scenarios {
+  with_tool(() => {
+    write_file("out/2027/rota.txt", "Cleaning rota\n")
+    expect run_command("publish mosque.json out") == CommandResult {
+      exit_code: 3,
+      stderr: "timetable: couldn't publish 2027: its folder would be replaced, "
+        + "and rota.txt there isn't part of a timetable. Move that first\n",
+    }
+
+    expect io.list_names("out/2027") == ["rota.txt"]
+    expect read_file("out/2027/rota.txt") == "Cleaning rota\n"
+  })
+}
+
 test "publish doesn't overwrite conventions that are saved as its board" with scenarios {
   with_tool(() => {
     write_file("out/2027/board.json", manchester_file)
-    refused = run_command("publish out/2027/board.json out")
-    expect refused.exit_code == 3 and refused.stdout == ""
-    expect refused.stderr.contains("out/2027/board.json")
+    expect run_command("publish out/2027/board.json out") == CommandResult {
+      exit_code: 3,
+      stderr: "timetable: couldn't publish 2027: its folder would be replaced, "
+        + "and it holds the conventions, out/2027/board.json. Move them first\n",
+    }
+
     expect read_file("out/2027/board.json") == manchester_file
   })
 }
@@ -319,7 +345,8 @@ test "publishing again lists the gatherings that a corrected Ramadan moves" with
 }
 
 test "a folder whose board is damaged or gone is replaced, and publish says so" with scenarios {
-  (name, contents) = each(("board.json", "[]"), ("board.json", ""), ("notices.txt", "None."))
+  (name, contents) =
+    each(("board.json", "[]"), ("board.json", "\{\n"), ("board.json", ""), ("notices.txt", "None."))
   with_tool(() => {
     write_file("out/2027/{name}", contents)
     expect run_command("publish mosque.json out") == CommandResult {
@@ -363,6 +390,66 @@ test "a mark is explained by the new rule, unless only old times have it" with s
     interval = conventions.AfterSunset { minutes: 80, ramadan_minutes: 80 }
     write_file("x", json.encode(Conventions { ..manchester(), nightfall: :after_sunset(interval) }))
     expect run_command("publish x out").stdout.ends_with(")" + note)
+  })
+}
+
+const two_sittings = friday_setting.replace(`"ramadan_sittings": 3`, `"ramadan_sittings": 2`)
+
+test "publishing again with fewer sittings in Ramadan lists each of its Fridays" with scenarios {
+  with_tool(() => {
+    write_file("x", manchester_file_with(friday_setting))
+    expect run_command("publish x out").exit_code == 0
+
+    write_file("x", manchester_file_with(two_sittings))
+    stdout = """
+      Published Northgate Central Mosque's timetable in out/2027
+      Changed: Jumu'ah on 2027-02-12: sermon 12:30, prayer 12:45; sermon 13:15, prayer 13:30 (it was sermon 12:30, prayer 12:45; sermon 13:15, prayer 13:30; sermon 14:00, prayer 14:15)
+      Changed: Jumu'ah on 2027-02-19: sermon 12:30, prayer 12:45; sermon 13:15, prayer 13:30 (it was sermon 12:30, prayer 12:45; sermon 13:15, prayer 13:30; sermon 14:00, prayer 14:15)
+      Changed: Jumu'ah on 2027-02-26: sermon 12:30, prayer 12:45; sermon 13:15, prayer 13:30 (it was sermon 12:30, prayer 12:45; sermon 13:15, prayer 13:30; sermon 14:00, prayer 14:15)
+      Changed: Jumu'ah on 2027-03-05: sermon 12:30, prayer 12:45; sermon 13:15, prayer 13:30 (it was sermon 12:30, prayer 12:45; sermon 13:15, prayer 13:30; sermon 14:00, prayer 14:15)
+
+      """
+    expect run_command("publish x out") == CommandResult { stdout }
+  })
+}
+
+test "a fallback rule that has been dropped still explains the old times' marks" with scenarios {
+  with_tool(() => {
+    usual = conventions.parse(manchester_file_with(two_sittings))
+    write_file("x", json.encode(usual))
+    expect run_command("publish x out").exit_code == 0
+
+    interval = conventions.AfterSunset { minutes: 90, ramadan_minutes: 90 }
+    write_file("x", json.encode(Conventions { ..usual, nightfall: :after_sunset(interval) }))
+    stdout = """
+      Published Northgate Central Mosque's timetable in out/2027
+      Changed: Isha from 2027-01-01 to 2027-01-23: 18:15 (it was 18:30)
+      Changed: Isha on 2027-01-24: 18:45 (it was 18:30)
+      Changed: Isha from 2027-01-25 to 2027-02-06: 18:45 (it was 19:15)
+      Changed: Isha from 2027-02-07 to 2027-02-14: 19:30 (it was 19:15)
+      Changed: Isha from 2027-02-15 to 2027-02-25: 19:30 (it was 20:00)
+      Changed: Isha from 2027-02-26 to 2027-03-15: 20:15 (it was 20:00)
+      Changed: Isha from 2027-03-16 to 2027-03-27: 20:15 (it was 20:30)
+      Changed: Isha from 2027-03-28 to 2027-04-07: 22:00 (it was 22:15)
+      Changed: Isha from 2027-04-08 to 2027-04-20: 22:00 (it was 22:15*)
+      Changed: Isha from 2027-04-21 to 2027-04-28: 22:45 (it was 22:15*)
+      Changed: Isha from 2027-04-29 to 2027-05-16: 22:45 (it was 22:45*)
+      Changed: Isha from 2027-05-17 to 2027-05-26: 23:30 (it was 22:45*)
+      Changed: Isha from 2027-05-27 to 2027-07-23: 23:30 (it was 23:15*)
+      Changed: Isha from 2027-07-24 to 2027-08-07: 23:00 (it was 23:15*)
+      Changed: Isha from 2027-08-08 to 2027-08-16: 23:00 (it was 22:30*)
+      Changed: Isha from 2027-08-17 to 2027-09-03: 22:15 (it was 22:30*)
+      Changed: Isha on 2027-09-04: 22:15 (it was 22:30)
+      Changed: Isha from 2027-09-05 to 2027-09-20: 21:30 (it was 21:45)
+      Changed: Isha from 2027-09-21 to 2027-09-23: 21:30 (it was 21:00)
+      Changed: Isha from 2027-09-24 to 2027-10-08: 20:45 (it was 21:00)
+      Changed: Isha from 2027-10-09 to 2027-10-12: 20:45 (it was 20:15)
+      Changed: Isha from 2027-10-13 to 2027-10-30: 20:00 (it was 20:15)
+      Changed: Isha from 2027-11-21 to 2027-12-31: 17:45 (it was 18:30)
+      * Isha by the committee's fallback rule: 1/6 of the night after sunset.
+
+      """
+    expect run_command("publish x out") == CommandResult { stdout }
   })
 }
 

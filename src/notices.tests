@@ -42,6 +42,30 @@ test "notices don't vouch for days outside the year" {
   expect upcoming_on("2027-12-25") is some(text) and text.ends_with("the timetable for 2028.\n")
 }
 
+test "a notice period that runs past the year's end points to the next timetable" {
+  expect upcoming_on("2027-12-25") == """
+    Northgate Central Mosque
+    Changes from Saturday 25 December 2027 to Friday 31 December 2027
+
+    There are none.
+
+    For later changes, see the timetable for 2028.
+
+    """
+}
+
+test "a notice explains a gathering that's after midnight" {
+  expect upcoming(timetable.build(oslo()), date("2028-05-20")) == """
+    Fjord Street Mosque
+    Changes from Saturday 20 May 2028 to Tuesday 30 May 2028
+
+    From Tuesday 23 May 2028
+      Isha gathers at 00:15+1 (it was at 23:30).
+      +1 is after midnight, on the next date.
+
+    """
+}
+
 test "the fallback's start and end are announced, and each mark is explained" {
   year = timetable.build(oslo())
   text = file(year)
@@ -71,6 +95,29 @@ test "Ramadan's interval from sunset to Isha is announced, and so is its end" {
       Isha gathers 10 minutes after it begins, which is at 19:03 on this day.
 
     """)
+}
+
+test "a fixed wait's gathering is given when Ramadan's interval makes it jump" {
+  var chosen = oslo()
+  chosen.isha.gathering = :fixed_wait(conventions.FixedWait { wait: 10 })
+  expect upcoming(timetable.build(chosen), date("2028-01-20")) == """
+    Fjord Street Mosque
+    Changes from Thursday 20 January 2028 to Sunday 30 January 2028
+
+    From Tuesday 25 January 2028
+      Asr gathers at 14:30 (it was at 13:55).
+
+    From Wednesday 26 January 2028
+      Fajr gathers at 06:30 (it was at 07:00).
+
+    From Thursday 27 January 2028
+      Isha begins at 17:57 on this day, as nightfall moves from 80 to 100 minutes after sunset.
+      Isha gathers 10 minutes after it begins, which is at 18:07 on this day.
+
+    From Friday 28 January 2028
+      This is Ramadan's first fast. Suhoor ends at 06:11.
+
+    """
 }
 
 test "a fixed wait's gathering is given when a fallback's end makes it jump" {
