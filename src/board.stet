@@ -5,8 +5,8 @@ import ./clocks
 import ./conventions { Prayer }
 import ./editions { Edition, Meeting, Row }
 import ./jumuah
+import ./marks
 import ./timetable { Timetable }
-import ./wording
 
 data Board { mosque: Text, year: Int, fallback_notes: Map<Text, Text>, days: List<Day> }
 
@@ -31,8 +31,7 @@ pub const file_name = "board.json"
 
 pub fn file(year: Timetable) -> Text {
   chosen = year.conventions
-  fallback_notes =
-    Map.of_pairs(wording.fallback_notes(chosen).map((prayer, note) => ("{prayer.name}", note)))
+  fallback_notes = Map.of_pairs(marks.legend(chosen).map((prayer, note) => ("{prayer.name}", note)))
   days = year.days.map(day => board_day(day))
   json.encode(Board { mosque: chosen.mosque, year: chosen.year, fallback_notes, days }) + "\n"
 }
@@ -71,15 +70,13 @@ pub fn read_edition(text: Str, year: conventions.Year) -> Edition? {
   dates = time.Date { year, month: 1, day: 1 }.through(time.Date { year, month: 12, day: 31 })
   if saved.days.map(day => day.date) != dates { return none }
 
-  var edition = Edition { rows: [], fallback_notes: Map() }
-  for name, note in saved.fallback_notes {
-    edition.fallback_notes[try Prayer.from_name(name)] = note
-  }
+  var edition = Edition { rows: [], legend: Map() }
+  for name, note in saved.fallback_notes { edition.legend[try Prayer.from_name(name)] = note }
 
   for day in saved.days {
     var meetings = List<Meeting>()
     for prayer in Prayer.all {
-      meetings.push(try read_meeting(day, prayer, edition.fallback_notes.has(prayer)))
+      meetings.push(try read_meeting(day, prayer, edition.legend.has(prayer)))
     }
 
     edition.rows.push(Row { date: day.date, meetings })

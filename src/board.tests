@@ -45,7 +45,7 @@ test "a board reads back as its timetable's gatherings" {
   chosen = each(oslo(), friday_manchester(), midnight_fridays())
   year = timetable.build(chosen)
   expect read_edition(file(year), chosen.year)
-    == Edition { rows: editions.rows(year), fallback_notes: wording.fallback_notes(chosen) }
+    == Edition { rows: editions.rows(year), legend: marks.legend(chosen) }
   expect read_edition(file(year), chosen.year + 1) is none
 }
 

@@ -3,6 +3,7 @@ import time
 import ./clocks { Time }
 import ./conventions { Prayer }
 import ./jumuah { Sitting }
+import ./marks { Legend }
 import ./timetable { Timetable }
 import ./wording
 
@@ -20,8 +21,8 @@ pub fn Meeting.text(self) -> Text {
 pub data Row { date: time.Date, meetings: List<Meeting> } where meetings.size == Prayer.all.size
 
 pub data Edition {
-  rows: List<Row>,                    // One for each day of the year.
-  fallback_notes: Map<Prayer, Text>,  // Each prayer that has a marked time has one.
+  rows: List<Row>,  // One for each day of the year.
+  legend: Legend,   // It has each prayer that has a marked time.
 }
 
 // What a year's folder held before it was replaced.

@@ -3,6 +3,7 @@ import time
 import ./clocks { Time }
 import ./conventions { Conventions, Prayer }
 import ./jumuah
+import ./marks { Quote }
 import ./timetable { Day, Entry, Timetable }
 import ./wording
 
@@ -96,17 +97,17 @@ fn notice_for(chosen: Conventions, earlier: [Day], day: Day) -> Notice {
   claim tells_of_sittings(result.lines, earlier, day)
 
   yesterday = earlier.last()
-  var lines = wording.clock_changes(chosen, day.date), quoted = List<(Prayer, Time)>()
+  var lines = wording.clock_changes(chosen, day.date), quoted = List<Quote>()
   if yesterday is none { lines.push("The timetable for {chosen.year} starts.") }
   if day.fast is some(fast) and fast.number == 1 {
     lines.push("This is Ramadan's first fast. Suhoor ends at {fast.suhoor_ends}.")
-    quoted.push((:fajr, fast.suhoor_ends))
+    quoted.push(Quote { prayer: :fajr, time: fast.suhoor_ends })
   }
 
   nightfall = if yesterday is some(row) { nightfall_line(chosen, row, day) } else { none }
   if nightfall is some(line) {
     lines.push(line)
-    quoted.push((:isha, day.entry(:isha).begins))
+    quoted.push(Quote { prayer: :isha, time: day.entry(:isha).begins })
   }
 
   for index, prayer in Prayer.all {
@@ -122,7 +123,7 @@ fn notice_for(chosen: Conventions, earlier: [Day], day: Day) -> Notice {
     if has_new_source {
       source = if now.begins.is_fallback { "by the fallback rule" } else { "by its angle again" }
       lines.push("{prayer.title} begins {source}, at {now.begins} on this day.")
-      quoted.push((prayer, now.begins))
+      quoted.push(Quote { prayer, time: now.begins })
     }
 
     if not day.gathers_for(prayer) {
@@ -133,7 +134,7 @@ fn notice_for(chosen: Conventions, earlier: [Day], day: Day) -> Notice {
       }
 
       lines.push(jumuah_line(last_friday, day))
-      for shown in jumuah_quotes(last_friday, day) { quoted.push((prayer, shown)) }
+      for shown in jumuah_quotes(last_friday, day) { quoted.push(Quote { prayer, time: shown }) }
       continue
     }
 
@@ -143,18 +144,20 @@ fn notice_for(chosen: Conventions, earlier: [Day], day: Day) -> Notice {
       gives_beginning = has_new_source or (prayer == :isha and nightfall is not none)
       if gives_beginning and now.rule is :fixed_wait(_) {
         lines.push(gathering_line(prayer, none, now))
-        quoted.push((prayer, now.gathering))
+        quoted.push(Quote { prayer, time: now.gathering })
       }
 
       continue
     }
 
     lines.push(gathering_line(prayer, before, now))
-    quoted.push((prayer, now.gathering))
-    if before is some(was) and was.rule is :steady(_) { quoted.push((prayer, was.gathering)) }
+    quoted.push(Quote { prayer, time: now.gathering })
+    if before is some(was) and was.rule is :steady(_) {
+      quoted.push(Quote { prayer, time: was.gathering })
+    }
   }
 
-  Notice { date: day.date, lines: lines + wording.mark_notes(chosen, quoted) }
+  Notice { date: day.date, lines: lines + marks.footnotes(marks.legend(chosen), quoted) }
 }
 
 fn all(year: Timetable) -> List<Notice> {

@@ -1,15 +1,15 @@
 // What `publish` tells the committee about the year that it has written.
 import time
-import ./clocks { Time }
 import ./conventions { Prayer, Weekday }
 import ./editions { Earlier, Meeting }
+import ./marks { Quote }
 import ./timetable { Day, Timetable }
 import ./wording
 
 pub fn lines(year: Timetable, earlier: Earlier) -> List<Text> {
   var listed = year.short_runs.map(((prayer, run)) => "Under a week: {prayer.title} at {run}")
-  var quoted = year.short_runs.map(((prayer, run)) => (prayer, run.time))
-  var fallback_notes = wording.fallback_notes(year.conventions)
+  var quoted = year.short_runs.map(((prayer, run)) => Quote { prayer, time: run.time })
+  var legend = marks.legend(year.conventions)
   if year.conventions.change_day is some(change_day) {
     for (date, prayer) in off_day_changes(year.days, change_day) {
       listed.push("Not on {wording.weekday_name(change_day)}: {prayer.title} changes on {date}")
@@ -25,21 +25,24 @@ pub fn lines(year: Timetable, earlier: Earlier) -> List<Text> {
       quoted += changes.flat_map(change => quotes(change.prayer, change.now))
 
       // A mark that's only on old times is from the old rule, which may since have been dropped.
-      for prayer, note in replaced.fallback_notes {
-        if not wording.has_mark(quoted, prayer) { fallback_notes[prayer] = note }
+      for prayer, note in replaced.legend {
+        if not marks.has_fallback(quoted, prayer) { legend[prayer] = note }
       }
 
       quoted += changes.flat_map(change => quotes(change.prayer, change.was))
     }
   }
 
-  listed + wording.explain_marks(fallback_notes, quoted)
+  listed + marks.footnotes(legend, quoted)
 }
 
-fn quotes(prayer: Prayer, meeting: Meeting) -> List<(Prayer, Time)> {
+fn quotes(prayer: Prayer, meeting: Meeting) -> List<Quote> {
   match meeting {
-    :gathering(shown) => [(prayer, shown)]
-    :jumuah(sittings) => sittings.flat_map(each => [(prayer, each.sermon), (prayer, each.prayer)])
+    :gathering(shown) => [Quote { prayer, time: shown }]
+    :jumuah(sittings) => sittings.flat_map(each => [
+      Quote { prayer, time: each.sermon },
+      Quote { prayer, time: each.prayer },
+    ])
   }
 }
 

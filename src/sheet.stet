@@ -1,9 +1,9 @@
 // A month's sheet: its cells and footnotes, and their layout as plain text.
 import time
 import unicode
-import ./clocks { Time }
 import ./conventions { Conventions, Prayer }
 import ./jumuah
+import ./marks { Quote }
 import ./timetable { Day, Timetable }
 import ./wording
 
@@ -69,7 +69,8 @@ fn row(day: Day, has_ramadan: Bool) -> Row {
 }
 
 fn footnotes(chosen: Conventions, days: [Day]) -> List<Text> {
-  var notes = jumuah_notes(days) + wording.mark_notes(chosen, days.flat_map(day => times_of(day)))
+  var notes =
+    jumuah_notes(days) + marks.footnotes(marks.legend(chosen), days.flat_map(day => times_of(day)))
   if days.any(day => day.fast is not none) {
     notes.push("Suhoor ends at the time shown. Iftar is when Maghrib begins.")
   }
@@ -94,15 +95,23 @@ fn jumuah_notes(days: [Day]) -> List<Text> {
 }
 
 // Sunrise and suhoor are counted with Fajr, and Jumu'ah with Dhuhr.
-fn times_of(day: Day) -> List<(Prayer, Time)> {
-  var times: List<(Prayer, Time)> = [(:fajr, day.sunrise)]
-  if day.fast is some(fast) { times.push((:fajr, fast.suhoor_ends)) }
+fn times_of(day: Day) -> List<Quote> {
+  var times: List<Quote> = [Quote { prayer: :fajr, time: day.sunrise }]
+  if day.fast is some(fast) { times.push(Quote { prayer: :fajr, time: fast.suhoor_ends }) }
   for prayer in Prayer.all {
-    times.push((prayer, day.entry(prayer).begins))
-    if day.gathers_for(prayer) { times.push((prayer, day.entry(prayer).gathering)) }
+    times.push(Quote { prayer, time: day.entry(prayer).begins })
+    if day.gathers_for(prayer) {
+      times.push(Quote { prayer, time: day.entry(prayer).gathering })
+    }
   }
 
-  for each in day.sittings { times.append([(:dhuhr, each.sermon), (:dhuhr, each.prayer)]) }
+  for each in day.sittings {
+    times.append([
+      Quote { prayer: :dhuhr, time: each.sermon },
+      Quote { prayer: :dhuhr, time: each.prayer },
+    ])
+  }
+
   times
 }
 

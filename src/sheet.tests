@@ -1,3 +1,4 @@
+import ./clocks
 import ./samples {
   friday_manchester, lahore, manchester, midnight_fridays, oslo, sunday_manchester, unmoved_fridays,
 }

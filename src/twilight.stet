@@ -121,16 +121,3 @@ fn last_true_time(place: sun.Place, noon: Second, side: Side, angle: Depression)
 
   fail Problem.no_true_night
 }
-
-// Completes the sentence "It comes from the committee's fallback rule: …".
-pub fn Rule.description(self, side: Side) -> Text {
-  from_horizon = if side == :morning { "before sunrise" } else { "after sunset" }
-  match self {
-    :night_fraction(fraction) => "1/{fraction.parts} of the night {from_horizon}"
-    :angle_fraction => "1/60 of the night {from_horizon} for each degree of its angle"
-    :fixed_minutes(fixed) => "{fixed.minutes.with_noun("minute", "minutes")} {from_horizon}"
-    :last_true_night => "its time on the last night when twilight ended"
-    :reference_latitude(reference) =>
-      "the same share of the night {from_horizon} as at latitude {reference.latitude}"
-  }
-}

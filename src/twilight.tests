@@ -74,9 +74,3 @@ test "no rule is made up when the committee's is missing or has no answer" {
   too_deep = Twilight { ..at_18_degrees(:last_true_night), angle: 70.0 }
   expect too_deep.event(sky_at(55.0), noon, side) fails :no_true_night
 }
-
-test "a rule is described for its own end of the night" {
-  expect seventh.description(:morning) == "1/7 of the night before sunrise"
-  expect Rule.fixed_minutes(FixedMinutes { minutes: 75 }).description(:evening)
-    == "75 minutes after sunset"
-}

@@ -1,7 +1,6 @@
 // Phrases that more than one output uses.
 import time
-import ./clocks { Time }
-import ./conventions { Conventions, Prayer, Weekday }
+import ./conventions { Conventions, Weekday }
 
 const weekdays: [Str; 7] = [
   "Monday", "Tuesday", "Wednesday", "Thursday", "Friday", "Saturday", "Sunday",
@@ -23,50 +22,6 @@ pub fn span(first: time.Date, last: time.Date) -> Text {
 
 pub fn time_of_day(at: time.TimeOfDay) -> Text { "{at.hour.zero_pad(2)}:{at.minute.zero_pad(2)}" }
 pub fn minutes(count: Int) -> Text { count.with_noun("minute", "minutes") }
-
-// Explains the mark on a prayer's times. It's none if the prayer has no fallback rule.
-fn fallback_note(chosen: Conventions, prayer: Prayer) -> Text? {
-  rule = match prayer {
-    :fajr => (try chosen.dawn.fallback).use.description(:morning)
-    :isha if chosen.nightfall is :angle(dusk) => (try dusk.fallback).use.description(:evening)
-    :dhuhr | :asr | :maghrib | :isha => return none
-  }
-
-  "* {prayer.title} by the committee's fallback rule: {rule}."
-}
-
-pub fn fallback_notes(chosen: Conventions) -> Map<Prayer, Text> {
-  Map.of_pairs(Prayer.all.filter_map(prayer => (prayer, try fallback_note(chosen, prayer))))
-}
-
-pub fn has_mark(times: [(Prayer, Time)], prayer: Prayer) -> Bool {
-  times.any(((whose, shown)) => whose == prayer and shown.is_fallback)
-}
-
-// Explains each mark that any of these times has.
-pub fn mark_notes(chosen: Conventions, times: [(Prayer, Time)]) -> List<Text> {
-  explain_marks(fallback_notes(chosen), times)
-}
-
-// The same, for times that may not all be from one edition.
-pub fn explain_marks(meanings: Map<Prayer, Text>, times: [(Prayer, Time)]) -> List<Text> {
-  var notes = List<Text>()
-  for prayer in Prayer.all {
-    if has_mark(times, prayer) {
-      notes.push(meanings.get(prayer) else panic("a marked time has a rule"))
-    }
-  }
-
-  if times.any(((_, shown)) => shown.clock.minutes >= clocks.minutes_per_day) {
-    notes.push("+1 is after midnight, on the next date.")
-  }
-
-  if times.any(((_, shown)) => shown.clock.minutes < 0) {
-    notes.push("-1 is before midnight, on the date before.")
-  }
-
-  notes
-}
 
 // The clock changes on this date, such as "At 01:00 the clocks go forward 60 minutes."
 pub fn clock_changes(chosen: Conventions, date: time.Date) -> List<Text> {
