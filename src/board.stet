@@ -3,9 +3,10 @@ import json { Json }
 import time
 import ./clocks
 import ./conventions { Prayer }
-import ./editions { Edition, Meeting, Row }
+import ./editions { Edition, Row }
 import ./jumuah
 import ./marks
+import ./meetings { Meeting }
 import ./timetable { Timetable }
 
 data Board { mosque: Text, year: Int, fallback_notes: Map<Text, Text>, days: List<Day> }
@@ -37,18 +38,16 @@ pub fn file(year: Timetable) -> Text {
 }
 
 fn board_day(day: timetable.Day) -> Day {
-  var prayers = Map<Text, Entry>()
+  var prayers = Map<Text, Entry>(), sittings: List<Sitting>? = none
   for prayer in Prayer.all {
-    entry = day.entry(prayer)
-    prayers[prayer.name] = Entry {
-      begins: board_time(day.date, entry.begins),
-      gathering: if day.gathers_for(prayer) { board_time(day.date, entry.gathering) } else { none },
+    var entry = Entry { begins: board_time(day.date, day.entry(prayer).begins), gathering: none }
+    match day.meeting(prayer) {
+      :gathering(shown) => entry.gathering = board_time(day.date, shown)
+      :jumuah(held) => sittings = held.map(each => board_sitting(day.date, each))
     }
-  }
 
-  sittings = day.sittings.map(each => {
-    Sitting { sermon: board_time(day.date, each.sermon), prayer: board_time(day.date, each.prayer) }
-  })
+    prayers[prayer.name] = entry
+  }
 
   Day {
     date: day.date,
@@ -56,8 +55,12 @@ fn board_day(day: timetable.Day) -> Day {
     suhoor_ends: day.fast.map(fast => board_time(day.date, fast.suhoor_ends)),
     sunrise: board_time(day.date, day.sunrise),
     prayers,
-    jumuah: if sittings.is_empty() { none } else { sittings },
+    jumuah: sittings,
   }
+}
+
+fn board_sitting(date: time.Date, held: jumuah.Sitting) -> Sitting {
+  Sitting { sermon: board_time(date, held.sermon), prayer: board_time(date, held.prayer) }
 }
 
 fn board_time(date: time.Date, shown: clocks.Time) -> Time {

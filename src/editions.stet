@@ -1,22 +1,11 @@
 // What differs between two editions of a year's timetable.
 import time
-import ./clocks { Time }
 import ./conventions { Prayer }
-import ./jumuah { Sitting }
+import ./jumuah
 import ./marks { Legend }
+import ./meetings { Meeting }
 import ./timetable { Timetable }
 import ./wording
-
-// When the congregation meets for one prayer on one day.
-pub type Meeting = gathering(Time) | jumuah(List<Sitting>)
-
-// As the sheets have it. Meetings are compared by this, so a mark counts and an offset doesn't.
-pub fn Meeting.text(self) -> Text {
-  match self {
-    :gathering(shown) => "{shown}"
-    :jumuah(sittings) => jumuah.describe(sittings)
-  }
-}
 
 pub data Row { date: time.Date, meetings: List<Meeting> } where meetings.size == Prayer.all.size
 
@@ -29,12 +18,7 @@ pub data Edition {
 pub type Earlier = nothing | unreadable | edition(Edition)
 
 pub fn rows(year: Timetable) -> List<Row> {
-  year.days.map(day => Row { date: day.date, meetings: Prayer.all.map(each => meeting(day, each)) })
-}
-
-fn meeting(day: timetable.Day, prayer: Prayer) -> Meeting {
-  if not day.gathers_for(prayer) { return :jumuah(day.sittings) }
-  :gathering(day.entry(prayer).gathering)
+  year.days.map(day => Row { date: day.date, meetings: Prayer.all.map(each => day.meeting(each)) })
 }
 
 // The dates are consecutive.

@@ -67,9 +67,9 @@ fn jumuah_quotes(before: Day?, now: Day) -> List<Time> {
 // started, moved or stopped since it was last held.
 spec fn tells_of_change(lines: [Text], prayer: Prayer, earlier: [Day], day: Day) -> Bool {
   now = day.entries.get(Int(prayer)) else return false
-  last_held = earlier.last_where(row => row.gathers_for(prayer))
+  last_held = earlier.last_where(row => not timetable.is_jumuah(row, prayer))
   before = if last_held is some(row) { row.entries.get(Int(prayer)) } else { none }
-  (prayer == :dhuhr and day.sittings.size > 0)
+  timetable.is_jumuah(day, prayer)
     or timetable.steady_time(before) == timetable.steady_time(now)
     or lines.has(gathering_line(prayer, before, now))
 }
@@ -126,7 +126,7 @@ fn notice_for(chosen: Conventions, earlier: [Day], day: Day) -> Notice {
       quoted.push(Quote { prayer, time: now.begins })
     }
 
-    if not day.gathers_for(prayer) {
+    if day.meeting(prayer) is :jumuah(_) {
       last_friday = earlier.last_where(row => not row.sittings.is_empty())
       if last_friday is some(was)
           and jumuah.clock_times(was.sittings) == jumuah.clock_times(day.sittings) {
@@ -138,7 +138,7 @@ fn notice_for(chosen: Conventions, earlier: [Day], day: Day) -> Notice {
       continue
     }
 
-    before = earlier.last_where(row => row.gathers_for(prayer))?.entries[Int(prayer)]
+    before = earlier.last_where(row => row.meeting(prayer) is :gathering(_))?.entries[Int(prayer)]
     if before is some(was) and not is_change(was, now) {
       // A fixed wait's gathering jumps when its prayer's beginning does.
       gives_beginning = has_new_source or (prayer == :isha and nightfall is not none)

@@ -1,7 +1,7 @@
 // What `publish` tells the committee about the year that it has written.
 import time
 import ./conventions { Prayer, Weekday }
-import ./editions { Earlier, Meeting }
+import ./editions { Earlier }
 import ./marks { Quote }
 import ./timetable { Day, Timetable }
 import ./wording
@@ -22,28 +22,18 @@ pub fn lines(year: Timetable, earlier: Earlier) -> List<Text> {
     :edition(replaced) => {
       changes = editions.changes(replaced.rows, editions.rows(year))
       listed += changes.map(change => "Changed: {change}")
-      quoted += changes.flat_map(change => quotes(change.prayer, change.now))
+      quoted += changes.flat_map(change => change.now.quotes(change.prayer))
 
       // A mark that's only on old times is from the old rule, which may since have been dropped.
       for prayer, note in replaced.legend {
         if not marks.has_fallback(quoted, prayer) { legend[prayer] = note }
       }
 
-      quoted += changes.flat_map(change => quotes(change.prayer, change.was))
+      quoted += changes.flat_map(change => change.was.quotes(change.prayer))
     }
   }
 
   listed + marks.footnotes(legend, quoted)
-}
-
-fn quotes(prayer: Prayer, meeting: Meeting) -> List<Quote> {
-  match meeting {
-    :gathering(shown) => [Quote { prayer, time: shown }]
-    :jumuah(sittings) => sittings.flat_map(each => [
-      Quote { prayer, time: each.sermon },
-      Quote { prayer, time: each.prayer },
-    ])
-  }
 }
 
 // Whether one steady time gives way to another on the day numbered `n`, and that's another weekday.

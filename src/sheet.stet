@@ -61,7 +61,11 @@ fn row(day: Day, has_ramadan: Bool) -> Row {
 
   for prayer in Prayer.all {
     cells.push("{day.entry(prayer).begins}")
-    cells.push(if day.gathers_for(prayer) { "{day.entry(prayer).gathering}" } else { jumuah.title })
+    cells.push(match day.meeting(prayer) {
+      :gathering(shown) => "{shown}"
+      :jumuah(_) => jumuah.title
+    })
+
     if prayer == :fajr { cells.push("{day.sunrise}") }
   }
 
@@ -69,8 +73,8 @@ fn row(day: Day, has_ramadan: Bool) -> Row {
 }
 
 fn footnotes(chosen: Conventions, days: [Day]) -> List<Text> {
-  var notes =
-    jumuah_notes(days) + marks.footnotes(marks.legend(chosen), days.flat_map(day => times_of(day)))
+  quotes = days.flat_map(day => quotes_in(day))
+  var notes = jumuah_notes(days) + marks.footnotes(marks.legend(chosen), quotes)
   if days.any(day => day.fast is not none) {
     notes.push("Suhoor ends at the time shown. Iftar is when Maghrib begins.")
   }
@@ -95,24 +99,15 @@ fn jumuah_notes(days: [Day]) -> List<Text> {
 }
 
 // Sunrise and suhoor are counted with Fajr, and Jumu'ah with Dhuhr.
-fn times_of(day: Day) -> List<Quote> {
-  var times: List<Quote> = [Quote { prayer: :fajr, time: day.sunrise }]
-  if day.fast is some(fast) { times.push(Quote { prayer: :fajr, time: fast.suhoor_ends }) }
+fn quotes_in(day: Day) -> List<Quote> {
+  var quotes: List<Quote> = [Quote { prayer: :fajr, time: day.sunrise }]
+  if day.fast is some(fast) { quotes.push(Quote { prayer: :fajr, time: fast.suhoor_ends }) }
   for prayer in Prayer.all {
-    times.push(Quote { prayer, time: day.entry(prayer).begins })
-    if day.gathers_for(prayer) {
-      times.push(Quote { prayer, time: day.entry(prayer).gathering })
-    }
+    quotes.push(Quote { prayer, time: day.entry(prayer).begins })
+    quotes += day.meeting(prayer).quotes(prayer)
   }
 
-  for each in day.sittings {
-    times.append([
-      Quote { prayer: :dhuhr, time: each.sermon },
-      Quote { prayer: :dhuhr, time: each.prayer },
-    ])
-  }
-
-  times
+  quotes
 }
 
 fn method(chosen: Conventions) -> Text {

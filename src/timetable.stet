@@ -6,6 +6,7 @@ import ./clocks { Clocks, Minute, Time }
 import ./conventions { Conventions, Gathering, Prayer }
 import ./gatherings { Advice, NoRoom, Schedule, ShortRun, Slot }
 import ./jumuah { Sitting }
+import ./meetings { Meeting }
 import ./periods { NoTime, Period, Periods }
 import ./steady { unsteadiness }
 
@@ -22,12 +23,19 @@ pub data Day {
 
 pub fn Day.entry(self, prayer: Prayer) -> read Entry { @entries[Int(prayer)] }
 
-// Dhuhr's entry has a gathering on every day, but Jumu'ah takes its place, so no output may show
-// it.
-pub fn Day.gathers_for(self, prayer: Prayer) -> Bool {
-  claim result == not (prayer == :dhuhr and @sittings.size > 0)
+// Dhuhr's entry has a planned gathering even when Jumu'ah takes its place, so outputs go by this.
+pub fn Day.meeting(self, prayer: Prayer) -> Meeting {
+  claim match result {
+    :gathering(shown) => not is_jumuah(self, prayer) and shown == @entries[Int(prayer)].gathering
+    :jumuah(sittings) => is_jumuah(self, prayer) and sittings == @sittings
+  }
 
-  prayer != :dhuhr or @sittings.is_empty()
+  if prayer == :dhuhr and not @sittings.is_empty() { return :jumuah(@sittings) }
+  :gathering(@entry(prayer).gathering)
+}
+
+pub spec fn is_jumuah(day: Day, prayer: Prayer) -> Bool {
+  prayer == :dhuhr and day.sittings.size > 0
 }
 
 pub type Timetable {
