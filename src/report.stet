@@ -1,39 +1,54 @@
 // What `publish` tells the committee about the year that it has written.
 import time
 import ./conventions { Prayer, Weekday }
-import ./editions { Earlier }
+import ./editions { Change, Earlier }
 import ./marks { Quote }
 import ./timetable { Day, Timetable }
 import ./wording
 
 pub fn lines(year: Timetable, earlier: Earlier) -> List<Text> {
-  var listed = year.short_runs.map(((prayer, run)) => "Under a week: {prayer.title} at {run}")
-  var quoted = year.short_runs.map(((prayer, run)) => Quote { prayer, time: run.time })
+  changes: List<Change> = match earlier {
+    :nothing | :unreadable => []
+    :edition(replaced) => editions.changes(replaced.rows, editions.rows(year))
+  }
+
+  short_run_lines(year)
+    + off_day_lines(year)
+    + change_lines(earlier, changes)
+    + footnotes(year, earlier, changes)
+}
+
+fn short_run_lines(year: Timetable) -> List<Text> {
+  year.short_runs.map(((prayer, run)) => "Under a week: {prayer.title} at {run}")
+}
+
+fn off_day_lines(year: Timetable) -> List<Text> {
+  change_day = year.conventions.change_day else return []
+  off_day_changes(year.days, change_day).map(((date, prayer)) => {
+    "Not on {wording.weekday_name(change_day)}: {prayer.title} changes on {date}"
+  })
+}
+
+fn change_lines(earlier: Earlier, changes: [Change]) -> List<Text> {
+  if earlier is :unreadable { return ["Couldn't compare with the earlier edition."] }
+  changes.map(change => "Changed: {change}")
+}
+
+// Explains the marks on the short runs and the changes.
+fn footnotes(year: Timetable, earlier: Earlier, changes: [Change]) -> List<Text> {
+  new_times = year.short_runs.map(((prayer, run)) => Quote { prayer, time: run.time })
+    + changes.flat_map(change => change.now.quotes(change.prayer))
+  old_times = changes.flat_map(change => change.was.quotes(change.prayer))
+
+  // A mark that's only on old times is from the old rule, which may since have been dropped.
   var legend = marks.legend(year.conventions)
-  if year.conventions.change_day is some(change_day) {
-    for (date, prayer) in off_day_changes(year.days, change_day) {
-      listed.push("Not on {wording.weekday_name(change_day)}: {prayer.title} changes on {date}")
+  if earlier is :edition(replaced) {
+    for prayer, note in replaced.legend {
+      if not marks.has_fallback(new_times, prayer) { legend[prayer] = note }
     }
   }
 
-  match earlier {
-    :nothing => {}
-    :unreadable => listed.push("Couldn't compare with the earlier edition.")
-    :edition(replaced) => {
-      changes = editions.changes(replaced.rows, editions.rows(year))
-      listed += changes.map(change => "Changed: {change}")
-      quoted += changes.flat_map(change => change.now.quotes(change.prayer))
-
-      // A mark that's only on old times is from the old rule, which may since have been dropped.
-      for prayer, note in replaced.legend {
-        if not marks.has_fallback(quoted, prayer) { legend[prayer] = note }
-      }
-
-      quoted += changes.flat_map(change => change.was.quotes(change.prayer))
-    }
-  }
-
-  listed + marks.footnotes(legend, quoted)
+  marks.footnotes(legend, new_times + old_times)
 }
 
 // Whether one steady time gives way to another on the day numbered `n`, and that's another weekday.
