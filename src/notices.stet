@@ -1,67 +1,16 @@
 // Notices of what's about to change.
 import time
-import ./clocks { Time }
 import ./conventions { Conventions, Prayer }
 import ./jumuah
-import ./marks { Quote }
+import ./marks
+import ./sentences { Sentence }
 import ./timetable { Day, Entry, Timetable }
 import ./wording
 
 // What's new on one date.
 data Notice { date: time.Date, lines: List<Text> }
 
-// Whether someone who keeps to yesterday's arrangement would be wrong today. A fixed wait moves
-// with the sun every day, and that's no news.
-fn is_change(before: Entry, now: Entry) -> Bool {
-  match (before.rule, now.rule) {
-    (:steady(_), :steady(_)) => before.gathering.clock.minutes != now.gathering.clock.minutes
-    (:fixed_wait(was), :fixed_wait(fixed)) => was.wait != fixed.wait
-    else => true
-  }
-}
-
-fn arrangement(entry: Entry) -> Text {
-  match entry.rule {
-    :steady(_) => "at {entry.gathering}"
-    :fixed_wait(fixed) => "{wording.minutes(fixed.wait)} after it begins"
-  }
-}
-
-fn gathering_line(prayer: Prayer, before: Entry?, now: Entry) -> Text {
-  var line = "{prayer.title} gathers {arrangement(now)}"
-  if now.rule is :fixed_wait(_) { line += ", which is at {now.gathering} on this day" }
-  if before is some(was) { line += " (it was {arrangement(was)})" }
-  "{line}."
-}
-
-// If Isha follows sunset, Ramadan's interval makes it jump, and a fixed wait's gathering with it.
-fn nightfall_line(chosen: Conventions, yesterday: Day, day: Day) -> Text? {
-  :after_sunset(fixed) = chosen.nightfall else return none
-  was = fixed.minutes_on(yesterday.date, chosen.ramadan)
-  now = fixed.minutes_on(day.date, chosen.ramadan)
-  if was == now { return none }
-
-  "Isha begins at {day.entry(:isha).begins} on this day, "
-    + "as nightfall moves from {was} to {wording.minutes(now)} after sunset."
-}
-
-fn jumuah_line(before: Day?, now: Day) -> Text {
-  var line = "{jumuah.title}: {jumuah.describe(now.sittings)}"
-  if before is some(was) {
-    line += " (it was at {was.sittings.map(each => "{each.sermon}").join(", ")})"
-  }
-
-  "{line}."
-}
-
-// The times that `jumuah_line` gives.
-fn jumuah_quotes(before: Day?, now: Day) -> List<Time> {
-  var times = now.sittings.flat_map(each => [each.sermon, each.prayer])
-  if before is some(was) { times += was.sittings.map(each => each.sermon) }
-  times
-}
-
-// In the next few, `earlier` has the year's days before `day`.
+// Throughout this file, `earlier` has the year's days before `day`.
 
 // Whether the lines give the prayer's gathering, if it's held that day and a steady time has
 // started, moved or stopped since it was last held.
@@ -71,7 +20,7 @@ spec fn tells_of_change(lines: [Text], prayer: Prayer, earlier: [Day], day: Day)
   before = if last_held is some(row) { row.entries.get(Int(prayer)) } else { none }
   timetable.is_jumuah(day, prayer)
     or timetable.steady_time(before) == timetable.steady_time(now)
-    or lines.has(gathering_line(prayer, before, now))
+    or lines.has(gathering_sentence(prayer, before, now).text)
 }
 
 // Whether the two days have as many sittings, at the same times on the clocks.
@@ -87,77 +36,154 @@ spec fn tells_of_sittings(lines: [Text], earlier: [Day], day: Day) -> Bool {
   before = earlier.last_where(row => not row.sittings.is_empty())
   day.sittings.is_empty()
     or (before is some(was) and sit_alike(was, day))
-    or lines.has(jumuah_line(before, day))
+    or lines.has(jumuah_sentence(before, day).text)
 }
 
-// A gathering is always announced on the first day of the year that it's held.
+spec fn texts(news: [Sentence]) -> [Text] { news.map(each => each.text) }
+
 fn notice_for(chosen: Conventions, earlier: [Day], day: Day) -> Notice {
   claim result.date == day.date
   claim every prayer: Prayer { tells_of_change(result.lines, prayer, earlier, day) }
   claim tells_of_sittings(result.lines, earlier, day)
 
-  yesterday = earlier.last()
-  var lines = wording.clock_changes(chosen, day.date), quoted = List<Quote>()
-  if yesterday is none { lines.push("The timetable for {chosen.year} starts.") }
-  if day.fast is some(fast) and fast.number == 1 {
-    lines.push("This is Ramadan's first fast. Suhoor ends at {fast.suhoor_ends}.")
-    quoted.push(Quote { prayer: :fajr, time: fast.suhoor_ends })
-  }
-
-  nightfall = if yesterday is some(row) { nightfall_line(chosen, row, day) } else { none }
-  if nightfall is some(line) {
-    lines.push(line)
-    quoted.push(Quote { prayer: :isha, time: day.entry(:isha).begins })
-  }
-
+  var news = calendar_news(chosen, earlier, day)
   for index, prayer in Prayer.all {
     invariant every done: Prayer {
-      if Int(done) < index { tells_of_change(lines, done, earlier, day) }
+      if Int(done) < index { tells_of_change(texts(news), done, earlier, day) }
     }
 
-    invariant if Int(Prayer.dhuhr) < index { tells_of_sittings(lines, earlier, day) }
+    invariant if Int(Prayer.dhuhr) < index { tells_of_sittings(texts(news), earlier, day) }
 
-    now = day.entry(prayer)
-    has_new_source =
-      now.begins.is_fallback != (yesterday?.entries[Int(prayer)].begins.is_fallback else false)
-    if has_new_source {
-      source = if now.begins.is_fallback { "by the fallback rule" } else { "by its angle again" }
-      lines.push("{prayer.title} begins {source}, at {now.begins} on this day.")
-      quoted.push(Quote { prayer, time: now.begins })
-    }
-
-    if day.meeting(prayer) is :jumuah(_) {
-      last_friday = earlier.last_where(row => not row.sittings.is_empty())
-      if last_friday is some(was)
-          and jumuah.clock_times(was.sittings) == jumuah.clock_times(day.sittings) {
-        continue
-      }
-
-      lines.push(jumuah_line(last_friday, day))
-      for shown in jumuah_quotes(last_friday, day) { quoted.push(Quote { prayer, time: shown }) }
-      continue
-    }
-
-    before = earlier.last_where(row => row.meeting(prayer) is :gathering(_))?.entries[Int(prayer)]
-    if before is some(was) and not is_change(was, now) {
-      // A fixed wait's gathering jumps when its prayer's beginning does.
-      gives_beginning = has_new_source or (prayer == :isha and nightfall is not none)
-      if gives_beginning and now.rule is :fixed_wait(_) {
-        lines.push(gathering_line(prayer, none, now))
-        quoted.push(Quote { prayer, time: now.gathering })
-      }
-
-      continue
-    }
-
-    lines.push(gathering_line(prayer, before, now))
-    quoted.push(Quote { prayer, time: now.gathering })
-    if before is some(was) and was.rule is :steady(_) {
-      quoted.push(Quote { prayer, time: was.gathering })
-    }
+    news += prayer_news(chosen, prayer, earlier, day)
   }
 
-  Notice { date: day.date, lines: lines + marks.footnotes(marks.legend(chosen), quoted) }
+  footnotes = marks.footnotes(marks.legend(chosen), news.flat_map(each => each.quotes))
+  Notice { date: day.date, lines: news.map(each => each.text) + footnotes }
+}
+
+// Clock changes, the year's start, and Ramadan's first fast and its interval to Isha.
+fn calendar_news(chosen: Conventions, earlier: [Day], day: Day) -> List<Sentence> {
+  var news = wording.clock_changes(chosen, day.date).map(words => Sentence(words))
+  if earlier.is_empty() {
+    news.push(Sentence("The timetable for {chosen.year} starts."))
+  }
+
+  if day.fast is some(fast) and fast.number == 1 { news.push(first_fast_sentence(fast)) }
+  if interval_change(chosen, earlier, day) is some((was, now)) {
+    news.push(interval_sentence(day.entry(:isha), was, now))
+  }
+
+  news
+}
+
+fn prayer_news(chosen: Conventions, prayer: Prayer, earlier: [Day], day: Day) -> List<Sentence> {
+  claim tells_of_change(texts(result), prayer, earlier, day)
+  claim if prayer == :dhuhr { tells_of_sittings(texts(result), earlier, day) }
+
+  var news = List<Sentence>()
+  if has_new_source(prayer, earlier, day) { news.push(source_sentence(prayer, day.entry(prayer))) }
+
+  meeting_news = match day.meeting(prayer) {
+    :gathering(_) => gathering_news(chosen, prayer, earlier, day)
+    :jumuah(_) => jumuah_news(earlier, day)
+  }
+
+  if meeting_news is some(sentence) { news.push(sentence) }
+  news
+}
+
+// A gathering is always announced on the first day of the year that it's held.
+fn gathering_news(chosen: Conventions, prayer: Prayer, earlier: [Day], day: Day) -> Sentence? {
+  now = day.entry(prayer)
+  last_held = earlier.last_where(row => row.meeting(prayer) is :gathering(_))
+    else return gathering_sentence(prayer, none, now)
+  was = last_held.entry(prayer)
+  if is_change(was, now) { return gathering_sentence(prayer, was, now) }
+  if fixed_wait_jumps(chosen, prayer, earlier, day) { return gathering_sentence(prayer, none, now) }
+  none
+}
+
+fn jumuah_news(earlier: [Day], day: Day) -> Sentence? {
+  last_friday = earlier.last_where(row => not row.sittings.is_empty())
+  if last_friday is some(was)
+      and jumuah.clock_times(was.sittings) == jumuah.clock_times(day.sittings) {
+    return none
+  }
+
+  jumuah_sentence(last_friday, day)
+}
+
+// Whether someone who keeps to yesterday's arrangement would be wrong today. A fixed wait moves
+// with the sun every day, and that's no news.
+fn is_change(before: Entry, now: Entry) -> Bool {
+  match (before.rule, now.rule) {
+    (:steady(_), :steady(_)) => before.gathering.clock.minutes != now.gathering.clock.minutes
+    (:fixed_wait(was), :fixed_wait(fixed)) => was.wait != fixed.wait
+    else => true
+  }
+}
+
+// A fixed wait's gathering jumps when its prayer's beginning does.
+fn fixed_wait_jumps(chosen: Conventions, prayer: Prayer, earlier: [Day], day: Day) -> Bool {
+  if day.entry(prayer).rule is not :fixed_wait(_) { return false }
+  has_new_source(prayer, earlier, day)
+    or (prayer == :isha and interval_change(chosen, earlier, day) is not none)
+}
+
+// Whether the fallback rule starts or stops giving the prayer's beginning.
+fn has_new_source(prayer: Prayer, earlier: [Day], day: Day) -> Bool {
+  was_fallback = earlier.last() is some(yesterday) and yesterday.entry(prayer).begins.is_fallback
+  day.entry(prayer).begins.is_fallback != was_fallback
+}
+
+// Yesterday's and today's minutes from sunset to Isha, if Ramadan makes them differ.
+fn interval_change(chosen: Conventions, earlier: [Day], day: Day) -> (Int, Int)? {
+  :after_sunset(fixed) = chosen.nightfall else return none
+  was = fixed.minutes_on((try earlier.last()).date, chosen.ramadan)
+  now = fixed.minutes_on(day.date, chosen.ramadan)
+  if was == now { none } else { (was, now) }
+}
+
+fn first_fast_sentence(fast: timetable.Fast) -> Sentence {
+  Sentence("This is Ramadan's first fast. Suhoor ends at ").time(:fajr, fast.suhoor_ends).words(".")
+}
+
+fn interval_sentence(isha: Entry, was: Int, now: Int) -> Sentence {
+  Sentence("Isha begins at ")
+    .time(:isha, isha.begins)
+    .words(" on this day, as nightfall moves from {was} to {wording.minutes(now)} after sunset.")
+}
+
+fn source_sentence(prayer: Prayer, now: Entry) -> Sentence {
+  source = if now.begins.is_fallback { "by the fallback rule" } else { "by its angle again" }
+  Sentence("{prayer.title} begins {source}, at ").time(prayer, now.begins).words(" on this day.")
+}
+
+fn gathering_sentence(prayer: Prayer, before: Entry?, now: Entry) -> Sentence {
+  var sentence = with_arrangement(Sentence("{prayer.title} gathers "), prayer, now)
+  if now.rule is :fixed_wait(_) {
+    sentence = sentence.words(", which is at ").time(prayer, now.gathering).words(" on this day")
+  }
+
+  was = before else return sentence.words(".")
+  with_arrangement(sentence.words(" (it was "), prayer, was).words(").")
+}
+
+fn with_arrangement(take start: Sentence, prayer: Prayer, entry: Entry) -> Sentence {
+  match entry.rule {
+    :steady(_) => start.words("at ").time(prayer, entry.gathering)
+    :fixed_wait(fixed) => start.words("{wording.minutes(fixed.wait)} after it begins")
+  }
+}
+
+fn jumuah_sentence(before: Day?, now: Day) -> Sentence {
+  var sentence = Sentence("{jumuah.title}: ").meeting(:dhuhr, :jumuah(now.sittings))
+  was = before else return sentence.words(".")
+  for n, each in was.sittings {
+    sentence = sentence.words(if n == 0 { " (it was at " } else { ", " }).time(:dhuhr, each.sermon)
+  }
+
+  sentence.words(").")
 }
 
 fn all(year: Timetable) -> List<Notice> {

@@ -1,3 +1,4 @@
+import ./clocks { Time }
 import ./committees { Committee, FridayChoice, southern, southern_fridays, southern_years }
 import ./conventions { PrayerRules, Weekday }
 import ./periods { NoTime }
