@@ -109,8 +109,8 @@ fn read_meeting(day: Day, prayer: Prayer, has_fallback: Bool) -> Meeting? {
 fn read_time(date: time.Date, given: Time, has_fallback: Bool) -> clocks.Time? {
   offset = try clocks.Offset.read(given.at.last_bytes("+00:00".size))
   instant = (try time.parse(given.at)).seconds().floor_div(60)
-  clock = clocks.Clocks { first_offset: offset, changes: [] }.time_on(date, instant)
-  shown = clocks.Time { clock, is_fallback: given.is_fallback }
+  fixed_clocks = clocks.Clocks { first_offset: offset, changes: [] }
+  shown = fixed_clocks.time_on(date, instant, given.is_fallback)
   if "{shown}" != given.text or (shown.is_fallback and not has_fallback) { return none }
   shown
 }

@@ -88,7 +88,7 @@ pub type ClockTime {
   pub readonly offset: Offset,
 }
 
-pub fn Clocks.time_on(self, date: time.Date, instant: Minute) -> ClockTime {
+pub fn Clocks.clock_on(self, date: time.Date, instant: Minute) -> ClockTime {
   claim midnight(date) + result.minutes - result.offset.minutes == instant
   claim result.offset == @offset_at(instant)
 
@@ -97,6 +97,10 @@ pub fn Clocks.time_on(self, date: time.Date, instant: Minute) -> ClockTime {
 
 // A ClockTime can't be printed by itself, so whatever shows one has to say whether it's marked.
 pub data Time { clock: ClockTime, is_fallback: Bool }
+
+pub fn Clocks.time_on(self, date: time.Date, instant: Minute, is_fallback: Bool) -> Time {
+  Time { clock: @clock_on(date, instant), is_fallback }
+}
 
 // Such as "05:42", "02:35*" for a fallback, or "00:15+1" on the day after its row's date.
 pub Time is Shown {

@@ -15,7 +15,7 @@ fn british() -> Clocks {
 }
 
 fn shown(row: Str, timestamp: Str) -> Text {
-  "{Time { clock: british().time_on(date(row), minute(timestamp)), is_fallback: false }}"
+  "{british().time_on(date(row), minute(timestamp), is_fallback: false)}"
 }
 
 test shown {
@@ -49,7 +49,7 @@ test "a timestamp names the instant" (offset: Offset, distance: NearbyMinutes) {
   row = date(each("1900-01-01", "2027-12-31"))
   instant = midnight(row) + distance
   clocks = Clocks { first_offset: offset, changes: [] }
-  expect minute(clocks.time_on(row, instant).timestamp(row)) == instant
+  expect minute(clocks.clock_on(row, instant).timestamp(row)) == instant
 }
 
 test "the date turns at the mosque's midnight" {

@@ -196,7 +196,7 @@ fn Slot.options(self, clocks: Clocks) -> Map<Int, Minute> {
 
   var options = Map<Int, Minute>()
   for instant in @period.begins..@period.ends {
-    if @permits(clocks, instant) { options[clocks.time_on(@date, instant).minutes] = instant }
+    if @permits(clocks, instant) { options[clocks.clock_on(@date, instant).minutes] = instant }
   }
 
   if options.is_empty() { fail NoRoom { slot: self } }
@@ -287,15 +287,9 @@ fn schedule_stretch(slots: [Slot], clocks: Clocks) -> Schedule {
 
   prove steady_times(slots, clocks, instants) == planned.times.map(each => some(each))
   short_runs = planned.short_runs.map(run => {
-    first = slots[run.start].date
-    ShortRun {
-      first,
-      last: slots[run.end - 1].date,
-      time: Time {
-        clock: clocks.time_on(first, instants[run.start]),
-        is_fallback: slots[run.start..run.end].any(slot => slot.period.is_fallback),
-      },
-    }
+    (first, last) = (slots[run.start].date, slots[run.end - 1].date)
+    is_fallback = slots[run.start..run.end].any(slot => slot.period.is_fallback)
+    ShortRun { first, last, time: clocks.time_on(first, instants[run.start], is_fallback) }
   })
 
   Schedule { instants, short_runs }
@@ -375,8 +369,8 @@ pub fn NoRoom.reason(self, clocks: Clocks) -> Text {
     :fixed_wait(fixed) => "a gathering after a wait of {fixed.wait.with_noun("minute", "minutes")},"
   }
 
-  begins = Time { clock: clocks.time_on(date, period.begins), is_fallback: period.is_fallback }
-  ends = Time { clock: clocks.time_on(date, period.ends), is_fallback: period.is_end_fallback }
+  begins = clocks.time_on(date, period.begins, period.is_fallback)
+  ends = clocks.time_on(date, period.ends, period.is_end_fallback)
   "its period, from {begins} to {ends}, has no room for {wanted} with a margin of {margin}"
     + repeat_caveat(period, clocks)
 }

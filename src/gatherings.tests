@@ -31,8 +31,7 @@ fn described(slots: [Slot]) -> Text {
   found = schedule(slots, wall) catch NoRoom(e) { return e.reason(wall) }
   var times = List<Text>()
   for index, slot in slots {
-    clock = wall.time_on(slot.date, found.instants[index])
-    times.push("{Time { clock, is_fallback: false }}")
+    times.push("{wall.time_on(slot.date, found.instants[index], is_fallback: false)}")
   }
 
   times.dedup()

@@ -206,7 +206,7 @@ fn Slot.options(self, clocks: Clocks) -> Map<Int, Minute> {
 
   var options = Map<Int, Minute>()
   for first in @dhuhr.begins..@dhuhr.ends {
-    if @permits(clocks, first) { options[clocks.time_on(@date, first).minutes] = first }
+    if @permits(clocks, first) { options[clocks.clock_on(@date, first).minutes] = first }
   }
 
   if options.is_empty() {
@@ -219,7 +219,7 @@ fn Slot.options(self, clocks: Clocks) -> Map<Int, Minute> {
 fn Slot.permits(self, clocks: Clocks, first: Minute) -> Bool {
   claim result == suits(self, clocks, first)
 
-  shown = clocks.time_on(@date, first).minutes
+  shown = clocks.clock_on(@date, first).minutes
   minute_of_day(@rules.earliest) <= shown <= minute_of_day(@rules.latest)
     and shown % @rules.round_to == 0
     and 1 <= first - @dhuhr.begins <= @rules.max_wait
@@ -244,14 +244,14 @@ fn Slot.sittings(self, clocks: Clocks, first: Minute) -> List<Sitting> {
   }
 
   @sermons(first).map(sermon => Sitting {
-    sermon: Time { clock: clocks.time_on(@date, sermon), is_fallback: false },
-    prayer: Time { clock: clocks.time_on(@date, sermon + @rules.sermon), is_fallback: false },
+    sermon: clocks.time_on(@date, sermon, is_fallback: false),
+    prayer: clocks.time_on(@date, sermon + @rules.sermon, is_fallback: false),
   })
 }
 
 fn Slot.no_room(self, clocks: Clocks) -> Text {
-  begins = Time { clock: clocks.time_on(@date, @dhuhr.begins), is_fallback: @dhuhr.is_fallback }
-  ends = Time { clock: clocks.time_on(@date, @dhuhr.ends), is_fallback: @dhuhr.is_end_fallback }
+  begins = clocks.time_on(@date, @dhuhr.begins, @dhuhr.is_fallback)
+  ends = clocks.time_on(@date, @dhuhr.ends, @dhuhr.is_end_fallback)
   "Dhuhr's period, from {begins} to {ends}, has no room for {@count.with_noun("sitting", "sittings")}, "
     + "starting on a multiple of {@rules.round_to} minutes "
     + "from {wording.time_of_day(@rules.earliest)} to {wording.time_of_day(@rules.latest)}, "

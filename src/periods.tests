@@ -11,7 +11,7 @@ fn described(chosen: Conventions, day: Str) -> Text {
 }
 
 fn shown(chosen: Conventions, day: Str, instant: Minute) -> Text {
-  "{clocks.Time { clock: chosen.clocks().time_on(date(day), instant), is_fallback: false }}"
+  "{chosen.clocks().time_on(date(day), instant, is_fallback: false)}"
 }
 
 // The expected times in this file come from a separate calculation, by the almanac's formulas.

@@ -367,21 +367,18 @@ fn day(
   entries = Prayer.all.map(prayer => {
     is_fallback = found.of(prayer).is_fallback
     Entry {
-      begins: Time { clock: clocks.time_on(date, found.of(prayer).begins), is_fallback },
-      gathering: Time { clock: clocks.time_on(date, instants[Int(prayer)]), is_fallback },
+      begins: clocks.time_on(date, found.of(prayer).begins, is_fallback),
+      gathering: clocks.time_on(date, instants[Int(prayer)], is_fallback),
       rule: chosen.gathering_on(prayer, date),
     }
   })
 
-  suhoor_ends = Time {
-    clock: clocks.time_on(date, found.suhoor_ends),
-    is_fallback: found.of(:fajr).is_fallback,
-  }
+  suhoor_ends = clocks.time_on(date, found.suhoor_ends, found.of(:fajr).is_fallback)
 
   Day {
     date,
     fast: chosen.ramadan.fast_on(date).map(number => Fast { number, suhoor_ends }),
-    sunrise: Time { clock: clocks.time_on(date, found.sunrise), is_fallback: false },
+    sunrise: clocks.time_on(date, found.sunrise, is_fallback: false),
     entries,
     sittings,
   }
