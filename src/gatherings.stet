@@ -362,26 +362,6 @@ fn could_last_a_week(widened: [Slot], clocks: Clocks) -> Bool {
   found.short_runs.is_empty()
 }
 
-pub fn NoRoom.reason(self, clocks: Clocks) -> Text {
-  Slot { date, period, rule, margin, .. } = @slot
-  wanted = match rule {
-    :steady(each) => "a gathering on a multiple of {each.round_to} minutes, after a wait of {each.min_wait} to {each.max_wait},"
-    :fixed_wait(fixed) => "a gathering after a wait of {fixed.wait.with_noun("minute", "minutes")},"
-  }
-
-  begins = clocks.time_on(date, period.begins, period.is_fallback)
-  ends = clocks.time_on(date, period.ends, period.is_end_fallback)
-  "its period, from {begins} to {ends}, has no room for {wanted} with a margin of {margin}"
-    + repeat_caveat(period, clocks)
-}
-
-// What a refusal adds if the clocks show some of the period's times twice.
-pub fn repeat_caveat(period: Period, clocks: Clocks) -> Str {
-  repeats = clocks.is_ambiguous(period.begins)
-    or clocks.offset_at(period.begins).minutes > clocks.offset_at(period.ends).minutes
-  if repeats { ", outside the times that the clocks repeat" } else { "" }
-}
-
 pub ShortRun is Shown {
   fn text(self) -> Text { "{@time} {wording.span(@first, @last)}" }
 }

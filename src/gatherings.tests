@@ -1,4 +1,5 @@
 import ./conventions { FixedWait, Steady }
+import ./refusals
 import ./samples { date, manchester }
 
 const quarter_hours: Gathering = :steady(Steady { min_wait: 10, max_wait: 40, round_to: 15 })
@@ -28,7 +29,10 @@ fn slots_from(first: Str, count: Int, begins: fn(Int) -> Int, rule: Gathering) -
 // The times that a schedule takes in turn, and then its short runs, or else why there isn't one.
 fn described(slots: [Slot]) -> Text {
   wall = british()
-  found = schedule(slots, wall) catch NoRoom(e) { return e.reason(wall) }
+  found = schedule(slots, wall) catch NoRoom(e) {
+    return refusals.no_gathering(:fajr, e.slot, wall).reason
+  }
+
   var times = List<Text>()
   for index, slot in slots {
     times.push("{wall.time_on(slot.date, found.instants[index], is_fallback: false)}")

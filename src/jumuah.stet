@@ -2,11 +2,9 @@
 import time
 import ./clocks { Clocks, Minute, Time }
 import ./conventions { Conventions, Friday, SittingCount }
-import ./gatherings
-import ./periods { NoTime, Period, Periods }
+import ./periods { Period, Periods }
 import ./steady { Choice, NoPlan, unsteadiness }
 import ./twilight { Minutes }
-import ./wording
 
 pub const title = "Jumu'ah"
 
@@ -24,7 +22,16 @@ pub fn clock_times(sittings: [Sitting]) -> List<(Int, Int)> {
 }
 
 // One Friday, with the rules that are in force for it.
-data Slot { date: time.Date, dhuhr: Period, margin: Minutes, count: SittingCount, rules: Friday }
+pub data Slot {
+  date: time.Date,
+  dhuhr: Period,
+  margin: Minutes,
+  count: SittingCount,
+  rules: Friday,
+}
+
+// No time for the first sermon leaves room for all of this Friday's sittings.
+pub data NoRoom { slot: Slot }
 
 pub fn is_friday(date: time.Date) -> Bool { date.weekday() == 5 }
 
@@ -209,10 +216,7 @@ fn Slot.options(self, clocks: Clocks) -> Map<Int, Minute> {
     if @permits(clocks, first) { options[clocks.clock_on(@date, first).minutes] = first }
   }
 
-  if options.is_empty() {
-    fail NoTime { date: @date, event: title, reason: @no_room(clocks) }
-  }
-
+  if options.is_empty() { fail NoRoom { slot: self } }
   options
 }
 
@@ -247,14 +251,4 @@ fn Slot.sittings(self, clocks: Clocks, first: Minute) -> List<Sitting> {
     sermon: clocks.time_on(@date, sermon, is_fallback: false),
     prayer: clocks.time_on(@date, sermon + @rules.sermon, is_fallback: false),
   })
-}
-
-fn Slot.no_room(self, clocks: Clocks) -> Text {
-  begins = clocks.time_on(@date, @dhuhr.begins, @dhuhr.is_fallback)
-  ends = clocks.time_on(@date, @dhuhr.ends, @dhuhr.is_end_fallback)
-  "Dhuhr's period, from {begins} to {ends}, has no room for {@count.with_noun("sitting", "sittings")}, "
-    + "starting on a multiple of {@rules.round_to} minutes "
-    + "from {wording.time_of_day(@rules.earliest)} to {wording.time_of_day(@rules.latest)}, "
-    + "after a wait of 1 to {@rules.max_wait}, with a margin of {@margin}"
-    + gatherings.repeat_caveat(@dhuhr, clocks)
 }

@@ -1,6 +1,9 @@
 import ./committees { Committee, FridayChoice, southern_fridays }
+import ./periods { NoTime }
+import ./refusals { Unsteady }
 import ./samples { date, friday_lahore, friday_manchester, friday_setting, manchester_file_with }
-import ./timetable { Day, Unsteady }
+import ./timetable { Day }
+import ./wording
 
 fn edited(before: Str, after: Str) -> Conventions {
   conventions.parse(manchester_file_with(friday_setting).replace(before, after))
@@ -67,7 +70,8 @@ fn offered(begins: Int, ends: Int, clocks_go_back: Int? = none) -> List<Int> {
 
   chosen = friday_manchester()
   slot = slot_on(chosen, chosen.friday else panic("it has the setting"), today, dhuhr)
-  slot.options(wall).keys().map(shown => shown - 720)
+  options = slot.options(wall) catch NoRoom(e) { fail refusals.no_sittings(e.slot, wall) }
+  options.keys().map(shown => shown - 720)
 }
 
 test "the first sermon may be at either end of its waits, and of its times" {

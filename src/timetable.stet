@@ -4,10 +4,11 @@ part proofs/timetable
 import time
 import ./clocks { Clocks, Minute, Time }
 import ./conventions { Conventions, Gathering, Prayer }
-import ./gatherings { Advice, NoRoom, Schedule, ShortRun, Slot }
+import ./gatherings { Schedule, ShortRun, Slot }
 import ./jumuah { Sitting }
 import ./meetings { Meeting }
-import ./periods { NoTime, Period, Periods }
+import ./periods { Period, Periods }
+import ./refusals { Unsteady }
 import ./steady { unsteadiness }
 
 pub data Entry { begins: Time, gathering: Time, rule: Gathering }
@@ -42,23 +43,6 @@ pub type Timetable {
   pub readonly conventions: Conventions,
   pub readonly days: List<Day>,
   pub readonly short_runs: List<(Prayer, ShortRun)>,  // Those that the committee allows.
-}
-
-// The rules can't keep every time for a week, and the committee hasn't allowed less.
-pub data Unsteady { prayer: Prayer, short_runs: List<ShortRun>, advice: Advice }
-
-pub Unsteady is Shown {
-  fn text(self) -> Text {
-    runs = @short_runs.map(run => "{run}").join(", ")
-    advice = match @advice {
-      :widen => "Widen its waits, or"
-      :try_others => "Try other waits, with or without change_day, or"
-      :accept => "Wider waits wouldn't prevent that. To accept it,"
-    }
-
-    "{@prayer.title} can't keep every time for a week. At best it has {runs}. "
-      + "{advice} add \"{@prayer.name}\" to allow_short_runs"
-  }
 }
 
 // The instant that a time in this day's row stands for.
@@ -272,7 +256,10 @@ fn arrange(chosen: Conventions, clocks: Clocks, dates: [time.Date], year: [Perio
   }
 
   // This comes last, so that any other refusal comes before Jumu'ah's.
-  sittings = jumuah.schedule(chosen, clocks, dates, year)
+  sittings = jumuah.schedule(chosen, clocks, dates, year) catch jumuah.NoRoom(e) {
+    fail refusals.no_sittings(e.slot, clocks)
+  }
+
   days = List.filled_by(dates.size, n => {
     instants = schedules.map(schedule => schedule.instants[n])
     day(chosen, clocks, dates[n], year[n], instants, sittings[n])
@@ -330,8 +317,8 @@ fn steady_schedule(chosen: Conventions, prayer: Prayer, slots: [Slot], clocks: C
     if e.advice == :widen { not gatherings.no_waits_would_help(slots, clocks) }
   }
 
-  schedule = gatherings.schedule(slots, clocks) catch NoRoom(e) {
-    fail NoTime { date: e.slot.date, event: prayer.title, reason: e.reason(clocks) }
+  schedule = gatherings.schedule(slots, clocks) catch gatherings.NoRoom(e) {
+    fail refusals.no_gathering(prayer, e.slot, clocks)
   }
 
   if not schedule.short_runs.is_empty() and not chosen.allow_short_runs.has(prayer) {

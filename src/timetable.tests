@@ -2,6 +2,7 @@ import ./committees {
   Committee, FridayChoice, TwilightChoice, changing_on, southern, southern_years,
 }
 import ./conventions { Steady, Weekday }
+import ./periods { NoTime }
 import ./report
 import ./samples {
   bare_oslo, date, friday_lahore, lahore, manchester, manchester_file, oslo, sunday_manchester,
