@@ -58,14 +58,9 @@ fn run(command: Command) {
 
 fn publish(year: Timetable, file: cli.File, folder: cli.File) {
   number = year.conventions.year
-  earlier = publishing.publish(year, file.path(), folder.path()) catch e {
-    reason = match e {
-      publishing.HoldsConventions(_) =>
-        "its folder would be replaced, and it holds the conventions, {file.text()}. Move them first"
-      else => "{e}"
-    }
-
-    fail Failure { code: :not_written, message: "couldn't publish {number}: {reason}" }
+  source = publishing.Source { path: file.path(), name: "{file.text()}" }
+  earlier = publishing.publish(year, source, folder.path()) catch e {
+    fail Failure { code: :not_written, message: "couldn't publish {number}: {e}" }
   }
 
   var text = "Published {year.conventions.mosque}'s timetable in {folder.text()}/{number}\n"

@@ -20,7 +20,16 @@ pub ForeignFile is Shown {
 }
 
 // The year's folder holds the conventions, which replacing it would remove.
-pub data HoldsConventions {}
+pub data HoldsConventions { name: Text }
+
+pub HoldsConventions is Shown {
+  fn text(self) -> Text {
+    "its folder would be replaced, and it holds the conventions, {@name}. Move them first"
+  }
+}
+
+// The file that has the conventions, and what a message calls it.
+pub data Source { path: Path, name: Text }
 
 // Each file's name and contents.
 fn outputs(year: Timetable) -> Map<Text, Text> {
@@ -38,18 +47,21 @@ fn outputs(year: Timetable) -> Map<Text, Text> {
 }
 
 // Writes a folder that's named for the year inside `parent`, so that next year's timetable can be
-// published while this year's is still in use. `source` is the file that has its conventions.
-pub fn publish(year: Timetable, source: Path, parent: Path) -> Earlier {
+// published while this year's is still in use.
+pub fn publish(year: Timetable, source: Source, parent: Path) -> Earlier {
   replace_folder(parent, year.conventions.year, outputs(year), source)
 }
 
-fn replace_folder(parent: Path, year: Year, files: Map<Text, Text>, source: Path) -> Earlier {
+fn replace_folder(parent: Path, year: Year, files: Map<Text, Text>, source: Source) -> Earlier {
   folder: Path = "{parent}/{year}"
   io.make_folders(parent)
   _lock = io.lock("{parent}/")
 
   present = io.list(folder) catch io.Error { reason: :missing, .. } { [] }
-  if not present.is_empty() and holds(folder, source) { fail HoldsConventions {} }
+  if not present.is_empty() and holds(folder, source.path) {
+    fail HoldsConventions { name: source.name }
+  }
+
   for entry in present {
     if not files.has(entry.name) or entry.stat.kind != :file {
       fail ForeignFile { name: entry.name }

@@ -16,7 +16,8 @@ import ./wording
 fn publish_edition() -> u8 {
   [edition, parent] = Env.args() else return 2
   files: Map<Text, Text> = Map.of_pairs([("board.json", "{edition}"), ("notices.txt", "{edition}")])
-  earlier = replace_folder("{parent}", 2027, files, "mosque.json") catch _ { return 3 }
+  source = Source { path: "mosque.json", name: "mosque.json" }
+  earlier = replace_folder("{parent}", 2027, files, source) catch _ { return 3 }
   if earlier is :nothing { Console.print("This is the first edition.") }
   0
 }
