@@ -80,6 +80,11 @@ fn Clocks.repeats_under(self, offset: Offset, instant: Minute) -> Bool {
 
 pub fn midnight(date: time.Date) -> Reading { date.day_number() * minutes_per_day }
 
+// What the clocks show at `instant`, counted from the midnight that starts `date`.
+pub spec fn Clocks.clock_time(self, date: time.Date, instant: Minute) -> Int {
+  instant + @offset_at(instant).minutes - date.day_number() * 1440
+}
+
 // A time as a timetable gives it in the row for some date. It's the only form in which times reach
 // the outputs, so they can't round it differently.
 pub type ClockTime {
@@ -100,6 +105,11 @@ pub data Time { clock: ClockTime, is_fallback: Bool }
 
 pub fn Clocks.time_on(self, date: time.Date, instant: Minute, is_fallback: Bool) -> Time {
   Time { clock: @clock_on(date, instant), is_fallback }
+}
+
+// The instant that a time in this date's row stands for.
+pub spec fn meant_by(date: time.Date, shown: Time) -> Minute {
+  date.day_number() * 1440 + shown.clock.minutes - shown.clock.offset.minutes
 }
 
 // Such as "05:42", "02:35*" for a fallback, or "00:15+1" on the day after its row's date.

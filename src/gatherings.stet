@@ -63,7 +63,7 @@ pub spec fn has_no_room(slot: Slot, clocks: Clocks) -> Bool {
 // Whether the congregation may gather when the clocks show this time.
 pub spec fn suits_time(slot: Slot, clocks: Clocks, shown: Int) -> Bool {
   any instant: Minute {
-    suits(slot, clocks, instant) and clock_time(slot, clocks, instant) == shown
+    suits(slot, clocks, instant) and clocks.clock_time(slot.date, instant) == shown
   }
 }
 
@@ -98,18 +98,13 @@ pub spec fn all_suit(slots: [Slot], clocks: Clocks, instants: [Minute]) -> Bool 
     and keeps_change_day(slots, clocks, steady_times(slots, clocks, instants))
 }
 
-// What the clocks show at `instant`, counted from the midnight that starts the slot's date.
-pub spec fn clock_time(slot: Slot, clocks: Clocks, instant: Minute) -> Int {
-  instant + clocks.offset_at(instant).minutes - slot.date.day_number() * 1440
-}
-
 // Each day's time on the clocks, or none for a day that has a fixed wait.
 pub spec fn steady_times(slots: [Slot], clocks: Clocks, instants: [Minute]) -> [Int?] {
   range_list(0, slots.size).map(day => {
     if slots.get(day) is some(slot)
         and slot.rule is :steady(_)
         and instants.get(day) is some(instant) {
-      some(clock_time(slot, clocks, instant))
+      some(clocks.clock_time(slot.date, instant))
     } else {
       none
     }
@@ -182,10 +177,10 @@ fn Slot.is_change_day(self) -> Bool {
 // Whether these all suit, and no time that suits is left out.
 spec fn are_options(options: Map<Int, Minute>, slot: Slot, clocks: Clocks) -> Bool {
   (every shown, instant in options {
-    suits(slot, clocks, instant) and shown == clock_time(slot, clocks, instant)
+    suits(slot, clocks, instant) and shown == clocks.clock_time(slot.date, instant)
   })
     and every instant: Minute {
-      if suits(slot, clocks, instant) { options.has(clock_time(slot, clocks, instant)) }
+      if suits(slot, clocks, instant) { options.has(clocks.clock_time(slot.date, instant)) }
     }
 }
 
@@ -282,7 +277,7 @@ fn schedule_stretch(slots: [Slot], clocks: Clocks) -> Schedule {
 
   instants = List.filled_by(slots.size, day => options[day][planned.times[day]])
   prove every day, slot in slots {
-    clock_time(slot, clocks, instants[day]) == planned.times[day]
+    clocks.clock_time(slot.date, instants[day]) == planned.times[day]
   }
 
   prove steady_times(slots, clocks, instants) == planned.times.map(each => some(each))

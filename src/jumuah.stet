@@ -1,6 +1,6 @@
 // When each sitting of Friday prayer is held.
 import time
-import ./clocks { Clocks, Minute, Time }
+import ./clocks { Clocks, Minute, Time, meant_by }
 import ./conventions { Conventions, Friday, SittingCount }
 import ./periods { Period, Periods }
 import ./steady { Choice, NoPlan, unsteadiness }
@@ -35,22 +35,12 @@ pub data NoRoom { slot: Slot }
 
 pub fn is_friday(date: time.Date) -> Bool { date.weekday() == 5 }
 
-// The instant that a time on this date stands for.
-spec fn meant_by(date: time.Date, shown: Time) -> Minute {
-  date.day_number() * 1440 + shown.clock.minutes - shown.clock.offset.minutes
-}
-
 // What must never fail, whatever the rules are.
 pub spec fn is_safe(sittings: [Sitting], date: time.Date, dhuhr: Period, margin: Int) -> Bool {
   every n, each in sittings {
     dhuhr.begins < meant_by(date, each.sermon) < meant_by(date, each.prayer) <= dhuhr.ends - margin
       and (n == 0 or meant_by(date, sittings[n - 1].prayer) < meant_by(date, each.sermon))
   }
-}
-
-// What the clocks show at `instant`, counted from the midnight that starts the slot's date.
-spec fn clock_time(slot: Slot, clocks: Clocks, instant: Minute) -> Int {
-  instant + clocks.offset_at(instant).minutes - slot.date.day_number() * 1440
 }
 
 // Whether a sermon may start then. As for any gathering, a reading that comes twice is left out.
@@ -64,7 +54,7 @@ spec fn has_room(slot: Slot, clocks: Clocks, sermon: Minute) -> Bool {
 // Whether the first sermon may start then.
 spec fn suits(slot: Slot, clocks: Clocks, first: Minute) -> Bool {
   Friday { earliest, latest, max_wait, round_to, spacing, .. } = slot.rules
-  shown = clock_time(slot, clocks, first)
+  shown = clocks.clock_time(slot.date, first)
   earliest.hour * 60 + earliest.minute <= shown <= latest.hour * 60 + latest.minute
     and shown.floor_mod(round_to) == 0
     and slot.dhuhr.begins < first <= slot.dhuhr.begins + max_wait
@@ -149,12 +139,12 @@ spec fn all_suit(slots: [Slot], clocks: Clocks, starts: [Minute]) -> Bool {
 spec fn column(slots: [Slot], clocks: Clocks, starts: [Minute]) -> [Int?] {
   require starts.size == slots.size
 
-  range_list(0, slots.size).map(week => some(clock_time(slots[week], clocks, starts[week])))
+  range_list(0, slots.size).map(week => some(clocks.clock_time(slots[week].date, starts[week])))
 }
 
 spec fn offers_all(times: Set<Int>, slot: Slot, clocks: Clocks) -> Bool {
   every first: Minute {
-    if suits(slot, clocks, first) { times.has(clock_time(slot, clocks, first)) }
+    if suits(slot, clocks, first) { times.has(clocks.clock_time(slot.date, first)) }
   }
 }
 
@@ -200,10 +190,10 @@ fn first_sermons(slots: [Slot], clocks: Clocks) -> List<Minute> {
 // Whether these all suit, and no time that suits is left out.
 spec fn are_options(options: Map<Int, Minute>, slot: Slot, clocks: Clocks) -> Bool {
   (every shown, first in options {
-    suits(slot, clocks, first) and shown == clock_time(slot, clocks, first)
+    suits(slot, clocks, first) and shown == clocks.clock_time(slot.date, first)
   })
     and every first: Minute {
-      if suits(slot, clocks, first) { options.has(clock_time(slot, clocks, first)) }
+      if suits(slot, clocks, first) { options.has(clocks.clock_time(slot.date, first)) }
     }
 }
 

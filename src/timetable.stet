@@ -2,7 +2,7 @@
 part proofs/timetable
 
 import time
-import ./clocks { Clocks, Minute, Time }
+import ./clocks { Clocks, Minute, Time, meant_by }
 import ./conventions { Conventions, Gathering, Prayer }
 import ./gatherings { Schedule, ShortRun, Slot }
 import ./jumuah { Sitting }
@@ -45,14 +45,9 @@ pub type Timetable {
   pub readonly short_runs: List<(Prayer, ShortRun)>,  // Those that the committee allows.
 }
 
-// The instant that a time in this day's row stands for.
-pub spec fn meant_by(day: Day, shown: Time) -> Minute {
-  day.date.day_number() * 1440 + shown.clock.minutes - shown.clock.offset.minutes
-}
-
 // Whether the time is what the mosque's clocks show at that instant.
 pub spec fn shows(day: Day, shown: Time, instant: Minute, clocks: Clocks) -> Bool {
-  meant_by(day, shown) == instant and shown.clock.offset == clocks.offset_at(instant)
+  meant_by(day.date, shown) == instant and shown.clock.offset == clocks.offset_at(instant)
 }
 
 // Whether the row has the day's sunrise, and on just the days of Ramadan, the fast's number and the
@@ -82,7 +77,7 @@ pub spec fn is_right(
   clocks: Clocks,
 ) -> Bool {
   entry = day.entries.get(Int(prayer)) else return false
-  gathering = meant_by(day, entry.gathering)
+  gathering = meant_by(day.date, entry.gathering)
   shows(day, entry.begins, period.begins, clocks)
     and entry.rule == chosen.gathering_on(prayer, day.date)
     and gatherings.is_safe(period, chosen.rules(prayer).margin, gathering)

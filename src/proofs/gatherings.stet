@@ -92,7 +92,7 @@ proof fn options_decide(week: [Slot], clocks: Clocks, options: [Map<Int, Minute>
 
 spec fn offers_all(times: Set<Int>, slot: Slot, clocks: Clocks) -> Bool {
   every instant: Minute {
-    if suits(slot, clocks, instant) { times.has(clock_time(slot, clocks, instant)) }
+    if suits(slot, clocks, instant) { times.has(clocks.clock_time(slot.date, instant)) }
   }
 }
 

@@ -25,7 +25,7 @@ spec fn is_acceptable(
 // The instant of the row's gathering, or 0 for a row that makes no sense.
 spec fn gathering_in(day: Day, prayer: Prayer) -> Minute {
   entry = day.entries.get(Int(prayer)) else return 0
-  instant = meant_by(day, entry.gathering)
+  instant = meant_by(day.date, entry.gathering)
   if Int.min_value() <= instant <= Int.max_value() { instant } else { 0 }
 }
 
