@@ -122,7 +122,7 @@ pub spec fn is_steadiest(slots: [Slot], clocks: Clocks, instants: [Minute]) -> B
   }
 }
 
-// Rules 1 to 3 and 10 of NOTES.md, with a true count of the runs that are under a week.
+// Whether the schedule suits, none that suits is steadier, and it has this many short runs.
 pub spec fn is_best(slots: [Slot], clocks: Clocks, instants: [Minute], short_runs: Int) -> Bool {
   all_suit(slots, clocks, instants)
     and is_steadiest(slots, clocks, instants)

@@ -88,7 +88,8 @@ pub spec fn is_right(
     and entry.gathering.is_fallback == period.is_fallback
 }
 
-// Rule 8 of NOTES.md, and the committee's rules for Jumu'ah.
+// Whether the row has just the sittings that the committee asks for, in order, at times that it
+// permits, and within Dhuhr's period and margin.
 pub spec fn has_right_sittings(
   day: Day,
   dhuhr: Period,
@@ -110,9 +111,14 @@ pub spec fn slots_on(days: [Day], prayer: Prayer, chosen: Conventions) -> [Slot]
   })
 }
 
-// Rule 10 of NOTES.md: if two rows in a row have steady times that differ, the second is on the
-// committee's weekday, or in a week that no one time suits.
-pub spec fn changes_on(days: [Day], prayer: Prayer, chosen: Conventions, clocks: Clocks) -> Bool {
+// Whether one steady time gives way to another only on the committee's weekday, if it has one, or
+// in a week that no one time suits.
+pub spec fn changes_only_when_allowed(
+  days: [Day],
+  prayer: Prayer,
+  chosen: Conventions,
+  clocks: Clocks,
+) -> Bool {
   change_day = chosen.change_day else return true
   column = steady_column(days, prayer)
   every n in 1..days.size {
@@ -123,8 +129,14 @@ pub spec fn changes_on(days: [Day], prayer: Prayer, chosen: Conventions, clocks:
   }
 }
 
-pub spec fn keeps_rules(days: [Day], prayer: Prayer, chosen: Conventions, clocks: Clocks) -> Bool {
-  changes_on(days, prayer, chosen, clocks) and every day in days {
+// Whether the rows are a plan that the prayer could have, however short its runs are.
+pub spec fn keeps_gathering_rules(
+  days: [Day],
+  prayer: Prayer,
+  chosen: Conventions,
+  clocks: Clocks,
+) -> Bool {
+  changes_only_when_allowed(days, prayer, chosen, clocks) and every day in days {
     periods.on_date(chosen, day.date) returns found
       and is_right(day, prayer, found.of(prayer), chosen, clocks)
   }
@@ -175,16 +187,16 @@ pub fn build(chosen: Conventions) -> Timetable {
 
   claim if succeeds {
     clocks = chosen.clocks()
-    every prayer: Prayer { changes_on(result.days, prayer, chosen, clocks) }
+    every prayer: Prayer { keeps_gathering_rules(result.days, prayer, chosen, clocks) }
   }
 
   // Of all the timetables that keep a prayer's rules, this is one of the steadiest.
   claim if succeeds {
     clocks = chosen.clocks()
     every prayer: Prayer {
-      keeps_rules(result.days, prayer, chosen, clocks) and every other: [Day] {
+      every other: [Day] {
         if other.map(day => day.date) == result.days.map(day => day.date)
-            and keeps_rules(other, prayer, chosen, clocks) {
+            and keeps_gathering_rules(other, prayer, chosen, clocks) {
           is_as_steady(result.days, other, prayer)
         }
       }
@@ -272,7 +284,7 @@ fn arrange(chosen: Conventions, clocks: Clocks, dates: [time.Date], year: [Perio
         and gathering_in(row, prayer) == schedules[Int(prayer)].instants[n]
     }
 
-    rows_keep_change_day(days, prayer, own, clocks, schedules[Int(prayer)].instants)
+    rows_of_schedule_suit(days, prayer, own, clocks, schedules[Int(prayer)].instants)
     rows_are_steady(days, prayer, own, clocks, schedules[Int(prayer)], may_be_short)
   }
 
@@ -303,7 +315,7 @@ fn steady_schedule(chosen: Conventions, prayer: Prayer, slots: [Slot], clocks: C
     }
   }
 
-  // Rule 14 of NOTES.md.
+  // Wider waits are ruled out only if none would help, and advised only if some would.
   claim if fails Unsteady(e) {
     if e.advice == :accept { gatherings.no_waits_would_help(slots, clocks) }
   }

@@ -56,8 +56,8 @@ spec fn are_steadiest(days: [Day], prayer: Prayer, slots: [Slot], clocks: Clocks
   }
 }
 
-// Rows that show a schedule's gatherings change when it does.
-proof fn rows_keep_change_day(
+// If a schedule suits, so do the rows that show its gatherings, since they change when it does.
+proof fn rows_of_schedule_suit(
   days: [Day],
   prayer: Prayer,
   slots: [Slot],
@@ -116,8 +116,8 @@ spec fn slots_match_rules(
   dates.size == year.size and every days: [Day] {
     suit = rows_suit(days, prayer, slots_of(chosen, prayer, dates, year), clocks)
     if days.map(day => day.date) == dates {
-      (if keeps_rules(days, prayer, chosen, clocks) { suit })
-        and if suit { changes_on(days, prayer, chosen, clocks) }
+      (if keeps_gathering_rules(days, prayer, chosen, clocks) { suit })
+        and if suit { changes_only_when_allowed(days, prayer, chosen, clocks) }
     }
   }
 }
