@@ -4,11 +4,13 @@ import ./samples {
 }
 import ./wording
 
-// Why the example file is refused after an edit.
-fn complaint(before: Str, after: Str) -> Text {
-  _ = parse(manchester_file.replace(before, after)) catch e { return e.message }
+// Why the file is refused, or else "accepted".
+fn complaint(file: Str) -> Text {
+  _ = parse(file) catch e { return e.message }
   "accepted"
 }
+
+fn replacing(before: Str, after: Str) -> Text { manchester_file.replace(before, after) }
 
 test "clock changes are given by the clock that they end" {
   changes = manchester().clocks().changes
@@ -30,7 +32,7 @@ test "no convention can be left out" {
     (`"margin": 45,`, "asr.margin"),
     (`"allow_short_runs": [],`, "allow_short_runs"),
   )
-  expect complaint(line, "").ends_with("\"{name}\": is needed")
+  expect complaint(replacing(line, "")).ends_with("\"{name}\": is needed")
 }
 
 // Each way to leave one member out of a value, at any depth, as its name and the JSON that's left.
@@ -61,20 +63,19 @@ fn omissions(node: json.Node) -> List<(Text, Text)> {
 
 fn object(members: [Text]) -> Text { `{` + members.join(",") + `}` }
 
-test "only a fallback, a Ramadan gathering and the whole of friday may be left out" {
+test "only a fallback, a Ramadan gathering, change_day and the whole of friday may be left out" {
   other_rules = manchester_file
     .replace(`"angle_fraction"`, `"reference_latitude", "latitude": 45`)
     .replace(`"night_fraction", "parts": 6`, `"fixed_minutes", "minutes": 90`)
-  with_friday = manchester_file_with(friday_setting)
-  file = json.parse(each("{manchester_file}", "{oslo_file}", other_rules, with_friday))
+  fullest = with_change_day(manchester_file_with(friday_setting), `"sunday"`)
+  file = json.parse(each("{manchester_file}", "{oslo_file}", other_rules, fullest))
   damaged = omissions(file.root())
   expect damaged.size > 60
   for (name, rest) in damaged {
-    if name == "fallback" or name == "ramadan_gathering" or name == "friday" {
+    if name is "fallback" | "ramadan_gathering" | "change_day" | "friday" {
       expect parse(rest) succeeds
     } else {
-      message = ("accepted for {parse(rest).mosque}") catch e { e.message }
-      expect message.ends_with("{name}\": is needed")
+      expect complaint(rest).ends_with("{name}\": is needed")
     }
   }
 }
@@ -87,44 +88,45 @@ test "the list of clock changes is needed even if it's empty" {
 }
 
 test "a misspelled name or rule is refused" {
-  expect complaint("ramadan_gathering", "ramadan_gatherings")
+  expect complaint(replacing("ramadan_gathering", "ramadan_gatherings"))
     .starts_with(`line 35: "fajr": ramadan_gatherings isn't allowed here.`)
-  expect complaint(`"angle_fraction"`, `"mecca"`)
+  expect complaint(replacing(`"angle_fraction"`, `"mecca"`))
     .starts_with(`line 14: "dawn.fallback.use.rule": must be night_fraction, angle_fraction,`)
 }
 
 test "a value that makes no sense is refused" {
-  expect complaint("53.4808", "93")
+  expect complaint(replacing("53.4808", "93"))
     == `line 4: "place.latitude": must be from -90 (south) to 90 (north)`
-  expect complaint("Northgate ", `North\n`) == `line 2: "mosque": must be a name on one line`
-  expect complaint(`"angle": 15`, `"angle": 0.5`) == `"nightfall.angle": must exceed horizon_angle`
-  expect complaint(`"angle_fraction"`, `"reference_latitude", "latitude": -45`)
+  expect complaint(replacing("Northgate ", `North\n`))
+    == `line 2: "mosque": must be a name on one line`
+  expect complaint(replacing(`"angle": 15`, `"angle": 0.5`))
+    == `"nightfall.angle": must exceed horizon_angle`
+  expect complaint(replacing(`"angle_fraction"`, `"reference_latitude", "latitude": -45`))
     == `"dawn.fallback.use.latitude": must be on the mosque's side of the equator`
-  expect complaint(`"max_wait": 50`, `"max_wait": 5`)
+  expect complaint(replacing(`"max_wait": 50`, `"max_wait": 5`))
     == `line 45: "asr.gathering": has a min_wait above its max_wait`
-  expect complaint(`"round_to": 15`, `"round_to": 25`)
+  expect complaint(replacing(`"round_to": 15`, `"round_to": 25`))
     == `line 34: "fajr.gathering.round_to": must divide an hour, as 5 or 15 does`
-  expect complaint(`"wait": 5`, `"wait": 0`)
+  expect complaint(replacing(`"wait": 5`, `"wait": 0`))
     == `line 50: "maghrib.gathering.wait": must be 1 to 1440`
 }
 
 test "clock changes are whole minutes, in order, and in the year" {
-  expect complaint(`"+01:00"`, `"1"`).contains("must be an offset from UTC")
-  expect complaint(`"01:00"`, `"01:00:30"`)
+  expect complaint(replacing(`"+01:00"`, `"1"`)).contains("must be an offset from UTC")
+  expect complaint(replacing(`"01:00"`, `"01:00:30"`))
     == `line 7: "clock_changes[0].at": must be a whole minute`
-  expect complaint(`"year": 2027`, `"year": 2028`) == `"clock_changes[0]": isn't in 2028`
-  expect complaint("2027-10-31", "2027-03-01")
+  expect complaint(replacing(`"year": 2027`, `"year": 2028`)) == `"clock_changes[0]": isn't in 2028`
+  expect complaint(replacing("2027-10-31", "2027-03-01"))
     == `"clock_changes[1]": must come after the change before it`
 }
 
-// Why the example is refused at this longitude, if its year has these offsets in turn, in minutes.
-fn clocks_complaint(longitude: sun.Longitude, offsets: [time.Offset; 3]) -> Text {
+// Manchester's file at this longitude, with these offsets in turn, in minutes.
+fn with_clocks(longitude: sun.Longitude, offsets: [time.Offset; 3]) -> Text {
   var chosen = manchester()
   chosen.place.longitude = longitude
   chosen.utc_offset.minutes = offsets[0]
   for n, edit change in chosen.clock_changes { change.utc_offset.minutes = offsets[n + 1] }
-  _ = parse(json.encode(chosen)) catch e { return e.message }
-  "accepted"
+  json.encode(chosen)
 }
 
 // The sun crosses one of these in a minute.
@@ -136,7 +138,7 @@ test "clocks are accepted just if they put the average noon from 08:00 to 16:00 
 ) {
   var offsets: [time.Offset; 3] = [east; 3]
   offsets[each(0..3)] = offset
-  message = clocks_complaint(F64(east) / 4.0, offsets)
+  message = complaint(with_clocks(F64(east) / 4.0, offsets))
 
   noon = (12 * 60 - east + offset).floor_mod(24 * 60)
   if 8 * 60 <= noon <= 16 * 60 {
@@ -149,47 +151,46 @@ test "clocks are accepted just if they put the average noon from 08:00 to 16:00 
 test "clocks may be exactly four hours from the sun, either way round" {
   (longitude, offset, further) =
     each((15.0, 300, 14.999), (15.0, -180, 15.001), (-165.0, 540, -164.999))
-  expect clocks_complaint(longitude, [offset; 3]) == "accepted"
-  expect clocks_complaint(further, [offset; 3]).contains("longitude")
+  expect complaint(with_clocks(longitude, [offset; 3])) == "accepted"
+  expect complaint(with_clocks(further, [offset; 3])).contains("longitude")
 }
 
 test "Kashgar's clocks and Apia's are accepted" {
-  expect clocks_complaint(75.99, [8 * 60; 3]) == "accepted"
-  expect clocks_complaint(-171.77, [13 * 60; 3]) == "accepted"
+  expect complaint(with_clocks(75.99, [8 * 60; 3])) == "accepted"
+  expect complaint(with_clocks(-171.77, [13 * 60; 3])) == "accepted"
 }
 
 test "Ramadan is a month of this year" {
-  expect complaint("2027-03-09", "2027-03-08") == "accepted"
-  expect complaint("2027-03-09", each("2027-03-07", "2027-03-10"))
+  expect complaint(replacing("2027-03-09", "2027-03-08")) == "accepted"
+  expect complaint(replacing("2027-03-09", each("2027-03-07", "2027-03-10")))
     == `line 26: "ramadan.dates[0]": must have 29 or 30 fasts`
 
   given = `{ "first_fast": "2027-02-08", "last_fast": "2027-03-09" }`
-  expect complaint(given, given.replace("2027", "2026")) == `"ramadan.dates[0]": isn't in 2027`
-  expect complaint(given, "") == `"ramadan.dates": must give the Ramadan of 2027`
-  expect complaint(given, "{given}, {given}")
+  expect complaint(replacing(given, given.replace("2027", "2026")))
+    == `"ramadan.dates[0]": isn't in 2027`
+  expect complaint(replacing(given, "")) == `"ramadan.dates": must give the Ramadan of 2027`
+  expect complaint(replacing(given, "{given}, {given}"))
     == `"ramadan.dates[1]": must come after the Ramadan before it`
 }
 
-// Why the example file is refused with this year and these Ramadans.
-fn complaint_about(year: Year, dates: [Fast]) -> Text {
+// Manchester's file for this year and these Ramadans.
+fn with_ramadans(year: Year, dates: [Fast]) -> Text {
   usual = manchester()
   ramadan = Ramadan { ..usual.ramadan, dates }
-  file = json.encode(Conventions { ..usual, year, clock_changes: [], ramadan })
-  _ = parse(file) catch e { return e.message }
-  "accepted"
+  json.encode(Conventions { ..usual, year, clock_changes: [], ramadan })
 }
 
 test "a year with two Ramadans needs both" {
   january = Fast { first_fast: date("2030-01-06"), last_fast: date("2030-02-03") }
   december = Fast { first_fast: date("2030-12-26"), last_fast: date("2031-01-23") }
-  expect complaint_about(2030, [january, december]) == "accepted"
-  expect complaint_about(2030, [january])
+  expect complaint(with_ramadans(2030, [january, december])) == "accepted"
+  expect complaint(with_ramadans(2030, [january]))
     == `"ramadan.dates": must leave out no Ramadan, but has none from 2030-02-04 to 2030-12-31`
-  expect complaint_about(2030, [december])
+  expect complaint(with_ramadans(2030, [december]))
     == `"ramadan.dates": must leave out no Ramadan, but has none from 2030-01-01 to 2030-12-25`
 
   // Last year's, left over in the file.
-  expect complaint_about(2031, [december])
+  expect complaint(with_ramadans(2031, [december]))
     == `"ramadan.dates": must leave out no Ramadan, but has none from 2031-01-24 to 2031-12-31`
 }
 
@@ -216,14 +217,14 @@ test "any year's Ramadans are accepted, and none with more than a few fasts in i
   shift = each(-1, 0, 1)
   for year in 1900..=2200 {
     dates = tabular_ramadans(year, shift)
-    expect complaint_about(year, dates) == "accepted"
+    expect complaint(with_ramadans(year, dates)) == "accepted"
 
     for missing in dates {
       fasts = missing.first_fast.through(missing.last_fast).count(day => day.year == year)
 
       // The rest of the year can't tell a few fasts from a late sighting.
       if fasts < 5 + 2 * shift.abs() { continue }
-      expect complaint_about(year, dates.filter(fast => fast != missing)) != "accepted"
+      expect complaint(with_ramadans(year, dates.filter(fast => fast != missing))) != "accepted"
     }
   }
 }
@@ -253,53 +254,59 @@ test "each prayer gets its own settings, and Ramadan's only where it has some" {
   expect chosen.gathering_on(:asr, date("2027-02-20")) == chosen.asr.gathering
 }
 
-// Why the example is refused with a Friday setting in which `name` has this value.
-fn friday_complaint(name: Str, value: Str) -> Text {
+// Manchester's file with a Friday setting, on line 60, in which `name` has this value.
+fn with_friday_part(name: Str, value: Str) -> Text {
   usual = json.parse(friday_setting)
   setting = friday_setting.replace("\"{name}\": {usual.at(name).json()}", "\"{name}\": {value}")
-  _ = parse(manchester_file_with(setting)) catch e { return e.message.trim_prefix("line 60: ") }
-  "accepted"
+  manchester_file_with(setting)
 }
 
 test "each part of friday has its range" {
   for name in ["sittings", "ramadan_sittings"] {
-    for value in ["1", "6"] { expect friday_complaint(name, value) == "accepted" }
+    for value in ["1", "6"] {
+      expect complaint(with_friday_part(name, value)) == "accepted"
+    }
+
     for value in ["0", "7"] {
-      expect friday_complaint(name, value) == "\"friday.{name}\": must be 1 to 6"
+      expect complaint(with_friday_part(name, value))
+        == "line 60: \"friday.{name}\": must be 1 to 6"
     }
   }
 
   for name in ["max_wait", "spacing", "sermon"] {
     for value in ["0", "1441"] {
-      expect friday_complaint(name, value) == "\"friday.{name}\": must be 1 to 1440"
+      expect complaint(with_friday_part(name, value))
+        == "line 60: \"friday.{name}\": must be 1 to 1440"
     }
   }
 
   for name in ["earliest", "latest"] {
-    expect friday_complaint(name, `"13:00:30"`) == "\"friday.{name}\": must be a whole minute"
-    expect friday_complaint(name, `"24:00"`).starts_with("\"friday.{name}\": must be")
+    expect complaint(with_friday_part(name, `"13:00:30"`))
+      == "line 60: \"friday.{name}\": must be a whole minute"
+    expect complaint(with_friday_part(name, `"24:00"`))
+      .starts_with("line 60: \"friday.{name}\": must be")
   }
 
   for value in ["0", "9", "120"] {
-    expect friday_complaint("round_to", value)
-      == `"friday.round_to": must divide an hour, as 5 or 15 does`
+    expect complaint(with_friday_part("round_to", value))
+      == `line 60: "friday.round_to": must divide an hour, as 5 or 15 does`
   }
 }
 
 test "the parts of friday have to fit together" {
-  expect friday_complaint("earliest", `"13:30"`) == "accepted"
-  expect friday_complaint("earliest", `"13:31"`)
-    == `"friday": has an earliest that's after its latest`
-  expect friday_complaint("spacing", "40")
-    == `"friday": has a spacing that isn't a multiple of its round_to`
-  expect friday_complaint("sermon", "44") == "accepted"
-  expect friday_complaint("sermon", "45")
-    == `"friday": has a spacing that doesn't exceed its sermon`
+  expect complaint(with_friday_part("earliest", `"13:30"`)) == "accepted"
+  expect complaint(with_friday_part("earliest", `"13:31"`))
+    == `line 60: "friday": has an earliest that's after its latest`
+  expect complaint(with_friday_part("spacing", "40"))
+    == `line 60: "friday": has a spacing that isn't a multiple of its round_to`
+  expect complaint(with_friday_part("sermon", "44")) == "accepted"
+  expect complaint(with_friday_part("sermon", "45"))
+    == `line 60: "friday": has a spacing that doesn't exceed its sermon`
 }
 
 test "friday needs a week's notice" {
   (week, less) = (`"notice_days": 7`, `"notice_days": 6`)
-  expect complaint(week, less) == "accepted"
+  expect complaint(replacing(week, less)) == "accepted"
   expect parse(manchester_file_with(friday_setting).replace(week, less)) fails Invalid {
     message: `"notice_days": must be 7 or more when friday is given`,
   }
@@ -326,11 +333,7 @@ test "any other change_day is refused" {
     `{"friday":null}`,
     `{"friday":[]}`,
   )
-  message = ("accepted for {parse(with_change_day(manchester_file, value)).mosque}") catch e {
-    e.message
-  }
-
-  expect message.contains(`"change_day": must be `)
+  expect complaint(with_change_day(manchester_file, value)).contains(`"change_day": must be `)
 }
 
 test "a null friday is still one that's left out" {
