@@ -1,17 +1,7 @@
+import ./samples { british, date }
+
 fn minute(timestamp: Str) -> Minute {
   (time.parse(timestamp) else panic("not a timestamp")).seconds().floor_div(60)
-}
-
-fn date(text: Str) -> time.Date { time.Date.parse(text) else panic("not a date") }
-
-fn british() -> Clocks {
-  Clocks {
-    first_offset: Offset { minutes: 0 },
-    changes: [
-      Change { at: minute("2027-03-28T01:00:00Z"), offset: Offset { minutes: 60 } },
-      Change { at: minute("2027-10-31T01:00:00Z"), offset: Offset { minutes: 0 } },
-    ],
-  }
 }
 
 fn shown(row: Str, timestamp: Str) -> Text {
@@ -28,11 +18,12 @@ test shown {
 }
 
 test "just the hour that happens twice is ambiguous" {
+  wall = british()
   back = minute("2027-10-31T01:00:00Z")
   forward = minute("2027-03-28T01:00:00Z")
   for distance in -200..200 {
-    expect british().is_ambiguous(back + distance) == (-60 <= distance < 60)
-    expect not british().is_ambiguous(forward + distance)
+    expect wall.is_ambiguous(back + distance) == (-60 <= distance < 60)
+    expect not wall.is_ambiguous(forward + distance)
   }
 }
 

@@ -2,7 +2,7 @@
 import json
 import time
 import ./clocks { Offset }
-import ./conventions { ClockChange, Conventions, Fast, Gathering, Prayer, PrayerRules, Weekday }
+import ./conventions { ClockChange, Conventions, Fast, Gathering, Prayer, PrayerRules, Steady }
 import ./sun
 import ./twilight
 
@@ -255,7 +255,7 @@ fn PrayerChoice.rules(self) -> PrayerRules {
 // A steady gathering's waits always take in a round time.
 fn GatheringChoice.rule(self) -> Gathering {
   match self {
-    :steady(min_wait, leeway, step) => :steady(conventions.Steady {
+    :steady(min_wait, leeway, step) => :steady(Steady {
       min_wait,
       max_wait: min_wait + step.minutes - 1 + leeway,
       round_to: step.minutes,
@@ -264,29 +264,42 @@ fn GatheringChoice.rule(self) -> Gathering {
   }
 }
 
-// The same conventions with a day for changes, and with each steady wait this much longer at most.
-// Few times can be kept across a clock change unless that's an hour or so.
-pub fn changing_on(usual: Conventions, change_day: Weekday, extra_wait: Int) -> Conventions {
-  conventions.parse(json.encode(Conventions {
-    ..usual,
-    fajr: widened(usual.fajr, extra_wait),
-    dhuhr: widened(usual.dhuhr, extra_wait),
-    asr: widened(usual.asr, extra_wait),
-    maghrib: widened(usual.maghrib, extra_wait),
-    isha: widened(usual.isha, extra_wait),
-    change_day,
-  }))
-}
-
-fn widened(rules: PrayerRules, extra_wait: Int) -> PrayerRules {
-  PrayerRules {
-    ..rules,
-    gathering: widened_rule(rules.gathering, extra_wait),
-    ramadan_gathering: rules.ramadan_gathering.map(rule => widened_rule(rule, extra_wait)),
+// The same conventions, with each steady wait this much longer at most. Few times can be kept
+// across a clock change unless that's an hour or so.
+pub fn with_longer_waits(take chosen: Conventions, extra_wait: Int) -> Conventions {
+  for prayer in Prayer.all {
+    chosen = with_waits(chosen, prayer, rule => (rule.min_wait, rule.max_wait + extra_wait))
   }
+
+  conventions.parse(json.encode(chosen))
 }
 
-fn widened_rule(rule: Gathering, extra_wait: Int) -> Gathering {
+// The same conventions, with a new `min_wait` and `max_wait` in each of the prayer's steady rules.
+pub fn with_waits(
+  take chosen: Conventions,
+  prayer: Prayer,
+  waits: fn(Steady) -> (Int, Int),
+) -> Conventions {
+  usual = chosen.rules(prayer)
+  rules = PrayerRules {
+    ..usual,
+    gathering: rule_with_waits(usual.gathering, waits),
+    ramadan_gathering: usual.ramadan_gathering.map(rule => rule_with_waits(rule, waits)),
+  }
+
+  match prayer {
+    :fajr => chosen.fajr = rules
+    :dhuhr => chosen.dhuhr = rules
+    :asr => chosen.asr = rules
+    :maghrib => chosen.maghrib = rules
+    :isha => chosen.isha = rules
+  }
+
+  chosen
+}
+
+fn rule_with_waits(rule: Gathering, waits: fn(Steady) -> (Int, Int)) -> Gathering {
   :steady(usual) = rule else return rule
-  :steady(conventions.Steady { ..usual, max_wait: usual.max_wait + extra_wait })
+  (min_wait, max_wait) = waits(usual)
+  :steady(Steady { ..usual, min_wait, max_wait })
 }

@@ -1,11 +1,9 @@
 import ./conventions { FixedWait, Steady }
 import ./refusals
-import ./samples { date, manchester }
+import ./samples { british, date }
 
 const quarter_hours: Gathering = :steady(Steady { min_wait: 10, max_wait: 40, round_to: 15 })
 const after_five: Gathering = :fixed_wait(FixedWait { wait: 5 })
-
-fn british() -> Clocks { manchester().clocks() }
 
 // A slot with a margin of 20 minutes. `begins` is in minutes from midnight in UTC.
 fn slot_on(day: time.Date, begins: Int, length: Int, rule: Gathering) -> Slot {
@@ -59,26 +57,26 @@ test "a fixed wait moves every day, and only the steady days around it can be sh
   expect described(slots) == "06:15 06:05 06:06 06:07 06:15; 06:15 from 2027-01-01 to 2027-01-03"
 }
 
-fn changing_on(change_day: Weekday, slots: [Slot]) -> List<Slot> {
+fn slots_changing_on(change_day: Weekday, slots: [Slot]) -> List<Slot> {
   slots.map(slot => Slot { ..slot, change_day })
 }
 
 test "a time changes on the committee's day, even if that takes an extra change" {
   // 06:30 suits until Thursday 21 January, and 07:00 from that day.
   slots = slots_from("2027-01-01", 40, n => 6 * 60 + n, quarter_hours)
-  expect described(changing_on(:thursday, slots)) == "06:30 07:00"
-  expect described(changing_on(:friday, slots)) == "06:30 07:00"
-  expect described(changing_on(:monday, slots)) == "06:30 06:45 07:00"
+  expect described(slots_changing_on(:thursday, slots)) == "06:30 07:00"
+  expect described(slots_changing_on(:friday, slots)) == "06:30 07:00"
+  expect described(slots_changing_on(:monday, slots)) == "06:30 06:45 07:00"
 }
 
 test "a time that can't wait for that day changes when it must" {
   slots = slots_from("2027-03-21", 14, _ => 12 * 60 + 15, quarter_hours)
-  expect described(changing_on(each(Weekday.all), slots)) == "12:30 13:30"
+  expect described(slots_changing_on(each(Weekday.all), slots)) == "12:30 13:30"
 }
 
 test "in a week that no one time suits, it may change on any day, and more than once" {
   slots = slots_from("2027-01-01", 16, n => 360 + 60 * (Int(n >= 8) + Int(n >= 9)), quarter_hours)
-  expect described(changing_on(:friday, slots)) == "06:15 07:15 08:15; 07:15 on 2027-01-09"
+  expect described(slots_changing_on(:friday, slots)) == "06:15 07:15 08:15; 07:15 on 2027-01-09"
 }
 
 test "days with a fixed wait don't free the rest of their week" {
@@ -87,14 +85,15 @@ test "days with a fixed wait don't free the rest of their week" {
   slots = slots_from("2027-01-01", 8, n => begins[n], quarter_hours)
     + slots_from("2027-01-09", 2, _ => 600, after_five)
   expect described(slots) == "06:15 06:30 10:05; 06:30 on 2027-01-08"
-  expect described(changing_on(:monday, slots)).ends_with("06:30 from 2027-01-04 to 2027-01-08")
+  expect described(slots_changing_on(:monday, slots))
+    .ends_with("06:30 from 2027-01-04 to 2027-01-08")
 }
 
 test "a fixed wait starts and stops on its own dates, whatever the day for changes" {
   slots = slots_from("2027-01-01", 7, _ => 360, quarter_hours)
     + slots_from("2027-01-08", 3, n => 360 + n, after_five)
     + slots_from("2027-01-11", 7, _ => 420, quarter_hours)
-  expect described(changing_on(each(Weekday.all), slots)) == "06:15 06:05 06:06 06:07 07:15"
+  expect described(slots_changing_on(each(Weekday.all), slots)) == "06:15 06:05 06:06 06:07 07:15"
 }
 
 test "the widest waits can't save a short run that the day for changes causes" {
@@ -106,9 +105,9 @@ test "the widest waits can't save a short run that the day for changes causes" {
   }
 
   expect advice(slots, british()) == :widen
-  expect described(changing_on(:monday, slots))
+  expect described(slots_changing_on(:monday, slots))
     == "06:15 08:15; 06:15 from 2027-01-01 to 2027-01-03"
-  expect advice(changing_on(:monday, slots), british()) == :try_others
+  expect advice(slots_changing_on(:monday, slots), british()) == :try_others
 }
 
 test "a short run is marked if any of its days is" {

@@ -1,13 +1,11 @@
 import ./committees { Committee, FridayChoice, southern_fridays }
 import ./periods { NoTime }
 import ./refusals { Unsteady }
-import ./samples { date, friday_lahore, friday_manchester, friday_setting, manchester_file_with }
+import ./samples {
+  date, edited, friday_lahore, friday_manchester, friday_setting, manchester_file_with,
+}
 import ./timetable { Day }
 import ./wording
-
-fn edited(before: Str, after: Str) -> Conventions {
-  conventions.parse(manchester_file_with(friday_setting).replace(before, after))
-}
 
 // Each sermon and its prayer on that date, or else why the year is refused.
 fn described(chosen: Conventions, today: Str) -> Text {
@@ -30,14 +28,17 @@ test "a Friday has Ramadan's sittings if it's a fast, and not if it's the eve or
 }
 
 test "the first Friday with no room is named" {
-  expect described(edited(`"sermon": 15`, `"sermon": 22`), "2027-01-01")
+  expect described(
+    edited(manchester_file_with(friday_setting), `"sermon": 15`, `"sermon": 22`),
+    "2027-01-01",
+  )
     == "Jumu'ah on 2027-12-03: Dhuhr's period, from 12:04 to 14:04, has no room for 2 sittings, "
       + "starting on a multiple of 15 minutes from 12:30 to 13:30, after a wait of 1 to 60, "
       + "with a margin of 30"
 }
 
 test "other refusals come first, even for a later prayer or date" {
-  var chosen = edited(`"sittings": 2`, `"sittings": 6`)
+  var chosen = edited(manchester_file_with(friday_setting), `"sittings": 2`, `"sittings": 6`)
   expect described(chosen, "2027-01-01").starts_with("Jumu'ah on 2027-01-01: ")
   chosen.isha.gathering = :steady(conventions.Steady { min_wait: 1, max_wait: 5, round_to: 5 })
   expect timetable.build(chosen) fails Unsteady { prayer: :isha, .. }
@@ -46,7 +47,11 @@ test "other refusals come first, even for a later prayer or date" {
 }
 
 test "sittings are real minutes apart when the clocks go forward between them" {
-  chosen = edited(`"2027-03-28", "at": "01:00"`, `"2027-03-26", "at": "12:40"`)
+  chosen = edited(
+    manchester_file_with(friday_setting),
+    `"2027-03-28", "at": "01:00"`,
+    `"2027-03-26", "at": "12:40"`,
+  )
   lenient = Conventions { ..chosen, allow_short_runs: copy conventions.Prayer.all[..] }
   expect described(lenient, "2027-03-26") == "12:30-13:45 14:15-14:30"
 }

@@ -1,6 +1,7 @@
 import ./clocks { Time }
 import ./committees { Committee, FridayChoice, southern, southern_fridays, southern_years }
 import ./conventions { PrayerRules, Weekday }
+import ./noticeboard { notice_on }
 import ./periods { NoTime }
 import ./samples {
   bare_oslo, date, friday_lahore, friday_manchester, lahore, manchester, manchester_file,
@@ -156,22 +157,22 @@ fn check_gatherings(year: Timetable) {
   for prayer in Prayer.all {
     var remembered = ""
     for day in year.days {
-      notice = posted.first_where(each => each.starts_with("From {wording.long_date(day.date)} "))
+      notice = notice_on(posted, day.date)
       if prayer == :dhuhr and has_jumuah(year, day) {
-        expect not (notice else "").contains("Dhuhr")
+        expect not notice.contains("Dhuhr")
         continue
       }
 
       entry = day.entry(prayer)
       moves_with_beginning =
-        entry.rule is :fixed_wait(_) and (notice else "").contains("{prayer.title} begins ")
+        entry.rule is :fixed_wait(_) and notice.contains("{prayer.title} begins ")
       if moves_with_beginning {
-        given = (notice else "").lines().filter(line => line.contains("{prayer.title} gathers "))
+        given = notice.lines().filter(line => line.contains("{prayer.title} gathers "))
         expect given.size == 1
         expect given[0].contains(", which is at {entry.gathering} on this day")
       }
 
-      if notice is some(text) and text.cut_text("{prayer.title} gathers ").1 is some(rest) {
+      if notice.cut_text("{prayer.title} gathers ").1 is some(rest) {
         // Such as "at 05:00", or "15 minutes".
         told = rest.words().list()[..2].join(" ").trim_chars(ascii_set(".*"))
         expect told != remembered or moves_with_beginning
@@ -194,8 +195,7 @@ fn check_other_news(year: Timetable) {
   chosen = year.conventions
   posted = file(year).split_text("\n\n").list()
   for index, day in year.days {
-    heading = "From {wording.long_date(day.date)} "
-    notice = posted.first_where(each => each.starts_with(heading)) else ""
+    notice = notice_on(posted, day.date)
     expect notice.count("the clocks go")
       == chosen.clock_changes.count(each => each.date == day.date)
     expect notice.count("first fast")
@@ -226,8 +226,7 @@ fn check_jumps(year: Timetable) {
       if has_angle and not was.is_fallback and not now.is_fallback { continue }
       if (minutes_in_utc(now) - minutes_in_utc(was)).abs() <= 10 { continue }
 
-      heading = "From {wording.long_date(day.date)} "
-      notice = posted.first_where(each => each.starts_with(heading)) else ""
+      notice = notice_on(posted, day.date)
       expect notice.contains("{prayer.title} begins ")
     }
   }
@@ -241,8 +240,9 @@ fn check_upcoming(year: Timetable, today: time.Date) {
     post_on = day.date.plus_days(-year.conventions.notice_days) else panic("not a date")
     if not (post_on <= today <= day.date) { continue }
 
-    heading = "From {wording.long_date(day.date)} "
-    notice = posted.first_where(each => each.starts_with(heading)) else continue
+    notice = notice_on(posted, day.date)
+    if notice.is_empty() { continue }
+
     expected.push(notice.replace(" (post on {wording.long_date(post_on)})", ""))
   }
 

@@ -4,6 +4,7 @@ import server/scenarios { check_all_or_nothing, check_concurrent, run_command }
 import ./clocks { Offset }
 import ./committees { Committee, FridayChoice, southern_fridays, southern_years }
 import ./conventions { Conventions, Prayer }
+import ./noticeboard { notice_on }
 import ./periods { NoTime }
 import ./samples {
   bare_oslo, date, friday_lahore, friday_manchester, manchester, midnight_fridays, oslo,
@@ -83,8 +84,9 @@ fn check_agreement(files: Map<Text, Text>) {
     month = today.year_month()
     check_rows(day, files["{month}.txt"], unescaped(files["{month}.html"]))
 
-    heading = "From {wording.long_date(today)} "
-    notice = posted.first_where(each => each.starts_with(heading)) else continue
+    notice = notice_on(posted, today)
+    if notice.is_empty() { continue }
+
     quoted_count += check_quotes(notice, days[..index], day)
   }
 
@@ -184,8 +186,7 @@ fn check_jumuah_notices(posted: [Str], days: [json.Node]) -> Int {
       quoted_count += 1
     }
 
-    heading = "From {wording.long_date(date(friday.at("date").text()))} "
-    expect posted.any(notice => notice.starts_with(heading) and notice.lines().has("  {line}."))
+    expect notice_on(posted, date(friday.at("date").text())).lines().has("  {line}.")
     count += 1
   }
 

@@ -12,6 +12,13 @@ pub const oslo_file: Str = embed "../examples/oslo.json"
 pub fn manchester() -> Conventions { conventions.parse(manchester_file) }
 pub fn oslo() -> Conventions { conventions.parse(oslo_file) }
 
+pub fn edited(file: Str, before: Str, after: Str) -> Conventions {
+  conventions.parse(file.replace(before, after))
+}
+
+// They're an hour ahead of UTC from 28 March to 31 October 2027, and change at 01:00 UTC.
+pub fn british() -> clocks.Clocks { manchester().clocks() }
+
 // Oslo with no suhoor margin and no delay for Maghrib.
 pub fn bare_oslo() -> Conventions {
   var chosen = oslo()
@@ -57,7 +64,7 @@ pub fn midnight_fridays() -> Conventions {
   }
 }
 
-// A mosque in Lahore, whose clocks never change, so that any weekday will do.
+// A mosque in Lahore, with no clock change and no fallback, and narrower waits than Manchester's.
 pub fn lahore(change_day: Weekday) -> Conventions {
   by_angle = Twilight { angle: 18.0, fallback: none }
   var chosen = Conventions {

@@ -7,7 +7,7 @@ fn days(stretches: [(Int, List<Int>)]) -> List<Choice> {
 }
 
 // The same days, when the time may change on just those with these numbers.
-fn changing_on(numbers: [Int], choices: [Choice]) -> List<Choice> {
+fn free_only_on(numbers: [Int], choices: [Choice]) -> List<Choice> {
   List.filled_by(choices.size, day => Choice { ..choices[day], may_change: numbers.has(day) })
 }
 
@@ -44,23 +44,23 @@ test "a short run is kept when there's no other way" {
 test "a change waits for a day that permits one, or comes early for it" {
   choices = days([(8, [10]), (6, [10, 20]), (10, [20])])
   expect described(choices) == "10 for 14, 20 for 10"
-  expect described(changing_on([2, 9, 16], choices)) == "10 for 9, 20 for 15"
+  expect described(free_only_on([2, 9, 16], choices)) == "10 for 9, 20 for 15"
 }
 
 test "keeping to those days can cost a change, or a short run" {
   choices = days([(7, [10]), (3, [10, 20]), (1, [10, 20, 30]), (3, [20, 30]), (7, [30])])
   expect described(choices) == "10 for 11, 30 for 10"
-  expect described(changing_on([7, 14], choices)) == "10 for 7, 20 for 7, 30 for 7"
-  expect described(changing_on([3, 10], days([(9, [10, 20]), (9, [20])]))) == "20 for 18"
-  expect described(changing_on([3, 10], days([(3, [10]), (6, [10, 20]), (9, [20])])))
+  expect described(free_only_on([7, 14], choices)) == "10 for 7, 20 for 7, 30 for 7"
+  expect described(free_only_on([3, 10], days([(9, [10, 20]), (9, [20])]))) == "20 for 18"
+  expect described(free_only_on([3, 10], days([(3, [10]), (6, [10, 20]), (9, [20])])))
     == "10 for 3, 20 for 15"
 }
 
 test "there's no plan if no time lasts until it may change" {
   choices = days([(9, [10]), (9, [20]), (9, [30])])
-  expect plan(changing_on([7, 14], choices), 7) fails NoPlan { first: 7, last: 9 }
-  expect plan(changing_on([14], choices), 7) fails NoPlan { first: 0, last: 9 }
-  expect plan(changing_on([9, 16], choices), 7) fails NoPlan { first: 16, last: 18 }
+  expect plan(free_only_on([7, 14], choices), 7) fails NoPlan { first: 7, last: 9 }
+  expect plan(free_only_on([14], choices), 7) fails NoPlan { first: 0, last: 9 }
+  expect plan(free_only_on([9, 16], choices), 7) fails NoPlan { first: 16, last: 18 }
 }
 
 // Every way to give each day one of its times, with no change on a day that permits none.

@@ -1,20 +1,17 @@
 import ./committees {
-  Committee, FridayChoice, TwilightChoice, changing_on, southern, southern_years,
+  Committee, FridayChoice, TwilightChoice, southern, southern_years, with_longer_waits, with_waits,
 }
 import ./conventions { Steady, Weekday }
 import ./periods { NoTime }
 import ./report
 import ./samples {
-  bare_oslo, date, friday_lahore, lahore, manchester, manchester_file, oslo, sunday_manchester,
+  bare_oslo, date, edited, friday_lahore, lahore, manchester, manchester_file, oslo,
+  sunday_manchester,
 }
 import ./sky { check_against_the_sky }
 import ./sun
 import ./twilight
 import ./wording
-
-fn edited(before: Str, after: Str) -> Conventions {
-  conventions.parse(manchester_file.replace(before, after))
-}
 
 fn refusal_of(chosen: Conventions) -> Text {
   ("built {build(chosen).days.size} days") catch e { "{e}" }
@@ -269,8 +266,11 @@ test "Ramadan has its own gatherings, and a time for suhoor" {
 }
 
 test "suhoor's end is marked when dawn is a fallback" {
-  summer =
-    edited(`"2027-02-08", "last_fast": "2027-03-09"`, `"2027-06-01", "last_fast": "2027-06-30"`)
+  summer = edited(
+    manchester_file,
+    `"2027-02-08", "last_fast": "2027-03-09"`,
+    `"2027-06-01", "last_fast": "2027-06-30"`,
+  )
   fasts =
     build(Conventions { ..summer, allow_short_runs: [:isha] }).days.filter_map(day => day.fast)
   expect fasts.size == 30 and fasts.all(fast => fast.suhoor_ends.is_fallback)
@@ -278,7 +278,7 @@ test "suhoor's end is marked when dawn is a fallback" {
 
 test "a run of under a week is refused, unless it's allowed for that prayer" {
   // These waits permit one quarter hour each day, so a clock change cuts a run wherever it falls.
-  narrow = edited(`"max_wait": 50`, `"max_wait": 24`)
+  narrow = edited(manchester_file, `"max_wait": 50`, `"max_wait": 24`)
   expect build(narrow) fails Unsteady { prayer: :asr, .. }
   expect build(Conventions { ..narrow, allow_short_runs: [:fajr] }) fails Unsteady {
     prayer: :asr,
@@ -302,30 +302,9 @@ test "wider waits aren't advised for five days between the year's start and a fi
       + `Wider waits wouldn't prevent that. To accept it, add "fajr" to allow_short_runs`
 }
 
-fn rule_with_waits(rule: Gathering, waits: fn(Steady) -> (Int, Int)) -> Gathering {
-  :steady(usual) = rule else return rule
-  (min_wait, max_wait) = waits(usual)
-  :steady(Steady { ..usual, min_wait, max_wait })
-}
-
 // Whether the year is accepted once the prayer's steady rules have these waits.
-fn builds_with(take chosen: Conventions, prayer: Prayer, waits: fn(Steady) -> (Int, Int)) -> Bool {
-  usual = chosen.rules(prayer)
-  rules = conventions.PrayerRules {
-    ..usual,
-    gathering: rule_with_waits(usual.gathering, waits),
-    ramadan_gathering: usual.ramadan_gathering.map(rule => rule_with_waits(rule, waits)),
-  }
-
-  match prayer {
-    :fajr => chosen.fajr = rules
-    :dhuhr => chosen.dhuhr = rules
-    :asr => chosen.asr = rules
-    :maghrib => chosen.maghrib = rules
-    :isha => chosen.isha = rules
-  }
-
-  refusal_of(chosen).starts_with("built")
+fn builds_with(chosen: Conventions, prayer: Prayer, waits: fn(Steady) -> (Int, Int)) -> Bool {
+  refusal_of(with_waits(chosen, prayer, waits)).starts_with("built")
 }
 
 // Refuses short runs for one prayer, and tries out the advice that the refusal gives.
@@ -376,7 +355,10 @@ test "so it is in Manchester, whose clocks change, whichever day is chosen" {
 }
 
 test "a day with no room for its gathering refuses the whole year" {
-  expect build(edited(`"margin": 45`, `"margin": 100`)) fails NoTime { event: "Asr", .. }
+  expect build(edited(manchester_file, `"margin": 45`, `"margin": 100`)) fails NoTime {
+    event: "Asr",
+    ..,
+  }
 }
 
 test "Ramadan's own steady waits start and end on another day, if they share no time with the usual" {
@@ -548,7 +530,8 @@ fn check_change_day(chosen: Conventions) {
 
 // Its times can be kept from a Friday across Sunday's clock change.
 fn loose_manchester() -> Conventions {
-  var chosen = changing_on(manchester(), :friday, extra_wait: 60)
+  var chosen =
+    with_longer_waits(Conventions { ..manchester(), change_day: :friday }, extra_wait: 60)
   chosen.asr.margin = 15
   chosen
 }
@@ -565,7 +548,8 @@ test "so do any committee's, except in a week that no one time suits" (
   friday: FridayChoice,
   change_day: Weekday,
 ) {
-  check_change_day(changing_on(committee.with_friday(friday), change_day, extra_wait: each(0, 90)))
+  chosen = Conventions { ..committee.with_friday(friday), change_day }
+  check_change_day(with_longer_waits(chosen, extra_wait: each(0, 90)))
 }
 
 test "so do the examples', whichever day is chosen" {
