@@ -192,7 +192,7 @@ test "times change on the committee's day, as steadily as they can, and no other
   check_change_day(chosen)
 }
 
-test "so do any committee's, except in a week that no one time suits" (
+test "any committee's times change on its day, except in a week that no one time suits" (
   committee: Committee,
   friday: FridayChoice,
   change_day: Weekday,
@@ -201,7 +201,7 @@ test "so do any committee's, except in a week that no one time suits" (
   check_change_day(with_longer_waits(chosen, extra_wait: each(0, 90)))
 }
 
-test "so do the examples', whichever day is chosen" {
+test "the examples' times change as the slow model says, whichever day is chosen" {
   usual = each(manchester(), oslo(), southern().conventions())
   check_change_day(Conventions { ..usual, change_day: each(Weekday.all) })
 }

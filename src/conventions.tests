@@ -320,7 +320,7 @@ test "change_day is a weekday's full name in lower case" {
   }
 }
 
-test "any other change_day is refused" {
+test "a change_day that isn't a weekday's full name in lower case is refused" {
   value = each(
     `"fri"`,
     `"Friday"`,
@@ -336,6 +336,6 @@ test "any other change_day is refused" {
   expect complaint(with_change_day(manchester_file, value)).contains(`"change_day": must be `)
 }
 
-test "a null friday is still one that's left out" {
+test "a null friday counts as left out" {
   expect parse(manchester_file_with("null")).friday is none
 }

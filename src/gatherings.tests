@@ -69,12 +69,12 @@ test "a time changes on the committee's day, even if that takes an extra change"
   expect described(slots_changing_on(:monday, slots)) == "06:30 06:45 07:00"
 }
 
-test "a time that can't wait for that day changes when it must" {
+test "a time that can't wait for the committee's day changes when it must" {
   slots = slots_from("2027-03-21", 14, _ => 12 * 60 + 15, quarter_hours)
   expect described(slots_changing_on(each(Weekday.all), slots)) == "12:30 13:30"
 }
 
-test "in a week that no one time suits, it may change on any day, and more than once" {
+test "in a week that no one time suits, the time may change on any day, and more than once" {
   slots = slots_from("2027-01-01", 16, n => 360 + 60 * (Int(n >= 8) + Int(n >= 9)), quarter_hours)
   expect described(slots_changing_on(:friday, slots)) == "06:15 07:15 08:15; 07:15 on 2027-01-09"
 }

@@ -37,7 +37,7 @@ test "the first Friday with no room is named" {
       + "with a margin of 30"
 }
 
-test "other refusals come first, even for a later prayer or date" {
+test "other refusals come before Jumu'ah's, even for a later prayer or date" {
   var chosen = edited(manchester_file_with(friday_setting), `"sittings": 2`, `"sittings": 6`)
   expect described(chosen, "2027-01-01").starts_with("Jumu'ah on 2027-01-01: ")
   chosen.isha.gathering = :steady(conventions.Steady { min_wait: 1, max_wait: 5, round_to: 5 })
@@ -182,13 +182,13 @@ test "every Friday keeps the rules, as steadily as it can, and moves no other ti
   check_year(chosen)
 }
 
-test "so do any committee's Fridays, unless one has no room" (
+test "any committee's Fridays keep the rules as steadily as they can, unless one has no room" (
   committee: Committee,
   friday: FridayChoice,
 ) {
   check_year(committee.with_friday(friday))
 }
 
-test "so do Fridays whatever the day for changes is" {
+test "Fridays keep the rules as steadily as they can, whatever the day for changes is" {
   check_year(friday_lahore(each(conventions.Weekday.all)))
 }

@@ -271,7 +271,11 @@ test "any committee's notices have all of its news" (committee: Committee, today
   check_upcoming(year, year.days[today].date)
 }
 
-test "so do they with Jumu'ah" (committee: Committee, friday: FridayChoice, today: DayOfYear) {
+test "any committee's notices have all of its news when it holds Jumu'ah" (
+  committee: Committee,
+  friday: FridayChoice,
+  today: DayOfYear,
+) {
   // jumuah.tests checks that each refusal is called for.
   year = timetable.build(committee.with_friday(friday)) catch NoTime(_) { return }
   check_gatherings(year)

@@ -234,7 +234,7 @@ test "every output agrees to the minute, with the same marks" {
   check_agreement(outputs(timetable.build(chosen)))
 }
 
-test "so do any committee's outputs" (committee: Committee) {
+test "any committee's outputs agree to the minute, with the same marks" (committee: Committee) {
   // timetable.tests checks that each refusal is called for.
   year = timetable.build(committee.conventions()) catch NoTime(_) { return }
   check_agreement(outputs(year))
@@ -245,7 +245,7 @@ test "every output agrees on every sitting" {
   check_agreement(outputs(timetable.build(chosen)))
 }
 
-test "so do any committee's, with Jumu'ah" (committee: Committee, friday: FridayChoice) {
+test "any committee's outputs agree on every sitting" (committee: Committee, friday: FridayChoice) {
   // jumuah.tests checks that each refusal is called for.
   year = timetable.build(committee.with_friday(friday)) catch NoTime(_) { return }
   check_agreement(outputs(year))
@@ -256,7 +256,7 @@ test "the outputs agree when times change on one weekday" {
   check_agreement(outputs(timetable.build(chosen)))
 }
 
-test "and when some can't wait for it" {
+test "the outputs agree when some times can't wait for the day for changes" {
   chosen = Conventions { ..each(friday_manchester(), oslo()), change_day: :friday }
   check_agreement(outputs(timetable.build(chosen)))
 }

@@ -49,7 +49,8 @@ test "a folder whose board is damaged or gone is replaced, and publish says so" 
   })
 }
 
-test "so is one whose board we aren't allowed to read" with scenarios {
+test "a folder whose board we aren't allowed to read is replaced, and publish says so"
+    with scenarios {
   with_tool(() => {
     first = run_command("publish mosque.json out").stdout
     file_details.chmod("out/2027/board.json", 0)

@@ -59,12 +59,12 @@ test "the advice on waits is true, and goes by the widest" (
   check_advice(committee.conventions(), prayer, change_day)
 }
 
-test "so it is in a southern year, whose Ramadan may leave a few days at either end" {
+test "the advice is true in a southern year, whose Ramadan may leave a few days at either end" {
   committee = Committee { ..southern(), ramadan_ends: each(22, 33, 39) }
   check_advice(committee.conventions(), each(Prayer.all), each(none, :friday))
 }
 
-test "so it is in Manchester, whose clocks change, whichever day is chosen" {
+test "the advice is true in Manchester, whose clocks change, whichever day is chosen" {
   usual = samples.manchester_in(each(2026, 2027, 2058), asr_max_wait: each(25, 35))
   check_advice(usual, :asr, each(Weekday.all))
 }

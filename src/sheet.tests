@@ -39,7 +39,7 @@ test "a time past midnight stays in its own day's row" {
   expect not lines_of(oslo(), 3).any(line => line.contains("+1"))
 }
 
-test "so does a dawn before midnight" {
+test "a dawn before midnight stays in its own day's row" {
   behind = Conventions { ..oslo(), utc_offset: clocks.Offset { minutes: 0 }, clock_changes: [] }
   lines = lines_of(behind, 6)
   expect lines[5].contains("-1* ")

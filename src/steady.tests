@@ -47,7 +47,7 @@ test "a change waits for a day that permits one, or comes early for it" {
   expect described(free_only_on([2, 9, 16], choices)) == "10 for 9, 20 for 15"
 }
 
-test "keeping to those days can cost a change, or a short run" {
+test "changing only on certain days can cost an extra change, or a short run" {
   choices = days([(7, [10]), (3, [10, 20]), (1, [10, 20, 30]), (3, [20, 30]), (7, [30])])
   expect described(choices) == "10 for 11, 30 for 10"
   expect described(free_only_on([7, 14], choices)) == "10 for 7, 20 for 7, 30 for 7"
