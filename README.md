@@ -1,17 +1,18 @@
 # timetable
 
-Makes a mosque's prayer timetable for a year. The committee writes its conventions in one file. The
-command works out when each prayer begins, and finds round gathering times that hold for a week or
-more and change as seldom as the permitted waits allow.
+This command makes a mosque's prayer timetable for a year. The committee writes its conventions in
+one file. The command works out when each prayer begins, and finds round times for the congregation
+to gather, which hold for a week or more and change as seldom as they can. It writes monthly sheets,
+a file for a display board, and notices of the changes.
+
+## Making a timetable
+Build the command, and publish the year of an example mosque:
 
     stet release -o out/timetable
-
     out/timetable publish examples/manchester.json out/times
-    out/timetable month examples/manchester.json 6
-    out/timetable upcoming examples/manchester.json --on 2027-03-21
 
-`month` prints one sheet. `upcoming` prints the notices that should be up today, or on the date that
-you give. `publish` writes these into a folder that's named for the year, such as out/times/2027:
+It prints `Published Northgate Central Mosque's timetable in out/times/2027`, and that folder then
+has these files:
 
 | File | What it is |
 |-|-|
@@ -19,44 +20,45 @@ you give. `publish` writes these into a folder that's named for the year, such a
 | `board.json` | Every day's times for a display board. Each has its `text`, its timestamp `at`, and `is_fallback`. |
 | `notices.txt` | Every change in the year, with the date to post it. |
 
-A `*` marks a time that comes from the fallback rule. `00:15+1` is after midnight, and `23:50-1` is
-on the evening before. Publishing again replaces the year's folder in one step, and is refused if
-you've put other files in it. That goes by their names, so an edit to one of the files above is
-lost. It's also refused if the conventions that it's reading are in that folder, under any name or
-through a link.
+To see one sheet, run `out/timetable month examples/manchester.json 4`. Here are a few of its rows:
 
-It exits with 1 if the conventions can't be met on some day, with 2 for a mistake in the file or the
-command line, and with 3 if it can't write. The message names the setting, or the prayer and date.
+    Northgate Central Mosque
+    Prayer times for April 2027
 
-### If a time can't last a week
-The refusal lists that prayer's short runs. Its advice goes by the widest waits, which are 1 to 1440
-minutes on each of the prayer's steady days, with every other setting as it is.
+            Fajr                      Dhuhr            Asr              Maghrib           Isha
+    Date    Begins  Gathers  Sunrise  Begins  Gathers  Begins  Gathers  Begins   Gathers  Begins  Gathers
+    …
+    Wed 07  04:20   05:15    06:28    13:17   13:45    17:47   18:15    19:58    20:03    21:40   22:15
+    Thu 08  04:17   05:15    06:26    13:16   13:45    17:48   18:15    20:00    20:05    21:42*  22:15*
+    Fri 09  04:13   05:15    06:23    13:16   13:45    17:49   18:15    20:02    20:07    21:43*  22:15*
+    Sat 10  04:10   04:30    06:21    13:16   13:45    17:51   18:15    20:04    20:09    21:44*  22:15*
+    …
 
-| The advice | What it means |
-|-|-|
-| `Widen its waits` | The widest waits would prevent all its short runs. |
-| `Try other waits, with or without change_day` | The widest would do that only without `change_day`. |
-| `Wider waits wouldn't prevent that` | The widest would leave a short run even without `change_day`, and so would any others. |
+    * Isha by the committee's fallback rule: 1/6 of the night after sunset.
+    Dawn is at 18°, Asr at a shadow ratio of 2, and nightfall at 15°.
 
-**`Try other waits` doesn't promise that any waits will work with your chosen day.** Some may, even
-though the widest don't, since narrower waits can leave a week [free to change on any
-day](#a-day-for-changes). Whatever the advice, you can accept the short runs by adding the prayer to
-`allow_short_runs`.
+The sheet shows most of the terms that this page uses:
+- A prayer's **period** runs from its beginning until sunrise for Fajr, Asr's shadow for Dhuhr,
+  sunset for Asr, nightfall for Maghrib, and the committee's choice for Isha. Its **gathering**
+  always leaves a **margin** before that end.
+- The **wait** is the time from a prayer's beginning to its gathering. Maghrib here has a **fixed
+  wait** of 5 minutes, so its gathering moves daily and isn't round.
+- The other prayers have **steady times**, which are round, and stay the same while the wait varies
+  within the committee's limits. The days that one steady time lasts are a **run**, and a **short
+  run** is under a week.
+- A **fallback rule** gives dawn or nightfall when twilight never ends, or lasts too long. A `*`
+  marks a time that comes from it. You may also see `00:15+1`, which is after midnight, or
+  `23:50-1`, which is on the evening before.
 
-### Publishing again
-Each `publish` plans the whole year afresh, so a small edit, such as moving Ramadan by a day, can
-move times that you've already announced. It lists every gathering that differs from the edition
-that it replaces, as the sheets show them:
+`upcoming` prints the notices that should be up today, or on the date that you give. So
+`out/timetable upcoming examples/manchester.json --on 2027-03-21` begins:
 
-    Changed: Isha from 2028-01-27 to 2028-02-01: 18:15 (it was 18:45)
+    Northgate Central Mosque
+    Changes from Sunday 21 March 2027 to Sunday 28 March 2027
 
-**The notices know only one edition, so you must announce these changes yourselves.** Keep the list,
-since it's given only once. If it can't be written to standard output, it goes to standard error.
-Friday's sittings stand for Dhuhr's time, and the line says `Jumu'ah` if the new edition holds it.
-
-If the earlier times can't be read, the year is still published, with `Couldn't compare with the
-earlier edition.` in place of the list. Then compare the new sheets with those that you've put up.
-Do the same if `publish` is cut off, since it may already have replaced the folder.
+    From Sunday 28 March 2027
+      At 01:00 the clocks go forward 60 minutes.
+      Fajr gathers at 05:15 (it was at 05:00).
 
 ## The conventions
 Start from [examples/manchester.json](examples/manchester.json) or
@@ -84,8 +86,8 @@ the horizon, and waits, delays and margins are minutes.
 | `allow_short_runs` | The prayers whose time may last less than a week, where the waits leave no other way. `publish` lists each such run. |
 | `notice_days` | How many days ahead a change is posted. With `friday`, it must be 7 or more. |
 
-A gathering's `rule` is `steady`, with `min_wait`, `max_wait` and `round_to`, or `fixed_wait`, with a
-`wait`.
+For any prayer, a gathering's `rule` is either `steady`, with a `min_wait`, a `max_wait` and a
+`round_to` that divides an hour, or `fixed_wait`, with a `wait`.
 
 A fallback `applies` either `when_twilight_never_ends`, or `as_a_limit`, which also shortens any
 twilight that's longer than the rule's. Its `use` has one of these rules. A night runs from sunset
@@ -148,74 +150,80 @@ hold, and `publish` lists each such change, after any short runs:
 
     Not on Friday: Fajr changes on 2027-03-28
 
+## If the year is refused
+The command exits with 1 if the conventions can't be met on some day, with 2 for a mistake in the
+file or the command line, and with 3 if it can't write. The message names the setting, or the prayer
+and date.
+
+### If a time can't last a week
+The refusal lists that prayer's short runs. Its advice goes by the widest waits, which are 1 to 1440
+minutes on each of the prayer's steady days, with every other setting as it is.
+
+| The advice | What it means |
+|-|-|
+| `Widen its waits` | The widest waits would prevent all its short runs. |
+| `Try other waits, with or without change_day` | The widest would do that only without `change_day`. |
+| `Wider waits wouldn't prevent that` | The widest would leave a short run even without `change_day`, and so would any others. |
+
+**`Try other waits` doesn't promise that any waits will work with your chosen day.** Some may, even
+though the widest don't, since narrower waits can leave a week [free to change on any
+day](#a-day-for-changes). Whatever the advice, you can accept the short runs by adding the prayer to
+`allow_short_runs`.
+
+## Publishing again
+Publishing again replaces the year's folder in one step, and is refused if you've put other files in
+it. That goes by their names, so an edit to one of the command's own files is lost. It's also
+refused if the conventions that it's reading are in that folder, under any name or through a link.
+
+Each `publish` plans the whole year afresh, so a small edit, such as moving Ramadan by a day, can
+move times that you've already announced. It lists every gathering that differs from the edition
+that it replaces, as the sheets show them:
+
+    Changed: Isha from 2028-01-27 to 2028-02-01: 18:15 (it was 18:45)
+
+**The notices know only one edition, so you must announce these changes yourselves.** Keep the list,
+since it's given only once. If it can't be written to standard output, it goes to standard error.
+Friday's sittings stand for Dhuhr's time, and the line says `Jumu'ah` if the new edition holds it.
+
+If the earlier times can't be read, the year is still published, with `Couldn't compare with the
+earlier edition.` in place of the list. Then compare the new sheets with those that you've put up.
+Do the same if `publish` is cut off, since it may already have replaced the folder.
+
 ## What's proved, and what's tested
-The proofs start from the sun's times as the program calculates them, and stop at the timetable and
-the lists of notices and changes in memory. They don't rule out a panic. For any timetable that's
-built:
-- **Periods.** Each prayer begins at its own event, with the committee's rounding and its own delay,
-  and ends when NOTES.md and `isha_ends` say. Isha ends by the next dawn.
-- **Gatherings.** On every day of the year, each gathering is after its prayer's beginning, and
-  leaves the margin before the period's end, even across a clock change. Rounding never eats into
-  either. Its wait is one that's permitted on that date, in or out of Ramadan. A steady one is round
-  on the clocks, and none is at a time that happens twice.
-- **Steadiness.** Every steady time lasts a week or more, unless its prayer is in
-  `allow_short_runs`. With `change_day`, one steady time gives way to another only on that weekday,
-  or in a week that no one time suits, and then it's in the list of changes on other days. Within
-  its rules, each prayer has as few runs of under a week as it can, and then as few changes. Once
-  its periods are known, a prayer is refused only if some day has no room, or every plan has a short
-  run that isn't allowed. All of this counts a Dhuhr that's planned, but not shown, on each Friday
-  with Jumu'ah.
-- **Advice.** Once its periods are known, a prayer's refusal rules out wider waits only if every
-  choice of each steady day's waits would leave a short run, and advises widening only if some such
-  choice would leave none. The wording, and that it goes by the widest waits, are only tested.
-- **Jumu'ah.** With `friday`, every Friday has its number of sittings, in or out of Ramadan, and no
-  other day has any. Each sermon starts after Dhuhr begins and after the previous sitting's prayer,
-  and each prayer leaves Dhuhr's margin. The times keep every part of the setting, and none happens
-  twice. The planner changes the first sermon as seldom as any plan could, and refuses only if some
-  Friday has no room. Giving it the right Fridays, and putting its plan in the timetable, are only
-  tested.
-- **Fasting.** Just the days of Ramadan have a fast, numbered from its first. Suhoor ends its margin
-  before dawn, and it and sunrise have the committee's rounding. With `cautious`, suhoor never ends
-  after dawn, and Maghrib never begins before sunset. `nearest` can be out by up to 30 seconds.
-  Where Fajr is marked, "dawn" is the fallback rule's, which may be later than the sun's own.
-- **Marks.** A dawn or nightfall that goes by an angle is either the sun's own time at that angle,
-  or comes from the committee's fallback rule and is marked. The rule is used only when twilight
-  never ends, unless it applies `as_a_limit`. Then twilight is no longer than either the sun's or
-  the rule's. The mark goes on that prayer's beginning and gathering, and for dawn on the end of
-  suhoor, and on no other time in the timetable's rows.
-- **Notices.** Whenever a steady time starts, moves or stops, there's a notice for that date, with a
-  line for that prayer. If Dhuhr changes on a day with Jumu'ah, its line is on the Saturday. The
-  first Friday with sittings has a line for them, and so does each whose sittings differ from the
-  Friday before's. What a line says, including the time that it gives, is only tested.
-- **Publishing again.** Given two editions' gatherings and sittings, each one that's worded
-  differently is in the list of changes, with its date and its old and new times.
+`stet prove` checks the proofs, and `stet test --scripts` runs the tests. The proofs start from the
+sun's times as the program calculates them, and stop at the timetable and its lists in memory. They
+don't rule out a crash. These things are proved:
+- **Each period** begins and ends as the conventions say, and Isha's ends by dawn.
+- **Each gathering** comes after its prayer begins, with a permitted wait, and leaves the margin.
+  None is at a clock time that happens twice.
+- **Steady times** are round, last a week unless you allow less, and change off `change_day` only in
+  a week that no one time suits. No permitted plan has fewer short runs, or as few and fewer
+  changes. This counts a Dhuhr that's planned, but not shown, on a day with Jumu'ah.
+- **A prayer is refused,** once its periods are known, only if no plan meets its rules. Wider waits
+  are then ruled out only if no waits would help, and advised only if some would.
+- **With `friday`,** just the Fridays have sittings, and those keep that setting and Dhuhr's period
+  and margin. For the Fridays that it's given, the planner changes the first sermon as seldom as it
+  can, and refuses only if one has no room.
+- **Just Ramadan's days have a fast.** With `cautious` rounding, suhoor never ends after dawn, and
+  Maghrib never begins before sunset. `nearest` can be out by up to 30 seconds. A marked dawn is the
+  fallback rule's, which may be later than the sun's own.
+- **The fallback rule** is used only as you ask, and just the times that come from it are marked.
+- **No steady time or sitting changes** without a line in the notices. Given two editions, every
+  gathering or sitting that differs is in the list of changes.
 
-Only tested:
-- The sun's position, against published examples and a second set of formulas, and which noon
-  belongs to a date. On the nights when twilight only just ends, a tiny error in the angle is a
-  minute or more on the clock.
-- That each fallback rule gives the time that the table of rules above describes.
-- Reading the file, and refusing a setting that's missing, out of order or from another year, a
-  list of Ramadans that leaves one out, or clocks that are far from the longitude.
-- That a whole year whose conventions can be met is accepted, that the earliest of equally steady
-  times is chosen, and that `publish` lists the right short runs.
-- That adding `friday` moves no other time, and that its refusal comes after any other and names the
-  first Friday with no room.
-- That each name in `change_day` stands for the right weekday, that adding it moves no beginning,
-  fixed wait's gathering or sitting, and that `publish` prints just the changes on other days.
-- That the sheets, the board and the notices show the timetable's times, sittings and marks, and
-  agree, and that none shows Dhuhr's gathering on a day with Jumu'ah.
-- The marks in a refusal and in `publish`'s list of short runs.
-- The notices of fixed waits, clock changes, Ramadan, its interval to Isha and fallbacks, and when
-  each notice is up.
-- Reading the earlier edition, and that `publish` prints just what differs on the sheets, in order,
-  with consecutive dates on one line and each mark explained.
-- That `publish` refuses to replace a folder that holds its conventions.
-- That a crash, a failing disk or a second `publish` never leaves a mix of old and new files.
+These things are only tested:
+- The sun's position is compared with published examples and a second set of formulas. When twilight
+  only just ends, a tiny error in the angle is a minute or more on the clock.
+- Each fallback rule gives the time that its table describes.
+- The conventions and the earlier edition are read correctly, mistakes are refused, and a whole year
+  that can be met is accepted.
+- The earliest of equally steady plans is chosen, Jumu'ah's best plan reaches the timetable, and
+  `friday` and `change_day` move only the times that they should.
+- The sheets, the board, the notices and the messages give the right times, marks and words, and
+  agree. That includes notices of other news, when each is up, `publish`'s lists, and that the
+  advice goes by the widest waits.
+- `publish` keeps its conventions, and leaves no mix of old and new files after a crash, a failing
+  disk or a second `publish`.
 
-The tests of the sky, the outputs and the notices run on the two examples, and on years that
-src/committees.tests draws from 64° south to 64° north. Those have northern and southern clock
-changes, every fallback rule, delays, fixed waits, one to six sittings or none, and Ramadans that
-come twice or cross the year's end. Plans with `change_day` are compared with a slow model's on such
-years too, and their outputs are tested for the two examples and Lahore. No test lays a page out, so
-none shows that it fits on A4.
+The tests use the two examples, and made-up years from 64° south to 64° north. No test lays a page
+out, so none shows that it fits on A4.
