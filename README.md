@@ -75,7 +75,7 @@ the horizon, and waits, delays and margins are minutes.
 | `dawn` | Fajr's `angle`, and its `fallback`. |
 | `shadow_ratio` | Asr begins when a shadow has grown by this many times its object's height, usually 1 or 2. |
 | `nightfall` | For Isha, `"rule": "angle"` with an `angle` and a `fallback`, or `"rule": "after_sunset"` with `minutes` and `ramadan_minutes`. |
-| `isha_ends` | `dawn`, or from sunset `half_way_to_dawn` or `half_way_to_sunrise`. |
+| `isha_ends` | `dawn`, or from sunset `half_way_to_dawn` or `half_way_to_sunrise`. Isha never runs past the next dawn. |
 | `rounding` | `nearest`, or `cautious`, which rounds beginnings up, and sunrise and suhoor down. |
 | `ramadan.dates` | The `first_fast` and `last_fast` of each Ramadan that touches the year. |
 | `ramadan.isha_nights` | Whether Ramadan's Isha is `before_each_fast` or `after_each_fast`. |
@@ -204,9 +204,9 @@ don't rule out a crash. These things are proved:
 - **With `friday`,** just the Fridays have sittings, and those keep that setting and Dhuhr's period
   and margin. For the Fridays that it's given, the planner changes the first sermon as seldom as it
   can, and refuses only if one has no room.
-- **Just Ramadan's days have a fast.** With `cautious` rounding, suhoor never ends after dawn, and
-  Maghrib never begins before sunset. `nearest` can be out by up to 30 seconds. A marked dawn is the
-  fallback rule's, which may be later than the sun's own.
+- **Just Ramadan's days have a fast,** with its suhoor margin. With `cautious` rounding, suhoor
+  never ends after dawn, and Maghrib never begins before sunset. With `nearest`, each can be out by
+  up to 30 seconds. A marked dawn is the fallback rule's, which may be later than the sun's own.
 - **The fallback rule** is used only as you ask, and just the times that come from it are marked.
 - **No steady time or sitting changes** without a line in the notices. Given two editions, every
   gathering or sitting that differs is in the list of changes.
